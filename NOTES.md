@@ -1,0 +1,26 @@
+# Notes
+
+## Open questions
+SPEC.md is a short brief, so these were decided here. The owner may want another answer.
+
+1. **Does attaching a script to a type grant it that type?** No. The script is handed the one record
+   that set it off, and needs a grant for any other, even of the same type.
+2. **Whose grants apply when one script sets off another?** Each script has its own. So a script
+   that may write products can cause an audit row, if an administrator has attached a script to
+   products that writes one.
+3. **Who may see and edit what?** There is one team. Everyone who is signed in may read, save and
+   try records of every type. Only administrators define types, see or change scripts, and add people.
+4. **Does a change to a type rewrite its records?** No. It's refused if a stored record or a script
+   wouldn't fit it.
+
+## Rules that must always hold
+1. **All or nothing.** If any script fails or refuses, or the steps run out, no record changes.
+   Otherwise every write of the save is kept, even if the server then crashes.
+2. **Every save ends.** All the scripts of a save share one budget of steps, and never go over it.
+3. **A script can't read or write a type that it wasn't granted.**
+4. **The same data and request give the same writes and the same step count.**
+5. **A trial keeps nothing,** and shows just what the save would have done.
+6. **Every stored record fits its type,** whether a person or a script wrote it.
+7. **Only an administrator changes a type or a script.**
+
+## Other rules
