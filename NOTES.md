@@ -24,3 +24,4 @@ SPEC.md is a short brief, so these were decided here. The owner may want another
 7. **Only an administrator changes a type or a script.**
 
 ## Other rules
+- An administrator chooses a new person's first password, and can log in as them until they change it.

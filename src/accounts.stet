@@ -1,5 +1,7 @@
-// Roles, and logging in and out.
-import server/http { Anyone, NoLimit, Request, Response, SignedIn }
+// Roles, logging in and out, and the people whom administrators add.
+import json { Json }
+import server/account
+import server/http { Anyone, NoLimit, Request, Response, SignedIn, Staff }
 import server/members
 import server/verbs { Verbs }
 import ./state { database }
@@ -14,9 +16,15 @@ pub table Role | rank: Int {
 
 pub fn add_routes(edit router: http.Router<Text>) {
   router.write("POST /logout", log_out)
+  router.read("GET /people", list_people)
+  router.write("DELETE /people/:id", remove_person)
 
-  // This hashes a password, so it gets a longer time limit.
-  router.with(members.slow, group => group.write("POST /login", log_in))
+  // These hash a password, so they get a longer time limit.
+  router.with(members.slow, group => {
+    group.write("POST /login", log_in)
+    group.write("POST /password", change_password)
+    group.write("POST /people", add_person)
+  })
 }
 
 // server/members limits the rate of logins itself.
@@ -26,4 +34,49 @@ fn log_in(_: Anyone<NoLimit>, request: Request) -> Response {
 
 fn log_out(caller: SignedIn<Text>, request: Request) -> Response {
   members.log_out(request, caller, database)
+}
+
+data NewPassword is Json { old_password: account.Password, new_password: account.Password }
+
+fn change_password(caller: SignedIn<Text>, request: Request, sent: NewPassword) -> Response {
+  members.new_password(
+    request,
+    caller,
+    sent.old_password,
+    sent.new_password,
+    database,
+    (_, member) => { http.json_of(200, person(member)) },
+  )
+}
+
+data Person is Json { id: Text, name: Text, role: Role }
+data People is Json { people: List<Person> }
+
+fn person(member: members.Member) -> Person {
+  role = Role.all.first_where(each => each.rank == member.role) else panic("every rank is a Role's")
+  Person { id: member.id, name: member.name, role }
+}
+
+fn list_people(_: Staff<Text>) -> People {
+  People { people: database.members().list().items.map(member => person(member)) }
+}
+
+data NewPerson is Json { name: Text, password: Text, role: Role }
+
+// `as_staff` refuses a role that's above the caller's.
+fn add_person(caller: Staff<Text>, request: Request, new: NewPerson) -> Response {
+  hash = members.hash_password(new.password, database)
+  database.write(request, caller, (_, tx) => {
+    member = members.add_account(edit tx, new.name, hash, database)
+    members.set_role(edit tx, member.id, new.role.rank, members.as_staff(caller), database)
+    http.json_of(201, Person { id: member.id, name: member.name, role: new.role })
+  })
+}
+
+// `as_staff` only covers those whom the caller outranks.
+fn remove_person(caller: Staff<Text>, request: Request, id: Str) -> Response {
+  database.write(request, caller, (_, tx) => {
+    members.remove_account(edit tx, id, members.as_staff(caller), database)
+    http.empty(204)
+  })
 }

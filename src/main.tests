@@ -1,4 +1,5 @@
 // These tests run the real server on a simulated network, disk and clock.
+import json
 import server/scenarios { TestClient, anonymous, as_user, kill, start }
 
 fn with_server(scenario: fn()) {
@@ -8,6 +9,20 @@ fn with_server(scenario: fn()) {
 fn log_in(name: Str) -> TestClient {
   as_user(name)
     .with_login(anonymous().post("/login", "name={name}&password={name}+password", :form))
+}
+
+// Has the owner add someone, and returns their id.
+fn add_person(name: Str, role: Role) -> Text {
+  log_in("olga").post("/people", new_person(name, role)).text_at("id")
+}
+
+fn new_person(name: Str, role: Role) -> Text {
+  json.object().put("name", name).put("password", "{name} password").put("role", role.name).finish()
+}
+
+fn join(name: Str, role: Role) -> TestClient {
+  _ = add_person(name, role)
+  log_in(name)
 }
 
 const product_type =
@@ -30,5 +45,41 @@ test "a type's fields need a good name and a known kind" with scenarios {
     for fields in [`"id":{"kind":"text"}`, `"A b":{"kind":"text"}`, `"a":{"kind":"date"}`] {
       expect olga.put("/types/product", "\{\"fields\":\{{fields}}}").status() == 400
     }
+  })
+}
+
+test "an editor can't define a type or add a person" with scenarios {
+  with_server(() => {
+    (ada, ed) = (join("ada", :admin), join("ed", :editor))
+    expect ed.put("/types/product", product_type).status() == 403
+    expect ed.post("/people", new_person("eve", :editor)).status() == 403
+    expect ed.get("/people").status() == 403
+    expect ada.put("/types/product", product_type).status() == 201
+    expect ada.post("/people", new_person("eve", :editor)).status() == 201
+    expect ada.get("/people").int_at("people.size") == 4
+  })
+}
+
+test "nobody gives a role above their own, or removes someone of their rank" with scenarios {
+  with_server(() => {
+    (ada, al_id) = (join("ada", :admin), add_person("al", :admin))
+    expect ada.post("/people", new_person("eve", :owner)).status() == 403
+    expect ada.get("/people").int_at("people.size") == 3
+    expect ada.delete("/people/{al_id}").status() == 403
+
+    al = log_in("al")
+    expect log_in("olga").delete("/people/{al_id}").status() == 204
+    expect al.get("/people").status() == 401
+  })
+}
+
+test "a new password ends the old one and its sessions" with scenarios {
+  with_server(() => {
+    ed = join("ed", :editor)
+    body = `{"old_password":"ed password","new_password":"only I know this"}`
+    expect ed.post("/password", body).status() == 200
+    expect ed.post("/logout", "").status() == 401
+    expect anonymous().post("/login", "name=ed&password=ed+password", :form).status() == 401
+    expect anonymous().post("/login", "name=ed&password=only+I+know+this", :form).status() == 200
   })
 }
