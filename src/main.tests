@@ -35,6 +35,9 @@ test "a type is defined, and survives a crash" with scenarios {
     expect olga.put("/types/product", product_type).status() == 201
     kill()
     start([])
+    expect olga.get("/types/product").body == product_type
+    expect olga.get("/types").json_at("types.product") == product_type
+    expect olga.get("/types/order").status() == 404
     expect olga.put("/types/product", product_type).status() == 200
   })
 }

@@ -1,5 +1,7 @@
-// Record types, which administrators define.
+// Record types, which administrators define, and what it takes for a record to fit one.
 import json { Json }
+import ./problem
+import ./record { Edits, Fields, Scalar }
 
 pub const max_name_size = 40
 pub const max_fields = 50
@@ -27,3 +29,32 @@ pub type FieldList = Map<Name, Field>
     "must have at most 50 fields, and none called id"
 
 pub data RecordType is Json { fields: FieldList }
+
+pub fn RecordType.field(self, name: Str) -> Field {
+  @fields.get(name) else fail problem.invalid("there is no field called {name}")
+}
+
+// Any field may be null here, since a script may still fill it in.
+pub fn RecordType.check_value(self, name: Str, value: Scalar?) {
+  kind = @field(name).kind
+  if value is some(scalar) and scalar.kind() != kind {
+    fail problem.invalid("{name} must be a {kind.name}, not a {scalar.kind().name}")
+  }
+}
+
+pub fn RecordType.edited(self, take fields: Fields, edits: Edits) -> Fields {
+  for name, value in edits {
+    @check_value(name, value)
+    record.set_field(edit fields, name, value)
+  }
+
+  fields
+}
+
+// Fails unless a record with these fields may be stored.
+pub fn RecordType.check_record(self, fields: Fields) {
+  for name, value in fields { @check_value(name, value) }
+  for name, field in @fields {
+    if field.required and not fields.has(name) { fail problem.invalid("{name} is required") }
+  }
+}

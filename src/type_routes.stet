@@ -1,12 +1,27 @@
 // The routes for record types.
-import server/http { Request, Response, Staff }
+import error
+import json { Json }
+import server/http { Request, Response, SignedIn, Staff }
 import server/verbs { Verbs }
 import ./schema { Name, RecordType }
 import ./state { database }
 
 pub fn add_routes(edit router: http.Router<Text>) {
+  router.read("GET /types", list)
+  router.read("GET /types/:name", show)
+
   // allow(mass-assignment): an administrator sets the whole of a type.
   router.write("PUT /types/:name", define)
+}
+
+data Types is Json { types: Map<Text, RecordType> }
+
+fn list(_: SignedIn<Text>, request: Request) -> Types {
+  database.read(request, state => Types { types: state.types.all().to_map() })
+}
+
+fn show(_: SignedIn<Text>, name: Name) -> RecordType {
+  error.found(database.state().types.get(name))
 }
 
 fn define(caller: Staff<Text>, request: Request, name: Name, definition: RecordType) -> Response {

@@ -1,0 +1,18 @@
+// Why a request did nothing. The library's errors can't quote a name or a script's message, so
+// these are sent as responses of their own, in the same shape.
+import json { Json }
+import server/http { Response }
+
+pub table Reason | status: u16 {
+  invalid        | 400
+  not_found      | 404
+}
+
+pub data Problem { reason: Reason, message: Text }
+pub Problem is Json { reason as "error" }
+
+pub fn invalid(take message: Text) -> Problem { Problem { reason: :invalid, message } }
+
+pub fn not_found(take message: Text) -> Problem { Problem { reason: :not_found, message } }
+
+pub fn Problem.respond(self) -> Response { http.json(@reason.status, json.encode(self)) }

@@ -1,0 +1,35 @@
+// Records, and the values in their fields.
+import json { Json }
+import ./schema { Kind }
+
+pub const max_text_size = 4_000
+
+pub type ShortText = Text where it.size <= max_text_size, "must have at most 4,000 bytes"
+
+// What a field holds.
+pub type Scalar = bool(Bool) | number(Int) | text(ShortText)
+pub Scalar is Json { tag = :untagged }
+
+pub fn Scalar.kind(self) -> Kind {
+  match self {
+    :bool(_) => :bool
+    :number(_) => :number
+    :text(_) => :text
+  }
+}
+
+// A record's fields. One that's null has no entry.
+pub type Fields = Map<Text, Scalar>
+
+// New values for some fields. A none makes its field null.
+pub type Edits = Map<Text, Scalar?>
+
+// A record's type and id.
+pub type RecordKey = (Text, Int)
+
+pub fn set_field(edit fields: Fields, name: Str, value: Scalar?) {
+  match value {
+    some(scalar) => fields[name] = scalar
+    none => fields.retain((each, _) => each != name)
+  }
+}
