@@ -21,6 +21,9 @@ pub fn Scalar.kind(self) -> Kind {
 // A record's fields. One that's null has no entry.
 pub type Fields = Map<Text, Scalar>
 
+// The fields as they're stored and passed around, so that a copy costs nothing.
+pub type Row = Frozen<Fields>
+
 // New values for some fields. A none makes its field null.
 pub type Edits = Map<Text, Scalar?>
 
@@ -33,3 +36,13 @@ pub fn set_field(edit fields: Fields, name: Str, value: Scalar?) {
     none => fields.retain((each, _) => each != name)
   }
 }
+
+// What happens to one record. It has no `before` if it's created, and no `after` if it's deleted.
+pub data Change { type_name: Text, id: Int, before: Row?, after: Row? }
+
+pub Change is Json {
+  type_name as "type"
+  writes_null = true
+}
+
+pub fn Change.key(self) -> RecordKey { (@type_name, @id) }

@@ -3,12 +3,34 @@
 import server/saved_state { Tx }
 import server/store
 import ./accounts { Role }
+import ./record { RecordKey, Row }
 import ./schema { RecordType }
 
 pub const max_types = 200
 
-pub type State { pub types: store.Table<Text, RecordType> = store.Table() }
+pub type RecordTable = store.Table<RecordKey, Row>
+
+pub type State {
+  pub types: store.Table<Text, Frozen<RecordType>> = store.Table(),
+  pub records: RecordTable = store.Table(),
+  pub last_ids: store.Table<Text, Int> = store.Table(),  // The highest id that each type has given.
+}
+
 pub State is store.Tables
+
+// A row of none removes the record.
+pub fn set_row(edit records: RecordTable, key: RecordKey, row: Row?) {
+  match row {
+    some(fields) => records.put(key, fields)
+    none => records.remove(key)
+  }
+}
+
+fn State.fits(self, type_name: Str, row: Row) -> Bool {
+  record_type = @types.get(type_name) else return false
+  record_type.value.check_record(row.value) catch _ { return false }
+  true
+}
 
 pub const database = saved_state.Database<State>.new()
 
@@ -18,13 +40,27 @@ pub State is saved_state.Stored {
   // This runs after every change, whichever route made it. If a rule is broken, nothing is saved.
   fn rules(before: State, after: State, edit tx: Tx) {
     // A new table won't compile until it's listed here.
-    State { types } = after
+    State { types, records, last_ids } = after
 
     is_admin = tx.role >= Role.admin.rank
     tx.guard_rule(
       "only an administrator changes a type",
       types.all_changes(before.types, (_, _, _) => is_admin),
     )
+
+    all_fit = records.all_changes(before.records, ((type_name, _), _, row) => {
+      if row is some(fields) { after.fits(type_name, fields) } else { true }
+    })
+
+    tx.guard_rule("a record fits its type", all_fit)
+
+    ids_are_new = records.all_changes(before.records, ((type_name, id), old_row, _) => {
+      old_row is not none
+        or (before.last_ids.get(type_name) else 0) < id <= (last_ids.get(type_name) else 0)
+    })
+
+    ids_rise = last_ids.all_changes(before.last_ids, (_, was, now) => (was else 0) <= (now else 0))
+    tx.guard_rule("an id is never given twice", ids_are_new and ids_rise)
 
     tx.guard_rule(
       "there are at most 200 types",

@@ -14,20 +14,20 @@ pub fn add_routes(edit router: http.Router<Text>) {
   router.write("PUT /types/:name", define)
 }
 
-data Types is Json { types: Map<Text, RecordType> }
+data Types is Json { types: Map<Text, Frozen<RecordType>> }
 
 fn list(_: SignedIn<Text>, request: Request) -> Types {
   database.read(request, state => Types { types: state.types.all().to_map() })
 }
 
 fn show(_: SignedIn<Text>, name: Name) -> RecordType {
-  error.found(database.state().types.get(name))
+  error.found(database.state().types.get(name)).value
 }
 
 fn define(caller: Staff<Text>, request: Request, name: Name, definition: RecordType) -> Response {
   database.write(request, caller, (state, _) => {
     is_new = not state.types.has(name)
-    state.types.put(name, definition)
+    state.types.put(name, Frozen.of(definition))
     http.json_of(if is_new { 201 } else { 200 }, definition)
   })
 }

@@ -1,0 +1,57 @@
+// The records as they would be if a save were kept. A save works on one of these and never on the
+// stored State, so there is nothing to undo when it fails.
+import /src/problem
+import /src/record { Change, RecordKey, Row }
+import /src/schema { RecordType }
+import /src/state { RecordTable, State }
+
+pub type Draft {
+  saved: State,
+  records: RecordTable,  // This copy shares every row that the draft hasn't written.
+  written: Set<RecordKey> = Set(),
+  last_ids: Map<Text, Int> = Map(),  // Only for the types that the draft has added to.
+}
+
+pub fn Draft.new(saved: State) -> Draft { Draft { saved: copy saved, records: copy saved.records } }
+
+pub fn Draft.record_type(self, name: Str) -> Frozen<RecordType> {
+  @saved.types.get(name) else fail problem.not_found("there is no type called {name}")
+}
+
+pub fn Draft.get(self, type_name: Str, id: Int) -> Row? { @records.get((type_name, id)) }
+
+// Ids are counted and not random, so that the same data and request give the same writes.
+pub fn Draft.new_id(edit self, type_name: Str) -> Int {
+  id = (@last_ids.get(type_name) else @saved.last_ids.get(type_name) else 0) + 1
+  @last_ids[type_name] = id
+  id
+}
+
+pub fn Draft.put(edit self, key: RecordKey, row: Row?) {
+  state.set_row(edit @records, key, row)
+  @written.add(key)
+}
+
+// All that has to be stored to keep a draft. It has one change for each record that ended up
+// different, in the order that they were first written.
+pub data Commit { changes: List<Change>, last_ids: Map<Text, Int> }
+
+pub fn Draft.commit(self) -> Commit {
+  var changes = List<Change>()
+  for key in @written {
+    (before, after) = (@saved.records.get(key), @records.get(key))
+    if before != after {
+      changes.push(Change { type_name: key.0, id: key.1, before, after })
+    }
+  }
+
+  Commit { changes, last_ids: @last_ids }
+}
+
+pub fn Commit.apply(self, edit saved: State) {
+  for change in @changes {
+    state.set_row(edit saved.records, change.key(), change.after)
+  }
+
+  for type_name, id in @last_ids { saved.last_ids.put(type_name, id) }
+}

@@ -1,0 +1,44 @@
+// A small shop, and short ways to write to it, for the engine's tests.
+import json
+import /src/record { Edits }
+import /src/schema { RecordType }
+import /src/state { State }
+import ./run { Write }
+import ./save
+
+pub fn shop() -> State {
+  var state = State {}
+  for (name, fields) in [
+    ("product", `{"name":{"kind":"text","required":true},"stock":{"kind":"number"}}`),
+    ("order", `{"product":{"kind":"number"},"quantity":{"kind":"number"},"note":{"kind":"text"}}`),
+    ("audit", `{"note":{"kind":"text"}}`),
+  ] {
+    state.types.put(name, Frozen.of(json.decode<RecordType>("\{\"fields\":{fields}}")))
+  }
+
+  state
+}
+
+pub fn create(type_name: Str, fields: Str = `{}`) -> Write {
+  Write { type_name, operation: :create(json.decode<Edits>(fields)) }
+}
+
+pub fn update(type_name: Str, id: Int, fields: Str) -> Write {
+  Write { type_name, operation: :update(id, json.decode<Edits>(fields)) }
+}
+
+pub fn delete(type_name: Str, id: Int) -> Write { Write { type_name, operation: :delete(id) } }
+
+// Makes a save, and returns "saved" or why it wasn't.
+pub fn send(edit state: State, write: Write) -> Text {
+  match save.save(edit state, write).outcome {
+    :saved(_) => "saved"
+    :stopped(problem) => "{problem.reason.name}: {problem.message}"
+  }
+}
+
+// Returns the stored records of a type, as in `1 {"name":"tea"}; 2 {"name":"jam"}`.
+pub fn stored(state: State, type_name: Str) -> Text {
+  rows = state.records.all().under(type_name).to_list()
+  rows.map(((key, row)) => "{key.1} {json.encode(row)}").join("; ")
+}
