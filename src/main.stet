@@ -10,12 +10,14 @@ import server/http
 import server/members
 import server/saved_state
 import ./accounts { Role }
+import ./record_routes
 import ./state { database }
 import ./type_routes
 
 fn add_routes(edit router: http.Router<Text>) {
   accounts.add_routes(edit router)
   type_routes.add_routes(edit router)
+  record_routes.add_routes(edit router)
   router.health("/healthz", () => true)
 }
 

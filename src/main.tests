@@ -86,3 +86,55 @@ test "a new password ends the old one and its sessions" with scenarios {
     expect anonymous().post("/login", "name=ed&password=only+I+know+this", :form).status() == 200
   })
 }
+
+// Defines products, and returns an editor.
+fn open_shop() -> TestClient {
+  expect log_in("olga").put("/types/product", product_type).status() == 201
+  join("ed", :editor)
+}
+
+test "an editor creates, updates and deletes a record, and each survives a crash" with scenarios {
+  with_server(() => {
+    ed = open_shop()
+    created = ed.post("/records/product", `{"fields":{"name":"tea","stock":3}}`)
+    expect created.status() == 201 and created.int_at("id") == 1
+    expect ed.post("/records/product", `{"fields":{"name":"jam"}}`).status() == 201
+
+    updated = ed.patch("/records/product/1", `{"fields":{"stock":null}}`)
+    expect updated.status() == 200
+    expect updated.json_at("changes")
+      == `[{"type":"product","id":1,"before":{"name":"tea","stock":3},"after":{"name":"tea"}}]`
+    expect ed.delete("/records/product/2").status() == 200
+
+    kill()
+    start([])
+    expect ed.get("/records/product/1").body == `{"id":1,"fields":{"name":"tea"}}`
+    expect ed.get("/records/product/2").status() == 404
+    expect ed.post("/records/product", `{"fields":{"name":"oil"}}`).int_at("id") == 3
+  })
+}
+
+test "a bad write says what's wrong" with scenarios {
+  with_server(() => {
+    ed = open_shop()
+    reply = ed.post("/records/product", `{"fields":{"name":7}}`)
+    expect reply.status() == 400 and reply.text_at("error") == "invalid"
+    expect reply.text_at("message") == "name must be a text, not a number"
+    expect ed.post("/records/product", `{"fields":{"name":"tea","stock":1.5}}`).status() == 400
+    expect ed.post("/records/van", `{"fields":{}}`).status() == 404
+    expect ed.patch("/records/product/1", `{"fields":{}}`).status() == 404
+    expect ed.get("/records/van").status() == 404
+    expect anonymous().get("/records/product").status() == 401
+  })
+}
+
+test "a type's records come in pages, in the order of their ids" with scenarios {
+  with_server(() => {
+    ed = open_shop()
+    for _ in 0..11 { _ = ed.post("/records/product", `{"fields":{"name":"tea"}}`) }
+    first = ed.get("/records/product?limit=10")
+    expect first.int_at("records.size") == 10 and first.int_at("records.9.id") == 10
+    expect ed.get("/records/product?from={first.text_at("next")}").body
+      == `{"records":[{"id":11,"fields":{"name":"tea"}}],"next":null}`
+  })
+}

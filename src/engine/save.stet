@@ -14,6 +14,8 @@ pub data Report { outcome: Outcome }
 // Works out what a save would do. It can use no port, so not the time or a random number.
 pub fn plan(state: State, write: Write) -> Report uses nothing {
   var run = Run { draft: Draft.new(state) }
+
+  // allow(lost-edit): only the Commit leaves here, and `save` stores that.
   id = run.perform(write) catch Problem(problem) { return Report { outcome: :stopped(problem) } }
   saved = Saved { id, row: run.draft.get(write.type_name, id), commit: run.draft.commit() }
   Report { outcome: :saved(saved) }

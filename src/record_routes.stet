@@ -1,0 +1,80 @@
+// The routes that read and save records.
+import error
+import json { Json }
+import server/http { Request, Response, SignedIn }
+import server/verbs { Verbs }
+import ./engine/run { Write }
+import ./engine/save
+import ./record { Change, Edits, Row }
+import ./schema { Name }
+import ./state { database }
+
+pub fn add_routes(edit router: http.Router<Text>) {
+  router.read("GET /records/:type_name", list)
+  router.read("GET /records/:type_name/:id", show)
+
+  // The largest record takes 1.2 MB of JSON, if every byte of it is escaped.
+  router.with(http.Options { max_body: 2_000_000 }, group => {
+    group.write("POST /records/:type_name", create)
+    group.write("PATCH /records/:type_name/:id", update)
+    group.write("DELETE /records/:type_name/:id", delete)
+  })
+}
+
+data RecordReply is Json { id: Int, fields: Row }
+
+data RecordPage { records: List<RecordReply>, next: Text? }
+RecordPage is Json { writes_null = true }
+
+type PageSize = Int where 1 <= it <= 200
+data Wanted is http.Query { from: Text = "", limit: PageSize = 50 }
+
+fn list(_: SignedIn<Text>, request: Request, type_name: Name, wanted: Wanted) -> RecordPage {
+  database.read(request, state => {
+    if not state.types.has(type_name) { fail error.not_found() }
+    rows = state.records.all().under(type_name)
+    page = rows.page(wanted.from, wanted.limit, ((_, id), fields) => RecordReply { id, fields })
+    RecordPage { records: page.items, next: page.next }
+  })
+}
+
+fn show(_: SignedIn<Text>, type_name: Name, id: Int) -> RecordReply {
+  RecordReply { id, fields: error.found(database.state().records.get((type_name, id))) }
+}
+
+data Sent is Json { fields: Edits }
+
+fn create(caller: SignedIn<Text>, request: Request, type_name: Name, sent: Sent) -> Response {
+  respond(caller, request, Write { type_name, operation: :create(sent.fields) })
+}
+
+fn update(
+  caller: SignedIn<Text>,
+  request: Request,
+  type_name: Name,
+  id: Int,
+  sent: Sent,
+) -> Response {
+  respond(caller, request, Write { type_name, operation: :update(id, sent.fields) })
+}
+
+fn delete(caller: SignedIn<Text>, request: Request, type_name: Name, id: Int) -> Response {
+  respond(caller, request, Write { type_name, operation: :delete(id) })
+}
+
+// `fields` is the record as the save left it, which is null if it was deleted.
+data SavedReply { id: Int, fields: Row?, changes: List<Change> }
+SavedReply is Json { writes_null = true }
+
+fn respond(caller: SignedIn<Text>, request: Request, write: Write) -> Response {
+  database.write(request, caller, (state, _) => {
+    report = save.save(edit state, write)
+    match report.outcome {
+      :saved(saved) => {
+        reply = SavedReply { id: saved.id, fields: saved.row, changes: saved.commit.changes }
+        http.json_of(if write.operation is :create(_) { 201 } else { 200 }, reply)
+      }
+      :stopped(problem) => problem.respond()
+    }
+  })
+}
