@@ -138,3 +138,26 @@ test "a type's records come in pages, in the order of their ids" with scenarios 
       == `{"records":[{"id":11,"fields":{"name":"tea"}}],"next":null}`
   })
 }
+
+test "a type can't lose a field or be removed while records need it" with scenarios {
+  with_server(() => {
+    (ed, olga) = (open_shop(), log_in("olga"))
+    only_name = `{"fields":{"name":{"kind":"text"}}}`
+    expect ed.post("/records/product", `{"fields":{"name":"tea","stock":3}}`).status() == 201
+    kill()
+    start([])
+    expect olga.put("/types/product", only_name).text_at("message")
+      == "some records still have a number in stock"
+    expect ed.patch("/records/product/1", `{"fields":{"stock":null}}`).status() == 200
+    expect olga.put("/types/product", only_name).status() == 200
+
+    expect olga.delete("/types/product").status() == 409
+    expect ed.delete("/records/product/1").status() == 200
+    expect ed.delete("/types/product").status() == 403
+    expect olga.delete("/types/product").status() == 204
+    expect olga.delete("/types/product").status() == 404
+
+    expect olga.put("/types/product", only_name).status() == 201
+    expect ed.post("/records/product", `{"fields":{}}`).int_at("id") == 2
+  })
+}

@@ -6,6 +6,7 @@ import server/http { Response }
 pub table Reason | status: u16 {
   invalid        | 400
   not_found      | 404
+  conflict       | 409
 }
 
 pub data Problem { reason: Reason, message: Text }
@@ -14,5 +15,7 @@ pub Problem is Json { reason as "error" }
 pub fn invalid(take message: Text) -> Problem { Problem { reason: :invalid, message } }
 
 pub fn not_found(take message: Text) -> Problem { Problem { reason: :not_found, message } }
+
+pub fn conflict(take message: Text) -> Problem { Problem { reason: :conflict, message } }
 
 pub fn Problem.respond(self) -> Response { http.json(@reason.status, json.encode(self)) }

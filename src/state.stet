@@ -1,14 +1,35 @@
 // The stored data, and the rules that it follows. Rows are kept in memory, and each change is
 // synced to a log on disk before its response is sent.
+import codec
+import sha256
 import server/saved_state { Tx }
 import server/store
 import ./accounts { Role }
-import ./record { RecordKey, Row }
+import ./record { RecordKey, Row, Scalar }
 import ./schema { RecordType }
 
 pub const max_types = 200
 
-pub type RecordTable = store.Table<RecordKey, Row>
+// Every field that isn't null is indexed, by its type, its name and its value.
+pub data RecordIndexes { value: store.Index<(Text, Text, Text)> }
+
+pub RecordIndexes is store.Indexes<RecordKey, Row> {
+  fn add_keys(edit self, key: RecordKey, row: Row) {
+    for name, value in row.value { @value.add((key.0, name, index_text(value))) }
+  }
+}
+
+// A long text is hashed, so that the index doesn't hold a second copy of it.
+pub fn index_text(value: Scalar) -> Text {
+  match value {
+    :bool(flag) => "b{flag}"
+    :number(number) => "n{number}"
+    :text(text) if text.size <= 64 => "t{text}"
+    :text(text) => "h{codec.base64(sha256.sha256(text))}"
+  }
+}
+
+pub type RecordTable = store.Table<RecordKey, Row, store.InMemory, RecordIndexes>
 
 pub type State {
   pub types: store.Table<Text, Frozen<RecordType>> = store.Table(),
@@ -24,6 +45,11 @@ pub fn set_row(edit records: RecordTable, key: RecordKey, row: Row?) {
     some(fields) => records.put(key, fields)
     none => records.remove(key)
   }
+}
+
+// Returns how many records of a type have a value in this field.
+pub fn State.count_with(self, type_name: Str, field: Str) -> Int {
+  @records.all_by(it => it.value).under((type_name, field)).count()
 }
 
 fn State.fits(self, type_name: Str, row: Row) -> Bool {

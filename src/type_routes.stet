@@ -3,6 +3,7 @@ import error
 import json { Json }
 import server/http { Request, Response, SignedIn, Staff }
 import server/verbs { Verbs }
+import ./catalog
 import ./schema { Name, RecordType }
 import ./state { database }
 
@@ -12,6 +13,7 @@ pub fn add_routes(edit router: http.Router<Text>) {
 
   // allow(mass-assignment): an administrator sets the whole of a type.
   router.write("PUT /types/:name", define)
+  router.write("DELETE /types/:name", remove)
 }
 
 data Types is Json { types: Map<Text, Frozen<RecordType>> }
@@ -27,7 +29,14 @@ fn show(_: SignedIn<Text>, name: Name) -> RecordType {
 fn define(caller: Staff<Text>, request: Request, name: Name, definition: RecordType) -> Response {
   database.write(request, caller, (state, _) => {
     is_new = not state.types.has(name)
-    state.types.put(name, Frozen.of(definition))
+    catalog.define_type(edit state, name, definition) catch e { return e.respond() }
     http.json_of(if is_new { 201 } else { 200 }, definition)
+  })
+}
+
+fn remove(caller: Staff<Text>, request: Request, name: Name) -> Response {
+  database.write(request, caller, (state, _) => {
+    catalog.remove_type(edit state, name) catch e { return e.respond() }
+    http.empty(204)
   })
 }

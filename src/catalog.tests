@@ -1,0 +1,53 @@
+import json
+import ./engine/fixtures { create, delete, send, shop }
+import ./problem { Problem }
+import ./record { Fields, Scalar }
+import ./schema { Field, Kind }
+
+type Label = a | ab
+
+// With so few names and values, the types and records often overlap.
+type Step = define(List<(Label, Field)>) | add(List<(Label, Kind)>) | remove(Bool)
+
+fn sample(kind: Kind) -> Scalar {
+  match kind {
+    :bool => :bool(false)
+    :number => :number(0)
+    :text => :text("")
+  }
+}
+
+fn fits(fields: Fields, definition: RecordType) -> Bool {
+  fields.all((name, value) => definition.fields.get(name)?.kind == value.kind())
+    and definition.fields.all((name, field) => fields.has(name) or not field.required)
+}
+
+test "a type can change just when all of its records would still fit" (steps: List<Step>) {
+  var state = shop()
+  expect send(edit state, create("product", `{"name":"of another type"}`)) == "saved"
+  for step in steps {
+    match step {
+      :define(fields) => {
+        definition = RecordType { fields: Map.of(fields, ((label, field)) => (label.name, field)) }
+        rows = state.records.all().under("prod").values()
+        if rows.all(row => fits(row.value, definition)) {
+          define_type(edit state, "prod", definition)
+        } else {
+          expect define_type(edit state, "prod", definition) fails Problem { reason: :conflict, .. }
+        }
+      }
+      :add(values) => {
+        fields: Fields = Map.of(values, ((label, kind)) => (label.name, sample(kind)))
+        is_saved = send(edit state, create("prod", json.encode(fields))) == "saved"
+        expect is_saved
+          == (state.types.get("prod") is some(current) and fits(fields, current.value))
+      }
+      :remove(is_first) => {
+        keys = state.records.all().under("prod").keys()
+        if (if is_first { keys.first() } else { keys.last() }) is some((_, id)) {
+          expect send(edit state, delete("prod", id)) == "saved"
+        }
+      }
+    }
+  }
+}
