@@ -1,0 +1,59 @@
+// A script after parsing. README.md describes the language.
+import /src/record { Scalar }
+
+pub table Operator | symbol: Str {
+  either           | "or"
+  both             | "and"
+  equal            | "=="
+  unequal          | "!="
+  at_most          | "<="
+  at_least         | ">="
+  less             | "<"
+  greater          | ">"
+  add              | "+"
+  subtract         | "-"
+  multiply         | "*"
+  divide           | "/"
+  remainder        | "%"
+}
+
+pub type Unary = negate | invert | length | to_text
+
+// A variable's place on the stack of those in scope.
+pub type Slot = Size
+
+pub type Expression =
+  | constant(Scalar?)
+  | variable(Slot)
+  | new_record
+  | old_record
+  | action
+  | field(Expression, Text)
+  | unary(Unary, Expression)
+  // Operators of one precedence, applied from the left. As a list, a long sum isn't a deep tree.
+  | chain(Expression, List<Link>)
+
+pub data Link { operator: Operator, operand: Expression }
+
+pub data Statement { line: Int, command: Command }
+
+pub type Command =
+  | declare(Text, Expression)
+  | assign(Text, Slot, Expression)
+  | adjust(Text, Expression)
+  | choose(List<Branch>, List<Statement>)
+  | repeat(Branch)
+  | for_each(Text, Expression, List<Statement>)
+  | refuse(Expression)
+  | log(Expression)
+  | leave_loop
+  | leave_script
+
+pub data Branch { line: Int, condition: Expression, body: List<Statement> }
+
+// Something that a script takes for granted, which depends on how it's attached.
+pub type Need = own_field(Text) | to_adjust
+
+pub data NeedAt { line: Int, need: Need }
+
+pub data Program { source: Text, body: List<Statement>, needs: List<NeedAt> }
