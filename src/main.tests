@@ -161,3 +161,61 @@ test "a type can't lose a field or be removed while records need it" with scenar
     expect ed.post("/records/product", `{"fields":{}}`).int_at("id") == 2
   })
 }
+
+fn product_script(when: Str, source: Str) -> Text {
+  json.object()
+    .put("type", "product")
+    .put("when", when)
+    .put("on", ["create", "update"])
+    .put("order", 0)
+    .put("source", source)
+    .finish()
+}
+
+test "an administrator attaches and removes a script, which survives a crash" with scenarios {
+  with_server(() => {
+    (ed, olga) = (open_shop(), log_in("olga"))
+    script = product_script("before", "record.stock = 0  # to begin with")
+    expect ed.put("/scripts/start", script).status() == 403
+    expect olga.put("/scripts/start", product_script("after", "")).status() == 201
+    expect olga.put("/scripts/start", script).status() == 200
+    kill()
+    start([])
+    expect olga.get("/scripts/start").body == script
+    expect olga.get("/scripts").json_at("scripts.start") == script
+    expect ed.get("/scripts/start").status() == 403
+    expect olga.delete("/scripts/start").status() == 204
+    expect olga.get("/scripts/start").status() == 404
+  })
+}
+
+test "a script that can't work is refused, with its line" with scenarios {
+  with_server(() => {
+    olga = log_in("olga")
+    expect olga.put("/scripts/s", product_script("after", "")).text_at("message")
+      == "there is no type called product"
+    _ = open_shop()
+    for (when, source, message) in [
+      ("before", "\nlog", "line 2, column 4: expected a value"),
+      ("before", "\nlog old.stok", "line 2: product has no field called stok"),
+      ("after", "record.stock = 1", "line 1: only a script that runs before can adjust its record"),
+    ] {
+      reply = olga.put("/scripts/s", product_script(when, source))
+      expect reply.status() == 400 and reply.text_at("message") == message
+    }
+
+    expect olga.get("/scripts").body == `{"scripts":{}}`
+  })
+}
+
+test "a type can't lose a field or be removed while a script needs it" with scenarios {
+  with_server(() => {
+    _ = open_shop()
+    olga = log_in("olga")
+    expect olga.put("/scripts/s", product_script("after", "log record.stock")).status() == 201
+    expect olga.put("/types/product", `{"fields":{}}`).text_at("message")
+      == "the script s uses stock, on line 1"
+    expect olga.delete("/types/product").text_at("message") == "the script s uses product"
+    expect olga.put("/types/product", `{"fields":{"stock":{"kind":"number"}}}`).status() == 200
+  })
+}

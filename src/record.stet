@@ -37,6 +37,8 @@ pub fn set_field(edit fields: Fields, name: Str, value: Scalar?) {
   }
 }
 
+pub type Action = create | update | delete
+
 // What happens to one record. It has no `before` if it's created, and no `after` if it's deleted.
 pub data Change { type_name: Text, id: Int, before: Row?, after: Row? }
 

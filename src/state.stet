@@ -7,8 +7,10 @@ import server/store
 import ./accounts { Role }
 import ./record { RecordKey, Row, Scalar }
 import ./schema { RecordType }
+import ./script { Script }
 
 pub const max_types = 200
+pub const max_scripts = 500
 
 // Every field that isn't null is indexed, by its type, its name and its value.
 pub data RecordIndexes { value: store.Index<(Text, Text, Text)> }
@@ -33,6 +35,7 @@ pub type RecordTable = store.Table<RecordKey, Row, store.InMemory, RecordIndexes
 
 pub type State {
   pub types: store.Table<Text, Frozen<RecordType>> = store.Table(),
+  pub scripts: store.Table<Text, Frozen<Script>> = store.Table(),
   pub records: RecordTable = store.Table(),
   pub last_ids: store.Table<Text, Int> = store.Table(),  // The highest id that each type has given.
 }
@@ -66,12 +69,13 @@ pub State is saved_state.Stored {
   // This runs after every change, whichever route made it. If a rule is broken, nothing is saved.
   fn rules(before: State, after: State, edit tx: Tx) {
     // A new table won't compile until it's listed here.
-    State { types, records, last_ids } = after
+    State { types, scripts, records, last_ids } = after
 
     is_admin = tx.role >= Role.admin.rank
     tx.guard_rule(
-      "only an administrator changes a type",
-      types.all_changes(before.types, (_, _, _) => is_admin),
+      "only an administrator changes a type or a script",
+      types.all_changes(before.types, (_, _, _) => is_admin)
+        and scripts.all_changes(before.scripts, (_, _, _) => is_admin),
     )
 
     all_fit = records.all_changes(before.records, ((type_name, _), _, row) => {
@@ -92,6 +96,12 @@ pub State is saved_state.Stored {
       "there are at most 200 types",
       types.size() <= max_types,
       message: "There can be at most 200 types.",
+    )
+
+    tx.guard_rule(
+      "there are at most 500 scripts",
+      scripts.size() <= max_scripts,
+      message: "There can be at most 500 scripts.",
     )
   }
 }

@@ -1,5 +1,6 @@
 // These tests break each rule in `State.rules` on purpose. The routes never do, so nothing else
 // would notice if a rule were weakened or removed.
+import ./language/parser
 
 // Returns whether the rules let someone make this edit, starting from a State with one type, whose
 // only record has been deleted.
@@ -17,13 +18,21 @@ fn add_type(edit state: State, name: Str) {
   state.types.put(name, Frozen.of(RecordType { fields: Map() }))
 }
 
-test "only an administrator changes a type" {
+fn add_script(edit state: State, name: Str) {
+  script = Script { type_name: "note", when: :after, on: [], order: 0, program: parser.parse("") }
+  state.scripts.put(name, Frozen.of(script))
+}
+
+test "only an administrator changes a type or a script" {
   role = each(Role.all)
+  expect is_allowed(role, state => add_script(edit state, "a")) == (role is not :editor)
   expect is_allowed(role, state => add_type(edit state, "order")) == (role is not :editor)
   expect is_allowed(role, state => state.types.remove("note")) == (role is not :editor)
 }
 
-test "there are at most 200 types" {
+test "there are at most 200 types and 500 scripts" {
+  expect is_allowed(:admin, state => for i in 0..500 { add_script(edit state, "s{i}") })
+  expect not is_allowed(:admin, state => for i in 0..501 { add_script(edit state, "s{i}") })
   expect is_allowed(:admin, state => for i in 1..200 { add_type(edit state, "t{i}") })
   expect not is_allowed(:admin, state => for i in 1..201 { add_type(edit state, "t{i}") })
 }

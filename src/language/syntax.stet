@@ -1,5 +1,6 @@
 // A script after parsing. README.md describes the language.
 import /src/record { Scalar }
+import ./parser
 
 pub table Operator | symbol: Str {
   either           | "or"
@@ -57,3 +58,13 @@ pub type Need = own_field(Text) | to_adjust
 pub data NeedAt { line: Int, need: Need }
 
 pub data Program { source: Text, body: List<Statement>, needs: List<NeedAt> }
+
+// Only the source is stored or sent, and it's parsed again when the server starts. So the language
+// has to go on accepting every script that it once did.
+pub Program is StandIn {
+  fn stand_in(self) -> Text { @source }
+
+  fn from_stand_in(take source: Text) -> Program? {
+    parser.parse(source) catch _ { return none }
+  }
+}
