@@ -7,6 +7,7 @@ pub table Reason | status: u16 {
   invalid        | 400
   not_found      | 404
   conflict       | 409
+  script_failed  | 422
 }
 
 pub data Problem { reason: Reason, message: Text }
@@ -17,5 +18,7 @@ pub fn invalid(take message: Text) -> Problem { Problem { reason: :invalid, mess
 pub fn not_found(take message: Text) -> Problem { Problem { reason: :not_found, message } }
 
 pub fn conflict(take message: Text) -> Problem { Problem { reason: :conflict, message } }
+
+pub fn script_failed(take message: Text) -> Problem { Problem { reason: :script_failed, message } }
 
 pub fn Problem.respond(self) -> Response { http.json(@reason.status, json.encode(self)) }
