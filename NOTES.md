@@ -25,5 +25,4 @@ SPEC.md is a short brief, so these were decided here. The owner may want another
 
 ## Other rules
 - An administrator chooses a new person's first password, and can log in as them until they change it.
-- A write that leaves its record as it was succeeds, and isn't listed as a change.
 - A type that's removed and defined again goes on from its last id.

@@ -219,3 +219,18 @@ test "a type can't lose a field or be removed while a script needs it" with scen
     expect olga.put("/types/product", `{"fields":{"stock":{"kind":"number"}}}`).status() == 200
   })
 }
+
+test "a refusal names its script and line, and saves nothing" with scenarios {
+  with_server(() => {
+    ed = open_shop()
+    source = "record.stock = record.stock - 1\nif record.stock < 0 \{ refuse \"none left\" }"
+    expect log_in("olga").put("/scripts/sample", product_script("before", source)).status() == 201
+    expect ed.post("/records/product", `{"fields":{"name":"tea","stock":2}}`).int_at("fields.stock")
+      == 1
+
+    reply = ed.patch("/records/product/1", `{"fields":{"stock":0}}`)
+    expect reply.status() == 422
+    expect reply.body == `{"error":"refused","message":"none left","script":"sample","line":2}`
+    expect ed.get("/records/product/1").int_at("fields.stock") == 1
+  })
+}

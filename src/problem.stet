@@ -7,10 +7,13 @@ pub table Reason | status: u16 {
   invalid        | 400
   not_found      | 404
   conflict       | 409
+  refused        | 422
   script_failed  | 422
+  out_of_steps   | 422
 }
 
-pub data Problem { reason: Reason, message: Text }
+// It has a script and a line if one was running.
+pub data Problem { reason: Reason, message: Text, script: Text? = none, line: Int? = none }
 pub Problem is Json { reason as "error" }
 
 pub fn invalid(take message: Text) -> Problem { Problem { reason: :invalid, message } }

@@ -48,3 +48,7 @@ pub Change is Json {
 }
 
 pub fn Change.key(self) -> RecordKey { (@type_name, @id) }
+
+pub fn Change.action(self) -> Action {
+  if @before is none { :create } else if @after is none { :delete } else { :update }
+}

@@ -63,7 +63,7 @@ fn delete(caller: SignedIn<Text>, request: Request, type_name: Name, id: Int) ->
 }
 
 // `fields` is the record as the save left it, which is null if it was deleted.
-data SavedReply { id: Int, fields: Row?, changes: List<Change> }
+data SavedReply { id: Int, fields: Row?, steps: Int, changes: List<Change> }
 SavedReply is Json { writes_null = true }
 
 fn respond(caller: SignedIn<Text>, request: Request, write: Write) -> Response {
@@ -71,7 +71,13 @@ fn respond(caller: SignedIn<Text>, request: Request, write: Write) -> Response {
     report = save.save(edit state, write)
     match report.outcome {
       :saved(saved) => {
-        reply = SavedReply { id: saved.id, fields: saved.row, changes: saved.commit.changes }
+        reply = SavedReply {
+          id: saved.id,
+          fields: saved.row,
+          steps: report.steps,
+          changes: saved.commit.changes,
+        }
+
         http.json_of(if write.operation is :create(_) { 201 } else { 200 }, reply)
       }
       :stopped(problem) => problem.respond()

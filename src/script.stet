@@ -18,3 +18,5 @@ pub Script is Json {
   type_name as "type"
   program as "source"
 }
+
+pub data Attached { name: Text, script: Frozen<Script> }

@@ -33,9 +33,20 @@ pub fn index_text(value: Scalar) -> Text {
 
 pub type RecordTable = store.Table<RecordKey, Row, store.InMemory, RecordIndexes>
 
+// By type, phase, action and order. Rows with the same key come in the order of their names.
+pub data ScriptIndexes { trigger: store.Index<(Text, Text, Text, Int)> }
+
+pub ScriptIndexes is store.Indexes<Text, Frozen<Script>> {
+  fn add_keys(edit self, _name: Text, script: Frozen<Script>) {
+    for action in script.on {
+      @trigger.add((script.type_name, script.when.name, action.name, script.order))
+    }
+  }
+}
+
 pub type State {
   pub types: store.Table<Text, Frozen<RecordType>> = store.Table(),
-  pub scripts: store.Table<Text, Frozen<Script>> = store.Table(),
+  pub scripts: store.Table<Text, Frozen<Script>, store.InMemory, ScriptIndexes> = store.Table(),
   pub records: RecordTable = store.Table(),
   pub last_ids: store.Table<Text, Int> = store.Table(),  // The highest id that each type has given.
 }

@@ -3,6 +3,7 @@
 import /src/problem
 import /src/record { Change, RecordKey, Row }
 import /src/schema { RecordType }
+import /src/script { Attached, Phase }
 import /src/state { RecordTable, State }
 
 pub type Draft {
@@ -16,6 +17,13 @@ pub fn Draft.new(saved: State) -> Draft { Draft { saved: copy saved, records: co
 
 pub fn Draft.record_type(self, name: Str) -> Frozen<RecordType> {
   @saved.types.get(name) else fail problem.not_found("there is no type called {name}")
+}
+
+// Returns the scripts that a change sets off, in the order that they run.
+pub fn Draft.scripts_for(self, change: Change, phase: Phase) -> List<Attached> {
+  trigger = (change.type_name[..], phase.name, change.action().name)
+  rows = @saved.scripts.all_by(it => it.trigger).under(trigger)
+  rows.to_list().map(((name, script)) => Attached { name, script })
 }
 
 pub fn Draft.get(self, type_name: Str, id: Int) -> Row? { @records.get((type_name, id)) }

@@ -1,7 +1,9 @@
 // A small shop, and short ways to write to it, for the engine's tests.
 import json
+import /src/catalog
 import /src/record { Edits }
 import /src/schema { RecordType }
+import /src/script_routes { NewScript }
 import /src/state { State }
 import ./run { Write }
 import ./save
@@ -17,6 +19,18 @@ pub fn shop() -> State {
   }
 
   state
+}
+
+// Attaches a script to a trigger such as "before create,update order".
+pub fn attach(edit state: State, name: Str, trigger: Str, source: Str, order: Int = 0) {
+  [when, actions, type_name] = trigger.words().list() else panic("a trigger has three words")
+  sent = json.object()
+    .put("type", type_name)
+    .put("when", when)
+    .put("on", actions.split(',').list())
+    .put("order", order)
+    .put("source", source)
+  catalog.attach_script(edit state, name, json.decode<NewScript>(sent.finish()).compile())
 }
 
 pub fn create(type_name: Str, fields: Str = `{}`) -> Write {

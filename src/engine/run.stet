@@ -1,21 +1,66 @@
 // A save that's under way.
-import /src/problem
+import /src/problem { Problem }
 import /src/record { Change, Edits, Row }
 import /src/schema { RecordType }
+import ./budget { Budget }
 import ./draft { Draft }
+import ./interpreter
 
 pub type Operation = create(Edits) | update(Int, Edits) | delete(Int)
 
 pub data Write { type_name: Text, operation: Operation }
 
-pub data Run { draft: Draft }
+pub data Place { script: Text, line: Int }
 
-// Makes a write in the draft, and returns its record's id.
+pub data Run {
+  draft: Draft,
+  budget: Budget,
+  waiting: Deque<Change> = Deque(),  // Writes whose after scripts haven't run yet, oldest first.
+  place: Place? = none,              // The statement that's running. A failure leaves it as it was.
+}
+
+pub fn Run.go_to_line(edit self, line: Int) {
+  if edit @place is some(place) { place.line = line }
+}
+
+// Makes a person's write and all that it sets off, and returns its record's id.
+pub fn Run.perform_all(edit self, write: Write) -> Int {
+  id = @perform(write)
+  while @waiting.pop_front() is some(change) {
+    for script in @draft.scripts_for(change, :after) {
+      _ = interpreter.run_script(edit self, script, change)
+    }
+  }
+
+  id
+}
+
+// Says where a problem arose. A bad write by a script isn't a fault in the person's request.
+pub fn Run.locate(self, take found: Problem) -> Problem {
+  place = @place else return found
+  reason = if found.reason is :invalid | :not_found { :script_failed } else { found.reason }
+  Problem { reason, message: found.message, script: place.script, line: place.line }
+}
+
+// Runs a write's before scripts and makes it in the draft. Returns its record's id.
 pub fn Run.perform(edit self, write: Write) -> Int {
   record_type = @draft.record_type(write.type_name)
-  change = @propose(record_type.value, write)
+  var change = @propose(record_type.value, write)
+  for script in @draft.scripts_for(change, :before) {
+    change = interpreter.run_script(edit self, script, change)
+  }
+
+  @budget.spend(
+    budget.steps_per_write + budget.row_cost(change.before) + budget.row_cost(change.after)
+  )
   if change.after is some(row) { record_type.value.check_record(row.value) }
-  if change.after != change.before { @draft.put(change.key(), change.after) }
+
+  // A write that changes nothing sets off nothing, so a script may keep its own record up to date.
+  if change.after != change.before {
+    @draft.put(change.key(), change.after)
+    @waiting.push_back(change)
+  }
+
   change.id
 }
 

@@ -2,6 +2,7 @@
 import /src/problem { Problem }
 import /src/record { Row }
 import /src/state { State }
+import ./budget { Budget, steps_per_save }
 import ./draft { Commit, Draft }
 import ./run { Run, Write }
 
@@ -9,20 +10,25 @@ pub data Saved { id: Int, row: Row?, commit: Commit }
 
 pub type Outcome = saved(Saved) | stopped(Problem)
 
-pub data Report { outcome: Outcome }
+pub data Report { outcome: Outcome, steps: Int }
 
 // Works out what a save would do. It can use no port, so not the time or a random number.
-pub fn plan(state: State, write: Write) -> Report uses nothing {
-  var run = Run { draft: Draft.new(state) }
+pub fn plan(state: State, write: Write, max_steps: Size = steps_per_save) -> Report uses nothing {
+  var run = Run { draft: Draft.new(state), budget: Budget.new(max_steps) }
 
   // allow(lost-edit): only the Commit leaves here, and `save` stores that.
-  id = run.perform(write) catch Problem(problem) { return Report { outcome: :stopped(problem) } }
-  saved = Saved { id, row: run.draft.get(write.type_name, id), commit: run.draft.commit() }
-  Report { outcome: :saved(saved) }
+  outcome = finish(edit run, write) catch Problem(found) { Outcome.stopped(run.locate(found)) }
+  Report { outcome, steps: run.budget.spent }
 }
 
-pub fn save(edit state: State, write: Write) -> Report uses nothing {
-  report = plan(state, write)
+fn finish(edit run: Run, write: Write) -> Outcome {
+  id = run.perform_all(write)
+  :saved(Saved { id, row: run.draft.get(write.type_name, id), commit: run.draft.commit() })
+}
+
+pub fn save(edit state: State, write: Write, max_steps: Size = steps_per_save) -> Report
+    uses nothing {
+  report = plan(state, write, max_steps)
   if report.outcome is :saved(saved) { saved.commit.apply(edit state) }
   report
 }

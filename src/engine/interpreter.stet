@@ -1,0 +1,150 @@
+// Runs one script, by walking its tree. Every statement, expression and turn of a loop spends a
+// step before it does anything. Nothing here catches a failure, so any failure ends the whole save.
+import /src/language/syntax { Branch, Expression, Link, Statement }
+import /src/language/value { Record, Value }
+import /src/problem { Problem }
+import /src/record { Change }
+import /src/script { Attached, Script }
+import ./budget
+import ./run { Place, Run }
+
+type Frame { script: Frozen<Script>, change: Change, variables: List<Value> = [] }
+
+// Where a statement sends control.
+type Flow = next | leave_loop | leave_script
+
+// Returns the change, as the script has adjusted it.
+pub fn run_script(edit run: Run, attached: Attached, change: Change) -> Change {
+  caller = replace(edit run.place, Place { script: attached.name, line: 1 })
+  run.budget.spend(1)
+  var frame = Frame { script: attached.script, change }
+  _ = run_block(edit run, edit frame, attached.script.program.body)
+  run.place = caller
+  frame.change
+}
+
+fn run_block(edit run: Run, edit frame: Frame, body: [Statement]) -> Flow {
+  outer_count = frame.variables.size
+  var flow = Flow.next
+  for statement in body {
+    flow = execute(edit run, edit frame, statement)
+    if flow is not :next { break }
+  }
+
+  frame.variables.truncate(outer_count)
+  flow
+}
+
+fn execute(edit run: Run, edit frame: Frame, statement: Statement) -> Flow {
+  run.go_to_line(statement.line)
+  run.budget.spend(1)
+  match statement.command {
+    :declare(_, expression) => {
+      result = evaluate(edit run, frame, expression)
+      frame.variables.push(result)
+    }
+    :assign(_, slot, expression) => {
+      result = evaluate(edit run, frame, expression)
+      frame.variables[slot] = result
+    }
+    :adjust(field, expression) => {
+      result = evaluate(edit run, frame, expression)
+      adjust(edit run, edit frame.change, field, result)
+    }
+    :choose(branches, otherwise) => {
+      for branch in branches {
+        if holds(edit run, frame, branch) { return run_block(edit run, edit frame, branch.body) }
+      }
+
+      return run_block(edit run, edit frame, otherwise)
+    }
+    :repeat(branch) => while holds(edit run, frame, branch) {
+      match run_block(edit run, edit frame, branch.body) {
+        :next => {}
+        :leave_loop => break
+        :leave_script => return :leave_script
+      }
+    }
+    :for_each(_, expression, body) => {
+      list = evaluate(edit run, frame, expression)
+      :list(records) = list else fail list.is_not("a list")
+      for each in records.value {
+        run.go_to_line(statement.line)
+        run.budget.spend(1)
+        frame.variables.push(:record(each))
+        flow = run_block(edit run, edit frame, body)
+        _ = frame.variables.pop()
+        match flow {
+          :next => {}
+          :leave_loop => break
+          :leave_script => return :leave_script
+        }
+      }
+    }
+    :refuse(expression) => {
+      fail Problem { reason: :refused, message: evaluate(edit run, frame, expression).as_words() }
+    }
+    :log(expression) => _ = evaluate(edit run, frame, expression)
+    :leave_loop => return :leave_loop
+    :leave_script => return :leave_script
+  }
+
+  :next
+}
+
+fn holds(edit run: Run, frame: Frame, branch: Branch) -> Bool {
+  run.go_to_line(branch.line)
+  evaluate(edit run, frame, branch.condition).as_bool()
+}
+
+fn adjust(edit run: Run, edit change: Change, field: Str, new_value: Value) {
+  row = change.after
+    else fail problem.script_failed("a record that's being deleted can't be adjusted")
+  run.budget.spend(budget.row_cost(row))
+  scalar = new_value.as_field()
+  run.draft.record_type(change.type_name).value.check_value(field, scalar)
+  var fields = copy row.value
+  record.set_field(edit fields, field, scalar)
+  change.after = Frozen.of(fields)
+}
+
+fn evaluate(edit run: Run, frame: Frame, expression: Expression) -> Value {
+  run.budget.spend(1)
+  result: Value = match expression {
+    :constant(scalar) => Value.of_field(scalar)
+    :variable(slot) => frame.variables[slot]
+    :new_record => Value.of_record(frame.change.type_name, frame.change.id, frame.change.after)
+    :old_record => Value.of_record(frame.change.type_name, frame.change.id, frame.change.before)
+    :action => :text(frame.change.action().name)
+    :field(owner, name) => {
+      found = evaluate(edit run, frame, owner)
+      field_of(run, found, name)
+    }
+    :unary(operator, operand) => value.apply_unary(operator, evaluate(edit run, frame, operand))
+    :chain(first, links) => evaluate_chain(edit run, frame, first, links)
+  }
+
+  run.budget.spend(budget.value_cost(result))
+  result
+}
+
+fn evaluate_chain(edit run: Run, frame: Frame, first: Expression, links: [Link]) -> Value {
+  var left = evaluate(edit run, frame, first)
+  for link in links {
+    if value.is_settled(link.operator, left) { break }
+    run.budget.spend(budget.value_cost(left))
+    left = value.apply(link.operator, left, evaluate(edit run, frame, link.operand))
+  }
+
+  left
+}
+
+fn field_of(run: Run, owner: Value, name: Str) -> Value {
+  :record(found) = owner else fail owner.is_not("a record")
+  if name == "id" { return :number(found.id) }
+  if found.row.value.get(name) is some(scalar) { return Value.of_field(scalar) }
+
+  // A misspelled field mustn't pass for one that's null.
+  _ = run.draft.record_type(found.type_name).value.field(name)
+  :null
+}
