@@ -1,5 +1,6 @@
 // Changes to the types and scripts. Nothing that's stored is rewritten, so a change that it
 // wouldn't fit is refused.
+import ./language/syntax { Need }
 import ./problem
 import ./schema { RecordType }
 import ./script { Script }
@@ -16,7 +17,9 @@ pub fn remove_type(edit state: State, name: Str) {
   if not state.types.has(name) { fail problem.not_found("there is no type called {name}") }
   if state.records.count_under(name) > 0 { fail problem.conflict("{name} still has records") }
   for row in state.scripts.all() {
-    if row.value().type_name == name { fail problem.conflict("the script {row.key()} uses {name}") }
+    if row.value().value.type_names().has(name) {
+      fail problem.conflict("the script {row.key()} uses {name}")
+    }
   }
 
   state.types.remove(name)
@@ -24,41 +27,43 @@ pub fn remove_type(edit state: State, name: Str) {
 
 // Whatever can be seen in the source is refused now, and not when an editor's save runs into it.
 pub fn attach_script(edit state: State, name: Str, script: Script) {
-  own_type = state.types.get(script.type_name)
-    else fail problem.invalid("there is no type called {script.type_name}")
-  if script.when is :after
-      and script.program.needs.first_where(it => it.need is :to_adjust) is some(it) {
-    fail problem.invalid("line {it.line}: only a script that runs before can adjust its record")
+  for type_name in script.type_names() {
+    if not state.types.has(type_name) {
+      fail problem.invalid("there is no type called {type_name}")
+    }
   }
 
-  if missing_field(script, script.type_name, own_type.value) is some(missing) {
-    fail problem.invalid(
-      "line {missing.line}: {script.type_name} has no field called {missing.name}"
-    )
+  for each in script.program.needs {
+    if why_unmet(state, script, each.need) is some(why) {
+      fail problem.invalid("line {each.line}: {why}")
+    }
   }
 
   state.scripts.put(name, Frozen.of(script))
 }
 
-data MissingField { line: Int, name: Text }
-
-// Returns the first field of this type that the script names, and the definition doesn't have.
-fn missing_field(script: Script, type_name: Str, definition: RecordType) -> MissingField? {
-  for each in script.program.needs {
-    if each.need is :own_field(name)
-        and script.type_name == type_name
-        and not definition.fields.has(name) {
-      return MissingField { line: each.line, name }
-    }
+fn why_unmet(state: State, script: Script, need: Need) -> Text? {
+  if need is :to_adjust and script.when is :after {
+    return "only a script that runs before can adjust its record"
   }
 
-  none
+  if need is :grant(access, type_name) and not script.may(access, type_name) {
+    return "the script may not {access.name} {type_name}"
+  }
+
+  (type_name, field) = try script.field_needed(need)
+  if state.types.get(type_name) is some(found) and found.fields.has(field) { return none }
+  "{type_name} has no field called {field}"
 }
 
 fn check_scripts_fit(state: State, type_name: Str, definition: RecordType) {
   for row in state.scripts.all() {
-    if missing_field(row.value().value, type_name, definition) is some(missing) {
-      fail problem.conflict("the script {row.key()} uses {missing.name}, on line {missing.line}")
+    script = row.value()
+    for each in script.program.needs {
+      (owner, field) = script.value.field_needed(each.need) else continue
+      if owner == type_name and not definition.fields.has(field) {
+        fail problem.conflict("the script {row.key()} uses {field}, on line {each.line}")
+      }
     }
   }
 }

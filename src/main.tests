@@ -168,6 +168,7 @@ fn product_script(when: Str, source: Str) -> Text {
     .put("when", when)
     .put("on", ["create", "update"])
     .put("order", 0)
+    .object("grants", json.object())
     .put("source", source)
     .finish()
 }

@@ -1,22 +1,43 @@
 // A script, and how it's attached to a type.
 import json { Json }
-import ./language/syntax { Program }
+import ./language/syntax { Need, Program }
 import ./record { Action }
 
 // Before a write is made, a script may adjust its record. Either kind may refuse it.
 pub type Phase = before | after
+
+pub type Access = read
 
 pub data Script {
   type_name: Text,
   when: Phase,
   on: List<Action>,
   order: Int,  // Scripts run from the lowest to the highest, and by name if they tie.
+  grants: Map<Text, Access>,
   program: Program,
 }
 
 pub Script is Json {
   type_name as "type"
   program as "source"
+}
+
+pub fn Script.may(self, access: Access, type_name: Str) -> Bool {
+  match access {
+    :read => @grants.has(type_name)
+  }
+}
+
+// The type that it's attached to, and those that it's granted.
+pub fn Script.type_names(self) -> List<Text> { [@type_name] + @grants.keys() }
+
+// Returns the type and the field, if the need is for a field.
+pub fn Script.field_needed(self, need: Need) -> (Str, Str)? {
+  match need {
+    :own_field(field) => (@type_name, field)
+    :field(type_name, field) => (type_name, field)
+    :to_adjust | :grant(_, _) => none
+  }
 }
 
 pub data Attached { name: Text, script: Frozen<Script> }

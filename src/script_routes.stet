@@ -7,7 +7,7 @@ import ./catalog
 import ./language/parser
 import ./record { Action }
 import ./schema { Name }
-import ./script { Phase, Script }
+import ./script { Access, Phase, Script }
 import ./state { database }
 
 pub fn add_routes(edit router: http.Router<Text>) {
@@ -30,7 +30,15 @@ fn show(_: Staff<Text>, name: Name) -> Script {
 type Source = Text where it.size <= 16_000, "must have at most 16,000 bytes"
 type Actions = List<Action> where not it.is_empty(), "must have an action"
 
-pub data NewScript { type_name: Name, when: Phase, on: Actions, order: Int = 0, source: Source }
+pub data NewScript {
+  type_name: Name,
+  when: Phase,
+  on: Actions,
+  order: Int = 0,
+  grants: Map<Name, Access> = Map(),
+  source: Source,
+}
+
 pub NewScript is Json { type_name as "type" }
 
 pub fn NewScript.compile(self) -> Script {
@@ -39,6 +47,7 @@ pub fn NewScript.compile(self) -> Script {
     when: @when,
     on: Action.all.filter(action => @on.has(action)),
     order: @order,
+    grants: Map.of_pairs(@grants.map((name, access) => (name, access))),
     program: parser.parse(@source),
   }
 }

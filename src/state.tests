@@ -19,7 +19,15 @@ fn add_type(edit state: State, name: Str) {
 }
 
 fn add_script(edit state: State, name: Str) {
-  script = Script { type_name: "note", when: :after, on: [], order: 0, program: parser.parse("") }
+  script = Script {
+    type_name: "note",
+    when: :after,
+    on: [],
+    order: 0,
+    grants: Map(),
+    program: parser.parse(""),
+  }
+
   state.scripts.put(name, Frozen.of(script))
 }
 

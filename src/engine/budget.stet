@@ -6,6 +6,7 @@ import /src/record { Row }
 
 pub const steps_per_save = 100_000
 
+pub const steps_per_read = 5
 pub const steps_per_write = 10
 
 const text_bytes_per_step = 64
@@ -14,8 +15,10 @@ pub type Budget { pub readonly limit: Size, pub readonly spent: Size = 0 }
 
 pub fn Budget.new(limit: Size) -> Budget { Budget { limit } }
 
+pub fn Budget.left(self) -> Size { @limit - @spent }
+
 pub fn Budget.spend(edit self, steps: Size) {
-  if steps > @limit - @spent {
+  if steps > @left() {
     fail Problem { reason: :out_of_steps, message: "the save needs more than {@limit} steps" }
   }
 

@@ -1,7 +1,8 @@
 // The records as they would be if a save were kept. A save works on one of these and never on the
 // stored State, so there is nothing to undo when it fails.
+import /src/language/value { Record }
 import /src/problem
-import /src/record { Change, RecordKey, Row }
+import /src/record { Change, RecordKey, Row, Scalar }
 import /src/schema { RecordType }
 import /src/script { Attached, Phase }
 import /src/state { RecordTable, State }
@@ -27,6 +28,20 @@ pub fn Draft.scripts_for(self, change: Change, phase: Phase) -> List<Attached> {
 }
 
 pub fn Draft.get(self, type_name: Str, id: Int) -> Row? { @records.get((type_name, id)) }
+
+// These two return the first `limit` records, in the order of their ids.
+pub fn Draft.all(self, type_name: Str, limit: Size) -> List<Record> {
+  @records.all().under(type_name).limit(limit).map(row => record_at(row.key(), row.value()))
+}
+
+pub fn Draft.find(self, type_name: Str, field: Str, wanted: Scalar, limit: Size) -> List<Record> {
+  rows = @records.all_with_key(it => it.value, (type_name, field, state.index_text(wanted)))
+  rows.limit(limit).map(row => record_at(row.key(), row.value()))
+}
+
+fn record_at(take key: RecordKey, take row: Row) -> Record {
+  Record { type_name: key.0, id: key.1, row }
+}
 
 // Ids are counted and not random, so that the same data and request give the same writes.
 pub fn Draft.new_id(edit self, type_name: Str) -> Int {

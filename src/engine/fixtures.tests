@@ -3,6 +3,7 @@ import json
 import /src/catalog
 import /src/record { Edits }
 import /src/schema { RecordType }
+import /src/script { Script }
 import /src/script_routes { NewScript }
 import /src/state { State }
 import ./run { Write }
@@ -21,16 +22,27 @@ pub fn shop() -> State {
   state
 }
 
-// Attaches a script to a trigger such as "before create,update order".
-pub fn attach(edit state: State, name: Str, trigger: Str, source: Str, order: Int = 0) {
-  [when, actions, type_name] = trigger.words().list() else panic("a trigger has three words")
+// `how` is a trigger and then any grants, as in "before create,update order read:product".
+pub fn compile(how: Str, source: Str, order: Int = 0) -> Script {
+  words = how.words().list()
+  var grants = Map<Text, Text>()
+  for grant in words[3..] {
+    (access, type_name) = grant.cut(':')
+    grants[type_name else panic("a grant has a colon")] = access
+  }
+
   sent = json.object()
-    .put("type", type_name)
-    .put("when", when)
-    .put("on", actions.split(',').list())
+    .put("when", words[0])
+    .put("on", words[1].split(',').list())
+    .put("type", words[2])
     .put("order", order)
+    .put("grants", grants)
     .put("source", source)
-  catalog.attach_script(edit state, name, json.decode<NewScript>(sent.finish()).compile())
+  json.decode<NewScript>(sent.finish()).compile()
+}
+
+pub fn attach(edit state: State, name: Str, how: Str, source: Str, order: Int = 0) {
+  catalog.attach_script(edit state, name, compile(how, source, order))
 }
 
 pub fn create(type_name: Str, fields: Str = `{}`) -> Write {

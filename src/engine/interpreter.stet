@@ -7,6 +7,7 @@ import /src/record { Change }
 import /src/script { Attached, Script }
 import ./budget
 import ./run { Place, Run }
+import ./sandbox
 
 type Frame { script: Frozen<Script>, change: Change, variables: List<Value> = [] }
 
@@ -121,6 +122,15 @@ fn evaluate(edit run: Run, frame: Frame, expression: Expression) -> Value {
       field_of(run, found, name)
     }
     :unary(operator, operand) => value.apply_unary(operator, evaluate(edit run, frame, operand))
+    :get(type_name, id) => {
+      number = evaluate(edit run, frame, id).as_number()
+      sandbox.get(edit run, frame.script.value, type_name, number)
+    }
+    :all(type_name) => sandbox.all(edit run, frame.script.value, type_name)
+    :find(type_name, setting) => {
+      wanted = evaluate(edit run, frame, setting.value).as_field()
+      sandbox.find(edit run, frame.script.value, type_name, setting.field, wanted)
+    }
     :chain(first, links) => evaluate_chain(edit run, frame, first, links)
   }
 

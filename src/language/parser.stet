@@ -4,7 +4,8 @@ import /src/problem
 import /src/record { ShortText }
 import /src/schema { Name, name_characters }
 import ./syntax {
-  Branch, Command, Expression, Link, Need, NeedAt, Operator, Program, Slot, Statement, Unary,
+  Branch, Command, Expression, Link, Need, NeedAt, Operator, Program, Setting, Slot, Statement,
+  Unary,
 }
 
 // How deeply blocks may nest, and expressions within them. It keeps a run within its stack.
@@ -13,8 +14,8 @@ const max_nesting = 32
 const text_stops = ascii_set("\"\\\n")
 
 const reserved_words: List<Text> = [
-  "action", "and", "break", "else", "false", "for", "if", "in", "len", "let", "log", "not", "null",
-  "old", "or", "record", "refuse", "return", "text", "true", "while",
+  "action", "all", "and", "break", "else", "false", "find", "for", "get", "if", "in", "len", "let",
+  "log", "not", "null", "old", "or", "record", "refuse", "return", "text", "true", "while",
 ]
 
 type Parser {
@@ -250,6 +251,7 @@ fn Parser.primary(edit self) -> Expression {
     "action" => :action
     "len" => :unary(:length, @in_parentheses())
     "text" => :unary(:to_text, @in_parentheses())
+    "get" | "all" | "find" => @record_call(word)
     _ if reserved_words.has(word) => fail @error_at_word(word, "expected a value")
     else => :variable(@slot_of(word))
   }
@@ -288,4 +290,37 @@ fn Parser.quoted_text(edit self) -> Expression {
 
   short = ShortText.of(text) else fail @input.error_at(start, "a text has at most 4,000 bytes")
   :constant(some(:text(short)))
+}
+
+// Record access
+
+// The type is always a word in the source, so a script's needs are known before it runs.
+fn Parser.record_call(edit self, function: Str) -> Expression {
+  @input.expect_token("(")
+  type_name = @name("a type")
+  @need(:grant(:read, type_name))
+  call: Expression = match function {
+    "get" => :get(type_name, @next_argument())
+    "all" => :all(type_name)
+    "find" => {
+      @input.expect_token(",")
+      :find(type_name, @setting(type_name))
+    }
+    else => panic("the caller matched the function's name")
+  }
+
+  @input.expect_token(")")
+  call
+}
+
+fn Parser.next_argument(edit self) -> Expression {
+  @input.expect_token(",")
+  @expression()
+}
+
+fn Parser.setting(edit self, type_name: Str) -> Setting {
+  field = @name("a field")
+  @need(:field(type_name, field))
+  @input.expect_token(":")
+  Setting { field, value: @expression() }
 }

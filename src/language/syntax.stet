@@ -1,5 +1,6 @@
 // A script after parsing. README.md describes the language.
 import /src/record { Scalar }
+import /src/script { Access }
 import ./parser
 
 pub table Operator | symbol: Str {
@@ -31,10 +32,16 @@ pub type Expression =
   | action
   | field(Expression, Text)
   | unary(Unary, Expression)
+  | get(Text, Expression)
+  | all(Text)
+  | find(Text, Setting)
   // Operators of one precedence, applied from the left. As a list, a long sum isn't a deep tree.
   | chain(Expression, List<Link>)
 
 pub data Link { operator: Operator, operand: Expression }
+
+// A field and a value for it, as in `stock: 0`.
+pub data Setting { field: Text, value: Expression }
 
 pub data Statement { line: Int, command: Command }
 
@@ -53,7 +60,11 @@ pub type Command =
 pub data Branch { line: Int, condition: Expression, body: List<Statement> }
 
 // Something that a script takes for granted, which depends on how it's attached.
-pub type Need = own_field(Text) | to_adjust
+pub type Need =
+  | own_field(Text)
+  | to_adjust
+  | grant(Access, Text)
+  | field(type_name: Text, name: Text)
 
 pub data NeedAt { line: Int, need: Need }
 

@@ -1,0 +1,41 @@
+// A script's only way to the stored records. Each function here checks the script's grants first.
+// Attaching a script checks them too, but that's a courtesy to its author, and nothing relies on
+// it.
+import /src/language/value { Record, Value }
+import /src/problem
+import /src/record { Scalar }
+import /src/script { Access, Script }
+import ./budget
+import ./run { Run }
+
+fn check_grant(script: Script, access: Access, type_name: Str) {
+  if not script.may(access, type_name) {
+    fail problem.script_failed("the script may not {access.name} {type_name}")
+  }
+}
+
+pub fn get(edit run: Run, script: Script, type_name: Str, id: Int) -> Value {
+  check_grant(script, :read, type_name)
+  run.budget.spend(budget.steps_per_read)
+  Value.of_record(type_name, id, run.draft.get(type_name, id))
+}
+
+pub fn all(edit run: Run, script: Script, type_name: Str) -> Value {
+  check_grant(script, :read, type_name)
+  records = run.draft.all(type_name, limit: run.budget.left())
+  pay_for_list(edit run, records)
+}
+
+pub fn find(edit run: Run, script: Script, type_name: Str, field: Str, wanted: Scalar?) -> Value {
+  check_grant(script, :read, type_name)
+  run.draft.record_type(type_name).value.check_value(field, wanted)
+  scalar = wanted else fail problem.script_failed("find can't look for null")
+  records = run.draft.find(type_name, field, scalar, limit: run.budget.left())
+  pay_for_list(edit run, records)
+}
+
+// A list that was cut off at the steps that are left can't be paid for, so no script ever sees one.
+fn pay_for_list(edit run: Run, take records: List<Record>) -> Value {
+  run.budget.spend(budget.steps_per_read + records.size)
+  :list(Frozen.of(records))
+}

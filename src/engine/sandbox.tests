@@ -1,0 +1,105 @@
+import /src/catalog
+import /src/problem { Problem }
+import /src/schema { RecordType }
+import /src/state { State }
+import ./fixtures { attach, compile, create, send, shop }
+import ./save
+
+fn stocked_shop() -> State {
+  var state = shop()
+  for fields in [`{"name":"tea","stock":3}`, `{"name":"jam"}`, `{"name":"oil","stock":3}`] {
+    expect send(edit state, create("product", fields)) == "saved"
+  }
+
+  state
+}
+
+// Runs a script that may read products, and reports a result by refusing with it.
+fn outcome(source: Str) -> Text {
+  var state = stocked_shop()
+  attach(edit state, "s", "before create order read:product", source)
+  send(edit state, create("order"))
+}
+
+fn names_in(list: Str) -> Text {
+  outcome("let names = \"\" for p in {list} \{ names = names + p.name } refuse names")
+}
+
+expect outcome("refuse get(product, 2).name") == "refused: jam"
+expect outcome("refuse get(product, 4)") == "refused: null"
+expect outcome("refuse get(product, null)") == "script_failed: expected a number, but got null"
+expect outcome("refuse len(all(product))") == "refused: 3"
+expect names_in("all(product)") == "refused: teajamoil"
+expect names_in("find(product, stock: 1 + 2)") == "refused: teaoil"
+expect names_in(`find(product, name: "te")`) == "refused: "
+expect names_in(`find(product, stock: "3")`) == "script_failed: stock must be a number, not a text"
+expect names_in("find(product, stock: null)") == "script_failed: find can't look for null"
+
+expect outcome(`for p in all(product) { if p.id == 1 { break } refuse "no" } refuse 1`)
+  == "refused: 1"
+
+expect outcome(`for p in all(product) { return } refuse "no"`) == "saved"
+
+test "find tells long texts apart by their last byte" {
+  var state = shop()
+  stem = "a".repeat(each(63, 64, 3_999))
+  for last in ["x", "y"] {
+    _ = send(edit state, create("product", "\{\"name\":\"{stem}{last}\"}"))
+  }
+
+  source = "for p in find(product, name: \"{stem}y\") \{ refuse p.id }"
+  attach(edit state, "s", "before create order read:product", source)
+  expect send(edit state, create("order")) == "refused: 2"
+}
+
+test "a script never sees part of a list, however few steps are left" {
+  var state = shop()
+  for _ in 0..30 { _ = send(edit state, create("audit", `{"note":"a"}`)) }
+  list = each("all(audit)", `find(audit, note: "a")`)
+  attach(edit state, "s", "before create order read:audit", "refuse len({list})")
+  for max_steps in 0..50 {
+    :stopped(found) = save.plan(state, create("order"), max_steps).outcome else panic("it refuses")
+    expect found.reason is :out_of_steps or found.message == "30"
+  }
+}
+
+test "a read without a grant is refused when it's attached, and again if it runs" {
+  var state = stocked_shop()
+  (type_name, source) = each(
+    ("product", "log get(product, 1)"),
+    ("product", "log all(product)"),
+    ("product", "log find(product, stock: 3)"),
+    ("order", "log all(order)"),
+  )
+
+  script = compile("before create order read:audit", source)
+  expect catalog.attach_script(edit state, "s", script) fails Problem {
+    message: "line 1: the script may not read {type_name}",
+    ..,
+  }
+
+  state.scripts.put("s", Frozen.of(script))
+  expect send(edit state, create("order")) == "script_failed: the script may not read {type_name}"
+}
+
+test "a script's grants and searches need their types and fields" {
+  var state = shop()
+  expect attach(edit state, "s", "before create order read:van", "") fails Problem {
+    message: "there is no type called van",
+    ..,
+  }
+
+  expect attach(
+    edit state,
+    "s",
+    "before create order read:audit",
+    "log find(audit, a: 1)",
+  ) fails Problem { message: "line 1: audit has no field called a", .. }
+
+  attach(edit state, "s", "before create order read:audit", `log find(audit, note: "a")`)
+  expect catalog.remove_type(edit state, "audit") fails Problem { reason: :conflict, .. }
+  expect catalog.define_type(edit state, "audit", RecordType { fields: Map() }) fails Problem {
+    reason: :conflict,
+    ..,
+  }
+}
