@@ -33,6 +33,10 @@ pub fn attach_script(edit state: State, name: Str, script: Script) {
     }
   }
 
+  if script.when is :before and script.grants.any((_, access) => access is :write) {
+    fail problem.invalid("only a script that runs after can write other records")
+  }
+
   for each in script.program.needs {
     if why_unmet(state, script, each.need) is some(why) {
       fail problem.invalid("line {each.line}: {why}")

@@ -3,10 +3,12 @@ import json { Json }
 import ./language/syntax { Need, Program }
 import ./record { Action }
 
-// Before a write is made, a script may adjust its record. Either kind may refuse it.
+// A script that runs before a write may adjust its record, and one that runs after may write
+// others. If a before script could write too, the pending write would overwrite what it did to that
+// record.
 pub type Phase = before | after
 
-pub type Access = read
+pub type Access = read | write
 
 pub data Script {
   type_name: Text,
@@ -25,6 +27,7 @@ pub Script is Json {
 pub fn Script.may(self, access: Access, type_name: Str) -> Bool {
   match access {
     :read => @grants.has(type_name)
+    :write => @when is :after and @grants.get(type_name) is some(:write)
   }
 }
 

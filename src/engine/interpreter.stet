@@ -1,12 +1,12 @@
 // Runs one script, by walking its tree. Every statement, expression and turn of a loop spends a
 // step before it does anything. Nothing here catches a failure, so any failure ends the whole save.
-import /src/language/syntax { Branch, Expression, Link, Statement }
+import /src/language/syntax { Branch, Expression, Link, Setting, Statement }
 import /src/language/value { Record, Value }
 import /src/problem { Problem }
-import /src/record { Change }
+import /src/record { Change, Edits }
 import /src/script { Attached, Script }
 import ./budget
-import ./run { Place, Run }
+import ./run { Place, Run, Write }
 import ./sandbox
 
 type Frame { script: Frozen<Script>, change: Change, variables: List<Value> = [] }
@@ -82,6 +82,7 @@ fn execute(edit run: Run, edit frame: Frame, statement: Statement) -> Flow {
         }
       }
     }
+    :write(call) => _ = evaluate(edit run, frame, call)
     :refuse(expression) => {
       fail Problem { reason: :refused, message: evaluate(edit run, frame, expression).as_words() }
     }
@@ -131,6 +132,22 @@ fn evaluate(edit run: Run, frame: Frame, expression: Expression) -> Value {
       wanted = evaluate(edit run, frame, setting.value).as_field()
       sandbox.find(edit run, frame.script.value, type_name, setting.field, wanted)
     }
+    :create(type_name, settings) => {
+      edits = evaluate_settings(edit run, frame, settings)
+      sandbox.write(edit run, frame.script.value, Write { type_name, operation: :create(edits) })
+    }
+    :update(type_name, id, settings) => {
+      number = evaluate(edit run, frame, id).as_number()
+      edits = evaluate_settings(edit run, frame, settings)
+      sandbox.write(edit run, frame.script.value, Write {
+        type_name,
+        operation: :update(number, edits),
+      })
+    }
+    :delete(type_name, id) => {
+      number = evaluate(edit run, frame, id).as_number()
+      sandbox.write(edit run, frame.script.value, Write { type_name, operation: :delete(number) })
+    }
     :chain(first, links) => evaluate_chain(edit run, frame, first, links)
   }
 
@@ -147,6 +164,15 @@ fn evaluate_chain(edit run: Run, frame: Frame, first: Expression, links: [Link])
   }
 
   left
+}
+
+fn evaluate_settings(edit run: Run, frame: Frame, settings: [Setting]) -> Edits {
+  var edits = Edits()
+  for setting in settings {
+    edits[setting.field] = evaluate(edit run, frame, setting.value).as_field()
+  }
+
+  edits
 }
 
 fn field_of(run: Run, owner: Value, name: Str) -> Value {

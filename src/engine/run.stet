@@ -25,7 +25,7 @@ pub fn Run.go_to_line(edit self, line: Int) {
 
 // Makes a person's write and all that it sets off, and returns its record's id.
 pub fn Run.perform_all(edit self, write: Write) -> Int {
-  id = @perform(write)
+  id = @perform(write).id
   while @waiting.pop_front() is some(change) {
     for script in @draft.scripts_for(change, :after) {
       _ = interpreter.run_script(edit self, script, change)
@@ -42,8 +42,8 @@ pub fn Run.locate(self, take found: Problem) -> Problem {
   Problem { reason, message: found.message, script: place.script, line: place.line }
 }
 
-// Runs a write's before scripts and makes it in the draft. Returns its record's id.
-pub fn Run.perform(edit self, write: Write) -> Int {
+// Runs a write's before scripts and makes it in the draft. Its after scripts wait their turn.
+pub fn Run.perform(edit self, write: Write) -> Change {
   record_type = @draft.record_type(write.type_name)
   var change = @propose(record_type.value, write)
   for script in @draft.scripts_for(change, :before) {
@@ -61,7 +61,7 @@ pub fn Run.perform(edit self, write: Write) -> Int {
     @waiting.push_back(change)
   }
 
-  change.id
+  change
 }
 
 fn Run.propose(edit self, record_type: RecordType, write: Write) -> Change {

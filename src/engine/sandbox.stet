@@ -6,7 +6,7 @@ import /src/problem
 import /src/record { Scalar }
 import /src/script { Access, Script }
 import ./budget
-import ./run { Run }
+import ./run { Run, Write }
 
 fn check_grant(script: Script, access: Access, type_name: Str) {
   if not script.may(access, type_name) {
@@ -38,4 +38,11 @@ pub fn find(edit run: Run, script: Script, type_name: Str, field: Str, wanted: S
 fn pay_for_list(edit run: Run, take records: List<Record>) -> Value {
   run.budget.spend(budget.steps_per_read + records.size)
   :list(Frozen.of(records))
+}
+
+// Returns the record as it was written, which is null after a delete.
+pub fn write(edit run: Run, script: Script, wanted: Write) -> Value {
+  check_grant(script, :write, wanted.type_name)
+  change = run.perform(wanted)
+  Value.of_record(change.type_name, change.id, change.after)
 }

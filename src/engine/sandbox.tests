@@ -103,3 +103,26 @@ test "a script's grants and searches need their types and fields" {
     ..,
   }
 }
+
+test "a write without a grant is refused when it's attached, and again if it runs" {
+  var state = stocked_shop()
+  source = each(`create(product, name: "a")`, "update(product, 1, stock: 0)", "delete(product, 1)")
+  script = compile(
+    each("after create order read:product write:audit", "before create order write:product"),
+    source,
+  )
+
+  expect catalog.attach_script(edit state, "s", script) fails Problem { reason: :invalid, .. }
+  state.scripts.put("s", Frozen.of(script))
+  expect send(edit state, create("order")) == "script_failed: the script may not write product"
+}
+
+test "a script doesn't inherit the grants of the one that set it off" {
+  var state = stocked_shop()
+  attach(edit state, "a", "after create order write:audit write:product", "create(audit)")
+  state.scripts.put(
+    "b",
+    Frozen.of(compile(each("before", "after") + " create audit", "log all(product)")),
+  )
+  expect send(edit state, create("order")) == "script_failed: the script may not read product"
+}

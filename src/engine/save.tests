@@ -1,3 +1,4 @@
+import json
 import ./fixtures { attach, create, delete, send, shop, stored, update }
 
 test "a record is created, updated and deleted" {
@@ -91,4 +92,137 @@ test "steps are counted as README.md says, and the last one may be spent" {
   // The script is 1, its lines are 1 + 3 and 1 + 3, and the write is 10 + 3.
   expect plan(state, create("audit"), 22) is Report { outcome: :saved(_), steps: 22 }
   expect plan(state, create("audit"), 21).outcome is :stopped(Problem { reason: :out_of_steps, .. })
+}
+
+// Orders lower the stock, which can't go below zero, and each change to it is audited.
+fn trading_shop() -> State {
+  var state = shop()
+  expect send(edit state, create("product", `{"name":"tea","stock":5}`)) == "saved"
+  attach(
+    edit state,
+    "lower",
+    "after create order write:product write:audit",
+    `
+      create(audit, note: "order")
+      let item = get(product, record.product)
+      update(product, record.product, stock: item.stock - record.quantity)
+      `,
+  )
+  attach(edit state, "floor", "before update product", `if record.stock < 0 { refuse "sold out" }`)
+  attach(
+    edit state,
+    "note",
+    "after update product write:audit",
+    "create(audit, note: text(record.stock))",
+  )
+  state
+}
+
+test "a script's write sets off more scripts" {
+  var state = trading_shop()
+  expect send(edit state, create("order", `{"product":1,"quantity":2}`)) == "saved"
+  expect stored(state, "product") == `1 {"name":"tea","stock":3}`
+  expect stored(state, "audit") == `1 {"note":"order"}; 2 {"note":"3"}`
+}
+
+test "if any script fails, no record changes and no id is used" {
+  var state = trading_shop()
+  (source, reason) = each(
+    (`refuse "no"`, "refused"),
+    ("log 1 / 0", "script_failed"),
+    ("create(product)", "script_failed"),
+    ("delete(product, 9)", "script_failed"),
+    (`while true { create(product, name: "x") }`, "out_of_steps"),
+    ("create(audit)", "out_of_steps"),
+  )
+
+  attach(edit state, "bad", "after create audit write:product write:audit", source)
+  expect send(edit state, create("order", `{"product":1,"quantity":2}`)).starts_with(reason)
+  expect state.records.size() == 1 and stored(state, "product") == `1 {"name":"tea","stock":5}`
+  expect state.last_ids.all().to_list() == [("product", 1)]
+}
+
+test "a problem is laid at the script and line that caused it" {
+  var state = trading_shop()
+  expect plan(state, create("order", `{"product":1,"quantity":6}`)).outcome
+    == :stopped(Problem { reason: :refused, message: "sold out", script: "floor", line: 1 })
+
+  // The name is found missing after "blank" has ended, so it's the write in "lower" that fails.
+  attach(edit state, "blank", "before update product", "record.name = null")
+  expect plan(state, create("order", `{"product":1,"quantity":1}`)).outcome == :stopped(Problem {
+    reason: :script_failed,
+    message: "name is required",
+    script: "lower",
+    line: 3,
+  })
+}
+
+test "after scripts wait for the running script, and take the writes in order" {
+  var state = shop()
+  attach(
+    edit state,
+    "a",
+    "after create order write:product write:audit",
+    `
+      create(product, name: "one")
+      create(product, name: "two")
+      create(audit, note: "a")
+      `,
+  )
+  attach(edit state, "b", "after create order write:audit", `create(audit, note: "b")`)
+  attach(edit state, "c", "after create product write:audit", "create(audit, note: record.name)")
+  expect send(edit state, create("order")) == "saved"
+  expect stored(state, "audit")
+    == `1 {"note":"a"}; 2 {"note":"b"}; 3 {"note":"one"}; 4 {"note":"two"}`
+}
+
+test "a script reads the writes that the save has made so far" {
+  var state = trading_shop()
+  attach(
+    edit state,
+    "a",
+    "after create order write:product",
+    `
+      let jam = create(product, name: "jam", stock: 4)
+      let oil = create(product, name: "oil", stock: 4)
+      delete(product, jam.id)
+      let seen = ""
+      for p in find(product, stock: 4) { seen = seen + p.name }
+      refuse seen + text(len(find(product, stock: 5))) + text(get(product, jam.id))
+      `,
+    order: 1,
+  )
+  expect send(edit state, create("order", `{"product":1,"quantity":1}`)) == "refused: teaoil0null"
+}
+
+test "a script that updates its own record stops once nothing changes" {
+  var state = shop()
+  attach(
+    edit state,
+    "s",
+    "after create,update audit write:audit",
+    `update(audit, record.id, note: "seen")`,
+  )
+  :saved(saved) = save(edit state, create("audit")).outcome else panic("it's saved")
+  expect json.encode(saved.row) == `{"note":"seen"}`
+  expect json.encode(saved.commit.changes)
+    == `[{"type":"audit","id":1,"before":null,"after":{"note":"seen"}}]`
+}
+
+test "a record that's created and deleted in one save is no change, but uses its id" {
+  var state = shop()
+  attach(edit state, "s", "after create order write:audit", "delete(audit, create(audit).id)")
+  :saved(saved) = save(edit state, create("order")).outcome else panic("it's saved")
+  expect saved.commit.changes.map(change => change.type_name) == ["order"]
+  expect send(edit state, create("audit")) == "saved" and stored(state, "audit") == `2 {}`
+}
+
+test "scripts that each fit the budget can't together go over it" {
+  var state = shop()
+  for name in ["a", "b"] {
+    expect send(edit state, create("audit")) == "saved"
+    attach(edit state, name, "after create audit", "let i = 0 while i < 8000 \{ i = i + 1 }")
+  }
+
+  expect send(edit state, create("audit")).starts_with("out_of_steps")
 }

@@ -3,6 +3,7 @@ import scan
 import /src/problem
 import /src/record { ShortText }
 import /src/schema { Name, name_characters }
+import /src/script { Access }
 import ./syntax {
   Branch, Command, Expression, Link, Need, NeedAt, Operator, Program, Setting, Slot, Statement,
   Unary,
@@ -14,8 +15,9 @@ const max_nesting = 32
 const text_stops = ascii_set("\"\\\n")
 
 const reserved_words: List<Text> = [
-  "action", "all", "and", "break", "else", "false", "find", "for", "get", "if", "in", "len", "let",
-  "log", "not", "null", "old", "or", "record", "refuse", "return", "text", "true", "while",
+  "action", "all", "and", "break", "create", "delete", "else", "false", "find", "for", "get", "if",
+  "in", "len", "let", "log", "not", "null", "old", "or", "record", "refuse", "return", "text",
+  "true", "update", "while",
 ]
 
 type Parser {
@@ -87,6 +89,7 @@ fn Parser.statement(edit self) -> Statement {
     "if" => @choice()
     "while" => :repeat(Branch { line, condition: @expression(), body: @loop_body() })
     "for" => @for_each()
+    "create" | "update" | "delete" => :write(@record_call(word, :write))
     "refuse" => :refuse(@expression())
     "log" => :log(@expression())
     "break" if @is_in_loop => :leave_loop
@@ -251,7 +254,8 @@ fn Parser.primary(edit self) -> Expression {
     "action" => :action
     "len" => :unary(:length, @in_parentheses())
     "text" => :unary(:to_text, @in_parentheses())
-    "get" | "all" | "find" => @record_call(word)
+    "get" | "all" | "find" => @record_call(word, :read)
+    "create" | "update" | "delete" => @record_call(word, :write)
     _ if reserved_words.has(word) => fail @error_at_word(word, "expected a value")
     else => :variable(@slot_of(word))
   }
@@ -295,10 +299,10 @@ fn Parser.quoted_text(edit self) -> Expression {
 // Record access
 
 // The type is always a word in the source, so a script's needs are known before it runs.
-fn Parser.record_call(edit self, function: Str) -> Expression {
+fn Parser.record_call(edit self, function: Str, access: Access) -> Expression {
   @input.expect_token("(")
   type_name = @name("a type")
-  @need(:grant(:read, type_name))
+  @need(:grant(access, type_name))
   call: Expression = match function {
     "get" => :get(type_name, @next_argument())
     "all" => :all(type_name)
@@ -306,6 +310,9 @@ fn Parser.record_call(edit self, function: Str) -> Expression {
       @input.expect_token(",")
       :find(type_name, @setting(type_name))
     }
+    "create" => :create(type_name, @settings(type_name))
+    "update" => :update(type_name, @next_argument(), @settings(type_name))
+    "delete" => :delete(type_name, @next_argument())
     else => panic("the caller matched the function's name")
   }
 
@@ -316,6 +323,20 @@ fn Parser.record_call(edit self, function: Str) -> Expression {
 fn Parser.next_argument(edit self) -> Expression {
   @input.expect_token(",")
   @expression()
+}
+
+fn Parser.settings(edit self, type_name: Str) -> List<Setting> {
+  var settings = List<Setting>()
+  while @input.eat_token(",") {
+    setting = @setting(type_name)
+    if settings.any(earlier => earlier.field == setting.field) {
+      fail @input.error("{setting.field} is set twice")
+    }
+
+    settings.push(setting)
+  }
+
+  settings
 }
 
 fn Parser.setting(edit self, type_name: Str) -> Setting {

@@ -11,6 +11,7 @@ const sample = `
   while total < 9 and not total == 7 { total = total + 1 if false { break } }
   if action == "create" { record.note = text(total) } else if old.note != null { return }
   else { for item in record { log item.id refuse "no" } }
+  for p in find(a, b: len(all(a))) { delete(a, update(a, create(a).id, b: get(a, 1).b).id) }
   `
 
 expect complaint(sample) == "parsed"
@@ -30,6 +31,8 @@ expect complaint("old.a = 1") == "line 1, column 1: expected a statement"
 expect complaint(`while true {} break`) == "line 1, column 15: break is only for a loop"
 expect complaint(`if true { log 1`) == "line 1, column 16: expected }"
 expect complaint("log 1 < 2 < 3") == "line 1, column 11: join two comparisons with and"
+expect complaint("create(a, b: 1, b: 2)").ends_with("b is set twice")
+expect complaint("get(a, 1)") == "line 1, column 1: expected a statement"
 expect complaint("log 1.5") == "line 1, column 7: expected a field"
 expect complaint("log 9223372036854775808").ends_with("expected a whole number of up to 64 bits")
 expect complaint("log \"a\nb\"").starts_with("line 1, column 7: expected a closing quote")
@@ -50,7 +53,7 @@ test "a program lists what it needs of its record" {
   ]
 }
 
-test "damaged source never panics" (cut_at: u8, cut_size: u8, inserted: Text) {
-  before = sample.first_bytes(cut_at)
+test "damaged source never panics" (cut_at: u16, cut_size: u8, inserted: Text) {
+  before = sample.first_bytes(Int(cut_at) % sample.size)
   _ = complaint(before + inserted + sample[min(before.size + cut_size % 8, sample.size)..])
 }

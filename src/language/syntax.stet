@@ -35,6 +35,9 @@ pub type Expression =
   | get(Text, Expression)
   | all(Text)
   | find(Text, Setting)
+  | create(Text, List<Setting>)
+  | update(Text, Expression, List<Setting>)
+  | delete(Text, Expression)
   // Operators of one precedence, applied from the left. As a list, a long sum isn't a deep tree.
   | chain(Expression, List<Link>)
 
@@ -52,6 +55,7 @@ pub type Command =
   | choose(List<Branch>, List<Statement>)
   | repeat(Branch)
   | for_each(Text, Expression, List<Statement>)
+  | write(Expression)  // A create, update or delete whose result isn't used.
   | refuse(Expression)
   | log(Expression)
   | leave_loop
