@@ -13,6 +13,7 @@ import ./accounts { Role }
 import ./record_routes
 import ./script_routes
 import ./state { database }
+import ./trial_routes
 import ./type_routes
 
 fn add_routes(edit router: http.Router<Text>) {
@@ -20,6 +21,7 @@ fn add_routes(edit router: http.Router<Text>) {
   type_routes.add_routes(edit router)
   script_routes.add_routes(edit router)
   record_routes.add_routes(edit router)
+  trial_routes.add_routes(edit router)
   router.health("/healthz", () => true)
 }
 

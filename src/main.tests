@@ -235,3 +235,99 @@ test "a refusal names its script and line, and saves nothing" with scenarios {
     expect ed.get("/records/product/1").int_at("fields.stock") == 1
   })
 }
+
+const order_type = `{"fields":{"product":{"kind":"number"},"quantity":{"kind":"number"}}}`
+
+const lower_stock = `
+  let item = get(product, record.product)
+  if item.stock < record.quantity { refuse "only " + text(item.stock) + " left" }
+  update(product, item.id, stock: item.stock - record.quantity)
+  log "sold"
+  `
+
+// Opens a shop that has 3 of its one product, and whose orders lower the stock. Returns an editor.
+fn open_for_orders() -> TestClient {
+  (ed, olga) = (open_shop(), log_in("olga"))
+  script = json.object()
+    .put("type", "order")
+    .put("when", "after")
+    .put("on", ["create"])
+    .object("grants", json.object().put("product", "write"))
+    .put("source", lower_stock)
+  expect olga.put("/types/order", order_type).status() == 201
+  expect olga.put("/scripts/lower", script.finish()).status() == 201
+  expect ed.post("/records/product", `{"fields":{"name":"tea","stock":3}}`).status() == 201
+  ed
+}
+
+test "a trial keeps nothing, and shows just what the save then does" with scenarios {
+  with_server(() => {
+    ed = open_for_orders()
+    for (trial, method, path, body) in [
+      (
+        `{"action":"create","type":"order","fields":{"product":1,"quantity":2}}`,
+        "POST",
+        "/records/order",
+        `{"fields":{"product":1,"quantity":2}}`,
+      ),
+      (
+        `{"action":"update","type":"order","id":1,"fields":{"quantity":null}}`,
+        "PATCH",
+        "/records/order/1",
+        `{"fields":{"quantity":null}}`,
+      ),
+      (`{"action":"delete","type":"order","id":1}`, "DELETE", "/records/order/1", ""),
+    ] {
+      before = (ed.get("/records/order").body, ed.get("/records/product").body)
+      tried = ed.post("/trial", trial)
+      expect tried.status() == 200 and tried.json_at("problem") == "null"
+      expect ed.post("/trial", trial).body == tried.body
+      expect (ed.get("/records/order").body, ed.get("/records/product").body) == before
+
+      saved = ed.call(method, path, body)
+      expect saved.json_at("changes") == tried.json_at("changes")
+      expect saved.int_at("steps") == tried.int_at("steps")
+    }
+
+    expect ed.get("/records/product/1").int_at("fields.stock") == 1
+  })
+}
+
+test "a trial traces each thing that happens" with scenarios {
+  with_server(() => {
+    ed = open_for_orders()
+    expect log_in("olga")
+        .put("/scripts/tag", product_script("before", `record.name = "Tea"`))
+        .status()
+      == 201
+    tried =
+      ed.post("/trial", `{"action":"create","type":"order","fields":{"product":1,"quantity":2}}`)
+    expected = `
+      {"event":"write","step":12,"type":"order","id":1,"before":null,"after":{"product":1,"quantity":2}}
+      {"event":"start","step":13,"script":"lower","line":1,"when":"after","action":"create","type":"order","id":1}
+      {"event":"read","step":22,"script":"lower","line":1,"type":"product","ids":[1]}
+      {"event":"set","step":22,"script":"lower","line":1,"variable":"item","value":"product 1"}
+      {"event":"test","step":28,"script":"lower","line":2,"holds":false}
+      {"event":"start","step":38,"script":"tag","line":1,"when":"before","action":"update","type":"product","id":1}
+      {"event":"adjust","step":42,"script":"tag","line":1,"field":"name","value":"Tea"}
+      {"event":"end","step":42,"script":"tag","line":1}
+      {"event":"write","step":56,"script":"lower","line":3,"type":"product","id":1,"before":{"name":"tea","stock":3},"after":{"name":"Tea","stock":1}}
+      {"event":"log","step":58,"script":"lower","line":4,"message":"sold"}
+      {"event":"end","step":58,"script":"lower","line":4}
+      `
+    expect tried.json_at("trace") == "[{expected.lines().join(",")}]"
+  })
+}
+
+test "a trial that fails has no changes, and shows how far it got" with scenarios {
+  with_server(() => {
+    ed = open_for_orders()
+    trial = `{"action":"create","type":"order","fields":{"product":1,"quantity":4}}`
+    tried = ed.post("/trial", trial)
+    expect tried.status() == 200 and tried.json_at("changes") == "[]"
+    expect tried.json_at("problem")
+      == ed.post("/records/order", `{"fields":{"product":1,"quantity":4}}`).body
+    expect tried.text_at("problem.message") == "only 3 left" and tried.int_at("trace.size") == 5
+    expect anonymous().post("/trial", trial).status() == 401
+  })
+}

@@ -9,12 +9,14 @@ import ./record { Change, Edits, Row }
 import ./schema { Name }
 import ./state { database }
 
+// The largest record takes 1.2 MB of JSON, if every byte of it is escaped.
+pub const save_limits = http.Options { max_body: 2_000_000 }
+
 pub fn add_routes(edit router: http.Router<Text>) {
   router.read("GET /records/:type_name", list)
   router.read("GET /records/:type_name/:id", show)
 
-  // The largest record takes 1.2 MB of JSON, if every byte of it is escaped.
-  router.with(http.Options { max_body: 2_000_000 }, group => {
+  router.with(save_limits, group => {
     group.write("POST /records/:type_name", create)
     group.write("PATCH /records/:type_name/:id", update)
     group.write("DELETE /records/:type_name/:id", delete)

@@ -8,6 +8,7 @@ import /src/script { Attached, Script }
 import ./budget
 import ./run { Place, Run, Write }
 import ./sandbox
+import ./trace { Adjustment, Assignment, Message, Start, Test }
 
 type Frame { script: Frozen<Script>, change: Change, variables: List<Value> = [] }
 
@@ -18,8 +19,17 @@ type Flow = next | leave_loop | leave_script
 pub fn run_script(edit run: Run, attached: Attached, change: Change) -> Change {
   caller = replace(edit run.place, Place { script: attached.name, line: 1 })
   run.budget.spend(1)
+  when = attached.script.when
+  run.note(:start(Start {
+    when,
+    action: change.action(),
+    type_name: change.type_name,
+    id: change.id,
+  }))
+
   var frame = Frame { script: attached.script, change }
   _ = run_block(edit run, edit frame, attached.script.program.body)
+  run.note(:end)
   run.place = caller
   frame.change
 }
@@ -40,12 +50,14 @@ fn execute(edit run: Run, edit frame: Frame, statement: Statement) -> Flow {
   run.go_to_line(statement.line)
   run.budget.spend(1)
   match statement.command {
-    :declare(_, expression) => {
+    :declare(name, expression) => {
       result = evaluate(edit run, frame, expression)
+      note_variable(edit run, name, result)
       frame.variables.push(result)
     }
-    :assign(_, slot, expression) => {
+    :assign(name, slot, expression) => {
       result = evaluate(edit run, frame, expression)
+      note_variable(edit run, name, result)
       frame.variables[slot] = result
     }
     :adjust(field, expression) => {
@@ -66,12 +78,13 @@ fn execute(edit run: Run, edit frame: Frame, statement: Statement) -> Flow {
         :leave_script => return :leave_script
       }
     }
-    :for_each(_, expression, body) => {
+    :for_each(name, expression, body) => {
       list = evaluate(edit run, frame, expression)
       :list(records) = list else fail list.is_not("a list")
       for each in records.value {
         run.go_to_line(statement.line)
         run.budget.spend(1)
+        note_variable(edit run, name, :record(each))
         frame.variables.push(:record(each))
         flow = run_block(edit run, edit frame, body)
         _ = frame.variables.pop()
@@ -86,7 +99,10 @@ fn execute(edit run: Run, edit frame: Frame, statement: Statement) -> Flow {
     :refuse(expression) => {
       fail Problem { reason: :refused, message: evaluate(edit run, frame, expression).as_words() }
     }
-    :log(expression) => _ = evaluate(edit run, frame, expression)
+    :log(expression) => {
+      message = evaluate(edit run, frame, expression).as_words()
+      run.note(:log(Message { message }))
+    }
     :leave_loop => return :leave_loop
     :leave_script => return :leave_script
   }
@@ -96,7 +112,13 @@ fn execute(edit run: Run, edit frame: Frame, statement: Statement) -> Flow {
 
 fn holds(edit run: Run, frame: Frame, branch: Branch) -> Bool {
   run.go_to_line(branch.line)
-  evaluate(edit run, frame, branch.condition).as_bool()
+  is_true = evaluate(edit run, frame, branch.condition).as_bool()
+  run.note(:test(Test { holds: is_true }))
+  is_true
+}
+
+fn note_variable(edit run: Run, variable: Str, new_value: Value) {
+  run.note(:set(Assignment { variable, value: new_value.as_words() }))
 }
 
 fn adjust(edit run: Run, edit change: Change, field: Str, new_value: Value) {
@@ -108,6 +130,7 @@ fn adjust(edit run: Run, edit change: Change, field: Str, new_value: Value) {
   var fields = copy row.value
   record.set_field(edit fields, field, scalar)
   change.after = Frozen.of(fields)
+  run.note(:adjust(Adjustment { field, value: scalar }))
 }
 
 fn evaluate(edit run: Run, frame: Frame, expression: Expression) -> Value {

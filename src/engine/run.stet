@@ -1,10 +1,12 @@
 // A save that's under way.
+import format
 import /src/problem { Problem }
 import /src/record { Change, Edits, Row }
 import /src/schema { RecordType }
 import ./budget { Budget }
 import ./draft { Draft }
 import ./interpreter
+import ./trace { Entry, Event }
 
 pub type Operation = create(Edits) | update(Int, Edits) | delete(Int)
 
@@ -15,12 +17,18 @@ pub data Place { script: Text, line: Int }
 pub data Run {
   draft: Draft,
   budget: Budget,
+  trace: List<Entry> = [],
   waiting: Deque<Change> = Deque(),  // Writes whose after scripts haven't run yet, oldest first.
   place: Place? = none,              // The statement that's running. A failure leaves it as it was.
 }
 
 pub fn Run.go_to_line(edit self, line: Int) {
   if edit @place is some(place) { place.line = line }
+}
+
+pub fn Run.note(edit self, take event: Event) {
+  (script, line) = (@place?.script, @place?.line)
+  @trace.push(Entry { step: @budget.spent, script, line, event: format.Flat(event) })
 }
 
 // Makes a person's write and all that it sets off, and returns its record's id.
@@ -54,6 +62,7 @@ pub fn Run.perform(edit self, write: Write) -> Change {
     budget.steps_per_write + budget.row_cost(change.before) + budget.row_cost(change.after)
   )
   if change.after is some(row) { record_type.value.check_record(row.value) }
+  @note(:write(change))
 
   // A write that changes nothing sets off nothing, so a script may keep its own record up to date.
   if change.after != change.before {

@@ -7,6 +7,7 @@ import /src/record { Scalar }
 import /src/script { Access, Script }
 import ./budget
 import ./run { Run, Write }
+import ./trace { Reading }
 
 fn check_grant(script: Script, access: Access, type_name: Str) {
   if not script.may(access, type_name) {
@@ -17,13 +18,15 @@ fn check_grant(script: Script, access: Access, type_name: Str) {
 pub fn get(edit run: Run, script: Script, type_name: Str, id: Int) -> Value {
   check_grant(script, :read, type_name)
   run.budget.spend(budget.steps_per_read)
-  Value.of_record(type_name, id, run.draft.get(type_name, id))
+  row = run.draft.get(type_name, id)
+  run.note(:read(Reading { type_name, ids: if row is none { [] } else { [id] } }))
+  Value.of_record(type_name, id, row)
 }
 
 pub fn all(edit run: Run, script: Script, type_name: Str) -> Value {
   check_grant(script, :read, type_name)
   records = run.draft.all(type_name, limit: run.budget.left())
-  pay_for_list(edit run, records)
+  pay_for_list(edit run, type_name, records)
 }
 
 pub fn find(edit run: Run, script: Script, type_name: Str, field: Str, wanted: Scalar?) -> Value {
@@ -31,12 +34,13 @@ pub fn find(edit run: Run, script: Script, type_name: Str, field: Str, wanted: S
   run.draft.record_type(type_name).value.check_value(field, wanted)
   scalar = wanted else fail problem.script_failed("find can't look for null")
   records = run.draft.find(type_name, field, scalar, limit: run.budget.left())
-  pay_for_list(edit run, records)
+  pay_for_list(edit run, type_name, records)
 }
 
 // A list that was cut off at the steps that are left can't be paid for, so no script ever sees one.
-fn pay_for_list(edit run: Run, take records: List<Record>) -> Value {
+fn pay_for_list(edit run: Run, type_name: Str, take records: List<Record>) -> Value {
   run.budget.spend(budget.steps_per_read + records.size)
+  run.note(:read(Reading { type_name, ids: records.map(each => each.id) }))
   :list(Frozen.of(records))
 }
 

@@ -5,12 +5,13 @@ import /src/state { State }
 import ./budget { Budget, steps_per_save }
 import ./draft { Commit, Draft }
 import ./run { Run, Write }
+import ./trace { Entry }
 
 pub data Saved { id: Int, row: Row?, commit: Commit }
 
 pub type Outcome = saved(Saved) | stopped(Problem)
 
-pub data Report { outcome: Outcome, steps: Int }
+pub data Report { outcome: Outcome, steps: Int, trace: List<Entry> }
 
 // Works out what a save would do. It can use no port, so not the time or a random number.
 pub fn plan(state: State, write: Write, max_steps: Size = steps_per_save) -> Report uses nothing {
@@ -18,7 +19,7 @@ pub fn plan(state: State, write: Write, max_steps: Size = steps_per_save) -> Rep
 
   // allow(lost-edit): only the Commit leaves here, and `save` stores that.
   outcome = finish(edit run, write) catch Problem(found) { Outcome.stopped(run.locate(found)) }
-  Report { outcome, steps: run.budget.spent }
+  Report { outcome, steps: run.budget.spent, trace: run.trace }
 }
 
 fn finish(edit run: Run, write: Write) -> Outcome {

@@ -90,7 +90,7 @@ test "steps are counted as README.md says, and the last one may be spent" {
   )
 
   // The script is 1, its lines are 1 + 3 and 1 + 3, and the write is 10 + 3.
-  expect plan(state, create("audit"), 22) is Report { outcome: :saved(_), steps: 22 }
+  expect plan(state, create("audit"), 22) is Report { outcome: :saved(_), steps: 22, .. }
   expect plan(state, create("audit"), 21).outcome is :stopped(Problem { reason: :out_of_steps, .. })
 }
 
