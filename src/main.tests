@@ -303,17 +303,17 @@ test "a trial traces each thing that happens" with scenarios {
     tried =
       ed.post("/trial", `{"action":"create","type":"order","fields":{"product":1,"quantity":2}}`)
     expected = `
-      {"event":"write","step":12,"type":"order","id":1,"before":null,"after":{"product":1,"quantity":2}}
-      {"event":"start","step":13,"script":"lower","line":1,"when":"after","action":"create","type":"order","id":1}
-      {"event":"read","step":22,"script":"lower","line":1,"type":"product","ids":[1]}
-      {"event":"set","step":22,"script":"lower","line":1,"variable":"item","value":"product 1"}
-      {"event":"test","step":28,"script":"lower","line":2,"holds":false}
-      {"event":"start","step":38,"script":"tag","line":1,"when":"before","action":"update","type":"product","id":1}
-      {"event":"adjust","step":42,"script":"tag","line":1,"field":"name","value":"Tea"}
-      {"event":"end","step":42,"script":"tag","line":1}
-      {"event":"write","step":56,"script":"lower","line":3,"type":"product","id":1,"before":{"name":"tea","stock":3},"after":{"name":"Tea","stock":1}}
-      {"event":"log","step":58,"script":"lower","line":4,"message":"sold"}
-      {"event":"end","step":58,"script":"lower","line":4}
+      {"event":"write","step":18,"type":"order","id":1,"before":null,"after":{"product":1,"quantity":2}}
+      {"event":"start","step":19,"script":"lower","line":1,"when":"after","action":"create","type":"order","id":1}
+      {"event":"read","step":28,"script":"lower","line":1,"type":"product","ids":[1]}
+      {"event":"set","step":28,"script":"lower","line":1,"variable":"item","value":"product 1"}
+      {"event":"test","step":34,"script":"lower","line":2,"holds":false}
+      {"event":"start","step":44,"script":"tag","line":1,"when":"before","action":"update","type":"product","id":1}
+      {"event":"adjust","step":54,"script":"tag","line":1,"field":"name","value":"Tea"}
+      {"event":"end","step":54,"script":"tag","line":1}
+      {"event":"write","step":80,"script":"lower","line":3,"type":"product","id":1,"before":{"name":"tea","stock":3},"after":{"name":"Tea","stock":1}}
+      {"event":"log","step":82,"script":"lower","line":4,"message":"sold"}
+      {"event":"end","step":82,"script":"lower","line":4}
       `
     expect tried.json_at("trace") == "[{expected.lines().join(",")}]"
   })

@@ -9,8 +9,10 @@ import ./record { Change, Edits, Row }
 import ./schema { Name }
 import ./state { database }
 
-// The largest record takes 1.2 MB of JSON, if every byte of it is escaped.
-pub const save_limits = http.Options { max_body: 2_000_000 }
+// The largest record takes 1.2 MB of JSON, if every byte of it is escaped. The CPU limit is far
+// above what a whole budget takes, so that it's the steps that stop a save, and not the machine's
+// speed.
+pub const save_limits = http.Options { max_body: 2_000_000, cpu: 5s }
 
 pub fn add_routes(edit router: http.Router<Text>) {
   router.read("GET /records/:type_name", list)

@@ -30,24 +30,134 @@ fn start() -> exec.Child {
   server
 }
 
-// Returns the reply's body, and panics unless it has this status.
+// Returns the reply's body, and panics unless it has this status. Prints how long a slow call took.
 fn call(api: web.Client, method: Str, path: Url, body: Str, status: Int) -> json.Doc {
-  request = web.Request { method, body: :bytes("application/json", body), max_body: 100 << 20 }
+  request = web.Request { method, body: :bytes("application/json", body), max_body: 200 << 20 }
+  began = Clock.monotonic()
   :response(response) = api.send(path, request) else panic("{method} {path} got no reply")
-  if response.status != status { panic("{method} {path} got {response.status}, not {status}") }
+  if response.status != status {
+    panic("{method} {path} got {response.status}: {response.body.first_items(300).utf8_lossy()}")
+  }
+
+  took = Clock.monotonic() - began
+  if took > 50ms {
+    Console.print("  {method} {Str(path)}: {took.ms()} ms, {response.body.size} bytes")
+  }
+
   json.parse(response.body)
 }
+
+fn attach(api: web.Client, name: Str, when: Str, type_name: Str, source: Str) {
+  access = if when == "after" { "write" } else { "read" }
+  script = json.object()
+    .put("type", type_name)
+    .put("when", when)
+    .put("on", ["create"])
+    .object("grants", json.object().put("wide", access).put("tiny", access))
+    .put("source", source)
+  _ = call(api, "PUT", "/scripts/{name}", script.finish(), 201)
+}
+
+fn detach(api: web.Client, name: Str) {
+  _ = api.request("/scripts/{name}", web.Request { method: "DELETE" })
+}
+
+// Tries and then saves a job, whose after script is `source`. The two must take the same steps, and
+// nearly all that there are.
+fn run_job(api: web.Client, title: Str, source: Str, status: Int) {
+  Console.print(title)
+  attach(api, "job", "after", "job", source)
+  tried = call(api, "POST", "/trial", `{"action":"create","type":"job","fields":{}}`, 200)
+  saved = call(api, "POST", "/records/job", `{"fields":{}}`, status)
+  steps = tried.at("steps").int()
+  if steps < 90_000 { panic("it took only {steps} steps") }
+  if status == 201 and saved.at("steps").int() != steps { panic("the trial took other steps") }
+  if status != 201 and saved.at("error").text() != "out_of_steps" { panic("it failed another way") }
+  detach(api, "job")
+}
+
+fn times(count: Int, body: Str) -> Text { "let i = 0 while i < {count} \{ i = i + 1 {body} }" }
+
+// The most fields, with the longest names.
+fn wide_fields() -> List<Text> { List.filled_by(50, i => "f{i.zero_pad(39)}") }
+
+fn wide_object(value: Str) -> Text {
+  members = wide_fields().map(name => "\"{name}\":{value}").join(",")
+  "\{\"fields\":\{{members}}}"
+}
+
+// Each of these characters takes six bytes in JSON.
+fn awkward_text(size: Int) -> Text { "\u{1}".repeat(size) }
+
+fn try_largest_record(api: web.Client) {
+  Console.print("the largest record")
+  body = wide_object(json.quote(awkward_text(4_000)))
+  for _ in 0..20 { _ = call(api, "POST", "/records/wide", body, 201) }
+  _ = call(api, "PATCH", "/records/wide/1", wide_object(json.quote(awkward_text(3_999))), 200)
+  _ = call(api, "GET", "/records/wide?limit=200", "", 200)
+  _ = call(api, "DELETE", "/records/wide/1", "", 200)
+}
+
+fn try_whole_budgets(api: web.Client) {
+  create_wide = "create(wide, {wide_fields().map(name => "{name}: t").join(", ")})"
+  run_job(api, "an endless loop", `while true {}`, 422)
+  run_job(api, "endless writes", `while true { create(tiny) }`, 422)
+  run_job(api, "the most writes", times(5_200, "create(tiny)"), 201)
+  run_job(api, "endless lists", `while true { let list = all(tiny) }`, 422)
+  run_job(api, "the most fields", "let t = \"{awkward_text(63)}\" {times(365, create_wide)}", 201)
+  run_job(api, "the most text", "let t = \"{awkward_text(4_000)}\" {times(15, create_wide)}", 201)
+  run_job(
+    api,
+    "the most deletes",
+    `for each in all(tiny) { delete(tiny, each.id) log each.id }`,
+    201,
+  )
+  _ = call(api, "POST", "/records/tiny", `{"fields":{}}`, 201)
+  churn = times(1_500, "delete(tiny, create(tiny).id)")
+  run_job(api, "lists of deleted records", "{churn} while true \{ let list = all(tiny) }", 422)
+}
+
+// The deepest script writes from its deepest point, which runs another that's as deep.
+fn try_deepest_scripts(api: web.Client) {
+  Console.print("the deepest scripts")
+  for (when, type_name, core) in [("after", "job", "create(tiny).id"), ("before", "tiny", "1")] {
+    nested = "false or true and not 0 < 0 + 1 * -len(text(".repeat(15) + core + "))".repeat(15)
+    attach(api, when, when, type_name, `if true {`.repeat(32) + "log {nested}" + "}".repeat(32))
+  }
+
+  _ = call(api, "POST", "/records/job", `{"fields":{}}`, 201)
+  for name in ["before", "after"] { detach(api, name) }
+}
+
+fn try_most_scripts(api: web.Client) {
+  Console.print("the most scripts, each of the largest size")
+  source = `if false {` + "log old.n ".repeat(1_598) + "}"
+  for i in 0..500 { attach(api, "s{i}", "after", "job", source) }
+  _ = call(api, "POST", "/records/job", `{"fields":{}}`, 201)
+  _ = call(api, "GET", "/scripts", "", 200)
+  _ = call(api, "PUT", "/types/job", job_type, 200)
+}
+
+const job_type = `{"fields":{"n":{"kind":"number"}}}`
 
 fn main() {
   url = settings.url("URL") else panic("URL isn't set")
   var api = web.Client { site: web.site(url) }, server = start()
   api.auth = web.bearer_from_secret(api.post_json<Session>("/login", json.encode(owner)).token, url)
-  _ = call(api, "PUT", "/types/note", `{"fields":{}}`, 201)
+  _ = call(api, "PUT", "/types/job", job_type, 201)
+  _ = call(api, "PUT", "/types/tiny", `{"fields":{}}`, 201)
+  _ = call(api, "PUT", "/types/wide", wide_object(`{"kind":"text"}`), 201)
 
-  // The type is really on the disk.
+  try_largest_record(api)
+  try_whole_budgets(api)
+  try_deepest_scripts(api)
+  try_most_scripts(api)
+
+  // It's all really on the disk.
   _ = exec.stop(server, :kill, 0s)
   server = start()
-  _ = call(api, "PUT", "/types/note", `{"fields":{}}`, 200)
+  _ = call(api, "GET", "/records/wide/{20 + 365 + 15}", "", 200)
+  _ = call(api, "GET", "/scripts/s499", "", 200)
 
   if exec.stop(server, :term, 10s) is not :exited(0) { panic("the server didn't stop cleanly") }
 }

@@ -9,6 +9,8 @@ pub const steps_per_save = 100_000
 pub const steps_per_read = 5
 pub const steps_per_write = 10
 
+// Each is an entry in the index, which is most of the time that a write takes.
+const steps_per_field = 4
 const text_bytes_per_step = 64
 
 pub type Budget { pub readonly limit: Size, pub readonly spent: Size = 0 }
@@ -33,7 +35,7 @@ pub fn value_cost(value: Value) -> Size {
 // What it costs to copy, index or store a record.
 pub fn row_cost(row: Row?) -> Size {
   fields = row else return 0
-  var steps: Size = fields.value.size
+  var steps: Size = fields.value.size * steps_per_field
   for _, field in fields.value {
     if field is :text(text) { steps += text.size / text_bytes_per_step }
   }

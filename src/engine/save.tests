@@ -89,9 +89,9 @@ test "steps are counted as README.md says, and the last one may be spent" {
     "let n = 1 + 2\nrecord.note = \"{"a".repeat(130)}\"",
   )
 
-  // The script is 1, its lines are 1 + 3 and 1 + 3, and the write is 10 + 3.
-  expect plan(state, create("audit"), 22) is Report { outcome: :saved(_), steps: 22, .. }
-  expect plan(state, create("audit"), 21).outcome is :stopped(Problem { reason: :out_of_steps, .. })
+  // The script is 1, its lines are 1 + 3 and 1 + 3, and the write is 10 + 4 + 2.
+  expect plan(state, create("audit"), 25) is Report { outcome: :saved(_), steps: 25, .. }
+  expect plan(state, create("audit"), 24).outcome is :stopped(Problem { reason: :out_of_steps, .. })
 }
 
 // Orders lower the stock, which can't go below zero, and each change to it is audited.

@@ -184,6 +184,7 @@ fn Parser.expression(edit self) -> Expression {
   @chain(:either)
 }
 
+// allow(may-not-terminate): it and `operand` go down a level each time, until `expression` is called.
 fn Parser.chain(edit self, level: Level) -> Expression {
   first = @operand(level)
   var links = List<Link>()
