@@ -1,0 +1,220 @@
+// Whole saves, against a plain model and with generated scripts.
+import /src/record { Action }
+import /src/script { Access, Phase }
+import /src/state { State }
+import ./fixtures { attach, compile, create, delete, send, shop, stored, update }
+import ./save
+
+// A shop whose scripts keep the stock in step with the orders
+
+type Small = Int where 1 <= it <= 4
+type ShopStep = place(Small, Small) | change(Small, Small) | cancel(Small) | restock(Small, Small)
+
+// What the operations team asked for, written without scripts.
+data Model { stock: List<Int> = [5, 0, 2], orders: List<(Int, Int)?> = [], alerts: Int = 0 }
+
+fn Model.set_stock(edit self, product: Int, stock: Int) -> Bool {
+  if stock < 0 { return false }
+  if stock == 0 and @stock[product - 1] != 0 { @alerts += 1 }
+  @stock[product - 1] = stock
+  true
+}
+
+fn Model.set_quantity(edit self, order: Int, quantity: Int?) -> Bool {
+  some(some((product, had))) = @orders.get(order - 1) else return false
+  if not @set_stock(product, @stock[product - 1] + had - (quantity else 0)) { return false }
+  @orders[order - 1] = quantity.map(n => (product, n))
+  true
+}
+
+fn Model.apply(edit self, step: ShopStep) -> Bool {
+  match step {
+    :place(product, quantity) => {
+      if product > 3 or not @set_stock(product, @stock[product - 1] - quantity) { return false }
+      @orders.push((product, quantity))
+      true
+    }
+    :change(order, quantity) => @set_quantity(order, quantity)
+    :cancel(order) => @set_quantity(order, none)
+    :restock(product, stock) => product <= 3 and @set_stock(product, stock - 2)
+  }
+}
+
+fn scripted_shop() -> State {
+  var state = shop()
+  for stock in [5, 0, 2] {
+    _ = send(edit state, create("product", "\{\"name\":\"a\",\"stock\":{stock}}"))
+  }
+
+  attach(
+    edit state,
+    "stock",
+    "after create,update,delete order write:product",
+    `
+      let order = old
+      let taken = 0
+      if old != null { taken = -old.quantity }
+      if record != null { order = record  taken = taken + record.quantity }
+      update(product, order.product, stock: get(product, order.product).stock - taken)
+      `,
+  )
+  attach(
+    edit state,
+    "alert",
+    "after update product write:audit",
+    `if record.stock == 0 { create(audit) }`,
+  )
+  attach(edit state, "floor", "after update product", `if record.stock < 0 { refuse "sold out" }`)
+  state
+}
+
+test "a scripted shop agrees with a plain model" (steps: List<ShopStep>) {
+  var state = scripted_shop(), model = Model {}
+  for step in steps {
+    write = match step {
+      :place(product, n) => create("order", "\{\"product\":{product},\"quantity\":{n}}")
+      :change(order, n) => update("order", order, "\{\"quantity\":{n}}")
+      :cancel(order) => delete("order", order)
+      :restock(product, n) => update("product", product, "\{\"stock\":{n - 2}}")
+    }
+
+    expect (send(edit state, write) == "saved") == model.apply(step)
+
+    var products = List<Text>(), orders = List<Text>()
+    for i, stock in model.stock { products.push("{i + 1} \{\"name\":\"a\",\"stock\":{stock}}") }
+    for i, order in model.orders {
+      if order is some((product, n)) {
+        orders.push("{i + 1} \{\"product\":{product},\"quantity\":{n}}")
+      }
+    }
+
+    expect stored(state, "product") == products.join("; ")
+    expect stored(state, "order") == orders.join("; ")
+    expect state.records.count_under("audit") == model.alerts
+  }
+}
+
+// Any scripts at all
+
+type Shelf = order | audit
+
+type Deed =
+  | add(Shelf)
+  | rename(Shelf, Small)
+  | rename_all(Shelf)
+  | remove_found(Shelf)
+  | adjust
+  | refuse_at(Small)
+  | spin_at(Small)
+
+fn Deed.source(self) -> Text {
+  match self {
+    :add(shelf) => "if len(all({shelf.name})) < 6 \{ create({shelf.name}, note: action) }"
+    :rename(shelf, id) => "update({shelf.name}, {id}, note: \"{id}\")"
+    :rename_all(shelf) => "for r in all({shelf.name}) \{ update({shelf.name}, r.id, note: null) }"
+    :remove_found(shelf) =>
+      "for r in find({shelf.name}, note: \"create\") \{ delete({shelf.name}, r.id) }"
+    :adjust => `if record != null { record.note = text(old) }`
+    :refuse_at(id) => "if record != null and record.id == {id} \{ refuse 1 }"
+    :spin_at(id) => "while old != null and old.id == {id} \{}"
+  }
+}
+
+data Sketch {
+  shelf: Shelf,
+  when: Phase,
+  on: Action,
+  order: Bool,
+  grants: [Access?; 2],
+  deeds: [Deed?; 2],
+}
+
+// The scripts are stored unchecked, so that it's the run that has to refuse them.
+fn shop_with(sketches: [Sketch], is_reversed: Bool = false) -> State {
+  var state = shop()
+  for shelf in Shelf.all {
+    for _ in 0..3 {
+      _ = send(edit state, create(shelf.name, `{"note":"create"}`))
+    }
+  }
+
+  for n in 0..sketches.size {
+    i = if is_reversed { sketches.size - 1 - n } else { n }
+    sketch = sketches[i]
+    var how = "{sketch.when.name} {sketch.on.name} {sketch.shelf.name}"
+    for shelf in Shelf.all {
+      if sketch.grants[Int(shelf)] is some(access) { how.add(" {access.name}:{shelf.name}") }
+    }
+
+    source = sketch.deeds.filter_map(deed => deed?.source()).join("\n")
+    state.scripts.put("{i}", Frozen.of(compile(how, source, Int(sketch.order))))
+  }
+
+  state
+}
+
+fn request(action: Action, shelf: Shelf, id: Small) -> Write {
+  match action {
+    :create => create(shelf.name)
+    :update => update(shelf.name, id, `{"note":"new"}`)
+    :delete => delete(shelf.name, id)
+  }
+}
+
+fn contents(state: State) -> Text {
+  "{stored(state, "order")} | {stored(state, "audit")} | {state.last_ids.all().to_list()}"
+}
+
+const small_budget = 2_000
+
+test "whatever the scripts do, a save keeps the rules" (sketches: List<Sketch>, id: Small) {
+  first = shop_with(sketches)
+  for shelf in Shelf.all {
+    for action in Action.all {
+      write = request(action, shelf, id)
+      var state = copy first
+
+      // allow(lost-edit): each request starts from the same data.
+      report = save.save(edit state, write, small_budget)
+      expect report.steps <= small_budget
+
+      // The same data and request give the same trace and steps, however the scripts were stored.
+      expect save.plan(shop_with(sketches, is_reversed: true), write, small_budget) == report
+
+      // The trace has only what each script was granted, and its writes are all that's stored.
+      var replayed = copy first.records
+      for entry in report.trace {
+        sketch = entry.script.map(name => sketches[name.to_int() else panic("it's a number")])
+        if entry.event.value is :read(reading) {
+          expect grant(sketch, reading.type_name) is not none
+        }
+
+        if entry.event.value is :write(change) {
+          expect sketch is none or grant(sketch, change.type_name) is some(:write)
+          expect replayed.get(change.key()) == change.before
+          if change.after is some(row) {
+            replayed.put(change.key(), row)
+          } else {
+            replayed.remove(change.key())
+          }
+        }
+      }
+
+      if report.outcome is :stopped(_) {
+        expect contents(state) == contents(first)
+        continue
+      }
+
+      expect state.records.all().to_list() == replayed.all().to_list()
+
+      // It needs just the steps that it reports.
+      expect save.plan(first, write, report.steps) == report
+      expect save.plan(first, write, report.steps - 1).outcome
+        is :stopped(Problem { reason: :out_of_steps, .. })
+    }
+  }
+}
+
+fn grant(sketch: Sketch?, type_name: Str) -> Access? {
+  (try sketch).grants[Int(try Shelf.from_name(type_name))]
+}
