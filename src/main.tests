@@ -1,6 +1,9 @@
 // These tests run the real server on a simulated network, disk and clock.
 import json
-import server/scenarios { TestClient, anonymous, as_user, kill, start }
+import tasks
+import server/access_test { Customer }
+import server/request_search
+import server/scenarios { Reply, TestClient, anonymous, as_user, kill, start }
 
 fn with_server(scenario: fn()) {
   scenarios.run(main, settings: ["OWNER_NAME=olga", "OWNER_PASSWORD=olga password"], scenario)
@@ -330,4 +333,78 @@ test "a trial that fails has no changes, and shows how far it got" with scenario
     expect tried.text_at("problem.message") == "only 3 left" and tried.int_at("trace.size") == 5
     expect anonymous().post("/trial", trial).status() == 401
   })
+}
+
+fn order_one(client: TestClient, key: Int) -> Reply {
+  client.with_header("idempotency-key", "key-{key}")
+    .post("/records/order", `{"fields":{"product":1,"quantity":1}}`)
+}
+
+// Returns the stock, and how many orders there are.
+fn stock_and_orders(client: TestClient) -> (Int, Int) {
+  (
+    client.get("/records/product/1").int_at("fields.stock"),
+    client.get("/records/order").int_at("records.size"),
+  )
+}
+
+// With `only: []` there are no faults, and just the order of the server's tasks changes.
+test "five orders at once take the three in stock, and no more" with scenarios {
+  with_server(() => {
+    ed = open_for_orders()
+    statuses = simulate(only: [], () => tasks.map_index(5, i => order_one(ed, i).status()))
+    expect statuses.sorted() == [201, 201, 201, 422, 422]
+    expect stock_and_orders(ed) == (0, 3)
+  })
+}
+
+// This runs many times, each with a different fault inside `simulate`: a crash, a power loss, a
+// full disk or a failed sync, at each write and sync in turn.
+test "whatever fails, an order and its stock are saved together, and once" with scenarios {
+  set_time_limit(120s)
+  with_server(() => {
+    ed = open_for_orders()
+    replies = simulate(() => tasks.map_index(2, i => order_one(ed, i)))
+    (stock, orders) = stock_and_orders(ed)
+    expect stock + orders == 3
+    for reply in replies {
+      if reply.end is :status(201) {
+        expect ed.get("/records/order/{reply.int_at("id")}").status() == 200
+      }
+    }
+
+    // A client that got no reply can't tell if its order was saved, so it tries again.
+    for i in 0..2 { expect order_one(ed, i).status() == 201 }
+    expect stock_and_orders(ed) == (1, 2)
+  })
+}
+
+// Everyone shares the records, so a "customer" is just some people, and what they've saved.
+fn set_up_people(name: Str) -> Customer {
+  (admin, editor) = (join("{name}-admin", :admin), join("{name}-editor", :editor))
+  spare_id = add_person("{name}-spare", :editor)
+  spare = log_in("{name}-spare")
+  _ = admin.put("/types/product", product_type)
+  _ = admin.put("/types/{name}", product_type)
+  _ = admin.put("/scripts/{name}", product_script("before", `if record.stock == 0 { refuse 1 }`))
+  id = editor.post("/records/product", "\{\"fields\":\{\"name\":\"{name}\"}}").int_at("id")
+  _ = editor.patch("/records/product/{id}", `{"fields":{"stock":2}}`)
+  _ = editor.post("/trial", "\{\"action\":\"delete\",\"type\":\"product\",\"id\":{id}}")
+  Customer {
+    people: [admin, editor],
+    refused: [(editor, "PUT DELETE /types/*"), (editor, "/scripts/*"), (editor, "/people/*")],
+    leavers: [(spare, admin.new_request("DELETE", "/people/{spare_id}", ""))],
+  }
+}
+
+// This finds each route by itself, including any that's added later.
+test "each route turns away those who may not use it" with scenarios {
+  set_time_limit(5m)
+  access_test.run(with_server, set_up_people, [:shared("/*")])
+}
+
+// This sends thousands of generated requests, and fails if one breaks a rule in state.stet, causes
+// a panic or gets a 500.
+test "no sequence of requests breaks a rule" (seed: request_search.Seed) with scenarios {
+  request_search.run(with_server, seed, set_up_people)
 }
