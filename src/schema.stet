@@ -51,8 +51,20 @@ pub fn RecordType.edited(self, take fields: Fields, edits: Edits) -> Fields {
   fields
 }
 
+pub spec fn RecordType.is_fit_by(self, fields: Fields) -> Bool {
+  (every name, value in fields {
+    @fields.get(name) is some(field) and is_of_kind(value, field.kind)
+  }) and every name, field in @fields { not field.required or fields.has(name) }
+}
+
+spec fn is_of_kind(value: Scalar, kind: Kind) -> Bool {
+  (value, kind) is (:bool(_), :bool) | (:number(_), :number) | (:text(_), :text)
+}
+
 // Fails unless a record with these fields may be stored.
 pub fn RecordType.check_record(self, fields: Fields) {
+  claim succeeds == @is_fit_by(fields)
+
   for name, value in fields { @check_value(name, value) }
   for name, field in @fields {
     if field.required and not fields.has(name) { fail problem.invalid("{name} is required") }

@@ -14,12 +14,16 @@ const steps_per_field = 4
 const text_bytes_per_step = 64
 
 pub type Budget { pub readonly limit: Size, pub readonly spent: Size = 0 }
+  claim @spent <= @limit
 
 pub fn Budget.new(limit: Size) -> Budget { Budget { limit } }
 
 pub fn Budget.left(self) -> Size { @limit - @spent }
 
 pub fn Budget.spend(edit self, steps: Size) {
+  claim fails == (old @spent + steps > @limit)
+  claim @spent == old @spent + if succeeds { steps } else { 0 }
+
   if steps > @left() {
     fail Problem { reason: :out_of_steps, message: "the save needs more than {@limit} steps" }
   }

@@ -6,7 +6,7 @@ import /src/problem { Problem }
 import /src/record { Change, Edits }
 import /src/script { Attached, Script }
 import ./budget
-import ./run { Place, Run, Write }
+import ./run { Place, Run, Write, nothing_failed }
 import ./sandbox
 import ./trace { Adjustment, Assignment, Message, Start, Test }
 
@@ -17,6 +17,8 @@ type Flow = next | leave_loop | leave_script
 
 // Returns the change, as the script has adjusted it.
 pub fn run_script(edit run: Run, attached: Attached, change: Change) -> Change {
+  claim if succeeds { nothing_failed() }
+
   caller = replace(edit run.place, Place { script: attached.name, line: 1 })
   run.budget.spend(1)
   when = attached.script.when
@@ -35,6 +37,8 @@ pub fn run_script(edit run: Run, attached: Attached, change: Change) -> Change {
 }
 
 fn run_block(edit run: Run, edit frame: Frame, body: [Statement]) -> Flow {
+  claim if succeeds { nothing_failed() }
+
   outer_count = frame.variables.size
   var flow = Flow.next
   for statement in body {
@@ -47,6 +51,8 @@ fn run_block(edit run: Run, edit frame: Frame, body: [Statement]) -> Flow {
 }
 
 fn execute(edit run: Run, edit frame: Frame, statement: Statement) -> Flow {
+  claim if succeeds { nothing_failed() }
+
   run.go_to_line(statement.line)
   run.budget.spend(1)
   match statement.command {
@@ -111,6 +117,8 @@ fn execute(edit run: Run, edit frame: Frame, statement: Statement) -> Flow {
 }
 
 fn holds(edit run: Run, frame: Frame, branch: Branch) -> Bool {
+  claim if succeeds { nothing_failed() }
+
   run.go_to_line(branch.line)
   is_true = evaluate(edit run, frame, branch.condition).as_bool()
   run.note(:test(Test { holds: is_true }))
@@ -134,6 +142,8 @@ fn adjust(edit run: Run, edit change: Change, field: Str, new_value: Value) {
 }
 
 fn evaluate(edit run: Run, frame: Frame, expression: Expression) -> Value {
+  claim if succeeds { nothing_failed() }
+
   run.budget.spend(1)
   result: Value = match expression {
     :constant(scalar) => Value.of_field(scalar)
@@ -179,6 +189,8 @@ fn evaluate(edit run: Run, frame: Frame, expression: Expression) -> Value {
 }
 
 fn evaluate_chain(edit run: Run, frame: Frame, first: Expression, links: [Link]) -> Value {
+  claim if succeeds { nothing_failed() }
+
   var left = evaluate(edit run, frame, first)
   for link in links {
     if value.is_settled(link.operator, left) { break }
@@ -190,6 +202,8 @@ fn evaluate_chain(edit run: Run, frame: Frame, first: Expression, links: [Link])
 }
 
 fn evaluate_settings(edit run: Run, frame: Frame, settings: [Setting]) -> Edits {
+  claim if succeeds { nothing_failed() }
+
   var edits = Edits()
   for setting in settings {
     edits[setting.field] = evaluate(edit run, frame, setting.value).as_field()

@@ -22,6 +22,11 @@ pub data Run {
   place: Place? = none,              // The statement that's running. A failure leaves it as it was.
 }
 
+// No script has failed or refused, no write was turned down, and the steps haven't run out.
+pub spec fn nothing_failed() -> Bool {
+  interpreter.run_script never failed and Run.perform never failed and Budget.spend never failed
+}
+
 pub fn Run.go_to_line(edit self, line: Int) {
   if edit @place is some(place) { place.line = line }
 }
@@ -33,6 +38,8 @@ pub fn Run.note(edit self, take event: Event) {
 
 // Makes a person's write and all that it sets off, and returns its record's id.
 pub fn Run.perform_all(edit self, write: Write) -> Int {
+  claim if succeeds { nothing_failed() }
+
   id = @perform(write).id
   while @waiting.pop_front() is some(change) {
     for script in @draft.scripts_for(change, :after) {
@@ -52,6 +59,8 @@ pub fn Run.locate(self, take found: Problem) -> Problem {
 
 // Runs a write's before scripts and makes it in the draft. Its after scripts wait their turn.
 pub fn Run.perform(edit self, write: Write) -> Change {
+  claim if succeeds { nothing_failed() }
+
   record_type = @draft.record_type(write.type_name)
   var change = @propose(record_type.value, write)
   for script in @draft.scripts_for(change, :before) {

@@ -6,7 +6,7 @@ import /src/problem
 import /src/record { Scalar }
 import /src/script { Access, Script }
 import ./budget
-import ./run { Run, Write }
+import ./run { Run, Write, nothing_failed }
 import ./trace { Reading }
 
 fn check_grant(script: Script, access: Access, type_name: Str) {
@@ -46,6 +46,8 @@ fn pay_for_list(edit run: Run, type_name: Str, take records: List<Record>) -> Va
 
 // Returns the record as it was written, which is null after a delete.
 pub fn write(edit run: Run, script: Script, wanted: Write) -> Value {
+  claim if succeeds { nothing_failed() }
+
   check_grant(script, :write, wanted.type_name)
   change = run.perform(wanted)
   Value.of_record(change.type_name, change.id, change.after)

@@ -4,7 +4,7 @@ import /src/record { Row }
 import /src/state { State }
 import ./budget { Budget, steps_per_save }
 import ./draft { Commit, Draft }
-import ./run { Run, Write }
+import ./run { Run, Write, nothing_failed }
 import ./trace { Entry }
 
 pub data Saved { id: Int, row: Row?, commit: Commit }
@@ -15,6 +15,11 @@ pub data Report { outcome: Outcome, steps: Int, trace: List<Entry> }
 
 // Works out what a save would do. It can use no port, so not the time or a random number.
 pub fn plan(state: State, write: Write, max_steps: Size = steps_per_save) -> Report uses nothing {
+  claim result.steps <= max_steps
+
+  // No failure is lost on the way here, however deep in the scripts it arose.
+  claim if result.outcome is :saved(_) { nothing_failed() }
+
   var run = Run { draft: Draft.new(state), budget: Budget.new(max_steps) }
 
   // allow(lost-edit): only the Commit leaves here, and `save` stores that.
@@ -29,6 +34,9 @@ fn finish(edit run: Run, write: Write) -> Outcome {
 
 pub fn save(edit state: State, write: Write, max_steps: Size = steps_per_save) -> Report
     uses nothing {
+  claim identical(result, plan(old state, write, max_steps))
+  claim if result.outcome is :stopped(_) { identical(state, old state) }
+
   report = plan(state, write, max_steps)
   if report.outcome is :saved(saved) { saved.commit.apply(edit state) }
   report

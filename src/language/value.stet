@@ -148,6 +148,16 @@ fn is_less(left: Value, right: Value) -> Bool {
 type Arithmetic = add | subtract | multiply | divide | remainder
 
 fn calculate(operator: Arithmetic, a: Int, b: Int) -> Int {
+  claim if succeeds {
+    result == match operator {
+      :add => a + b
+      :subtract => a - b
+      :multiply => a * b
+      :divide => a / b
+      :remainder => a % b
+    }
+  }
+
   if b == 0 and operator is :divide | :remainder { fail problem.script_failed("division by zero") }
   exact: i128 = match operator {
     :add => i128(a) + b
