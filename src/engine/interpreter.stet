@@ -18,6 +18,8 @@ type Flow = next | leave_loop | leave_script
 // Returns the change, as the script has adjusted it.
 pub fn run_script(edit run: Run, attached: Attached, change: Change) -> Change {
   claim if succeeds { nothing_failed() }
+  claim if succeeds { run.work_left() < (old run).work_left() }
+  decreases (run.work_left(), 0)
 
   caller = replace(edit run.place, Place { script: attached.name, line: 1 })
   run.budget.spend(1)
@@ -38,6 +40,8 @@ pub fn run_script(edit run: Run, attached: Attached, change: Change) -> Change {
 
 fn run_block(edit run: Run, edit frame: Frame, body: [Statement]) -> Flow {
   claim if succeeds { nothing_failed() }
+  claim if succeeds { run.work_left() <= (old run).work_left() }
+  decreases (run.work_left(), 1)
 
   outer_count = frame.variables.size
   var flow = Flow.next
@@ -52,6 +56,8 @@ fn run_block(edit run: Run, edit frame: Frame, body: [Statement]) -> Flow {
 
 fn execute(edit run: Run, edit frame: Frame, statement: Statement) -> Flow {
   claim if succeeds { nothing_failed() }
+  claim if succeeds { run.work_left() < (old run).work_left() }
+  decreases (run.work_left(), 0)
 
   run.go_to_line(statement.line)
   run.budget.spend(1)
@@ -78,6 +84,8 @@ fn execute(edit run: Run, edit frame: Frame, statement: Statement) -> Flow {
       return run_block(edit run, edit frame, otherwise)
     }
     :repeat(branch) => while holds(edit run, frame, branch) {
+      decreases run.work_left()
+
       match run_block(edit run, edit frame, branch.body) {
         :next => {}
         :leave_loop => break
@@ -118,6 +126,8 @@ fn execute(edit run: Run, edit frame: Frame, statement: Statement) -> Flow {
 
 fn holds(edit run: Run, frame: Frame, branch: Branch) -> Bool {
   claim if succeeds { nothing_failed() }
+  claim if succeeds { run.work_left() < (old run).work_left() }
+  decreases (run.work_left(), 1)
 
   run.go_to_line(branch.line)
   is_true = evaluate(edit run, frame, branch.condition).as_bool()
@@ -143,6 +153,8 @@ fn adjust(edit run: Run, edit change: Change, field: Str, new_value: Value) {
 
 fn evaluate(edit run: Run, frame: Frame, expression: Expression) -> Value {
   claim if succeeds { nothing_failed() }
+  claim if succeeds { run.work_left() < (old run).work_left() }
+  decreases (run.work_left(), 0)
 
   run.budget.spend(1)
   result: Value = match expression {
@@ -190,6 +202,8 @@ fn evaluate(edit run: Run, frame: Frame, expression: Expression) -> Value {
 
 fn evaluate_chain(edit run: Run, frame: Frame, first: Expression, links: [Link]) -> Value {
   claim if succeeds { nothing_failed() }
+  claim if succeeds { run.work_left() <= (old run).work_left() }
+  decreases (run.work_left(), 1)
 
   var left = evaluate(edit run, frame, first)
   for link in links {
@@ -203,6 +217,8 @@ fn evaluate_chain(edit run: Run, frame: Frame, first: Expression, links: [Link])
 
 fn evaluate_settings(edit run: Run, frame: Frame, settings: [Setting]) -> Edits {
   claim if succeeds { nothing_failed() }
+  claim if succeeds { run.work_left() <= (old run).work_left() }
+  decreases (run.work_left(), 1)
 
   var edits = Edits()
   for setting in settings {

@@ -27,6 +27,10 @@ pub spec fn nothing_failed() -> Bool {
   interpreter.run_script never failed and Run.perform never failed and Budget.spend never failed
 }
 
+// This is why every save ends. It never rises, since a write costs more than the one that it adds
+// to the queue, and it falls with each statement, expression and script.
+pub spec fn Run.work_left(self) -> Int { @budget.limit - @budget.spent + @waiting.size }
+
 pub fn Run.go_to_line(edit self, line: Int) {
   if edit @place is some(place) { place.line = line }
 }
@@ -42,6 +46,8 @@ pub fn Run.perform_all(edit self, write: Write) -> Int {
 
   id = @perform(write).id
   while @waiting.pop_front() is some(change) {
+    decreases @work_left()
+
     for script in @draft.scripts_for(change, :after) {
       _ = interpreter.run_script(edit self, script, change)
     }
@@ -60,6 +66,8 @@ pub fn Run.locate(self, take found: Problem) -> Problem {
 // Runs a write's before scripts and makes it in the draft. Its after scripts wait their turn.
 pub fn Run.perform(edit self, write: Write) -> Change {
   claim if succeeds { nothing_failed() }
+  claim if succeeds { @work_left() <= (old self).work_left() }
+  decreases (@work_left(), 1)
 
   record_type = @draft.record_type(write.type_name)
   var change = @propose(record_type.value, write)

@@ -47,6 +47,8 @@ fn pay_for_list(edit run: Run, type_name: Str, take records: List<Record>) -> Va
 // Returns the record as it was written, which is null after a delete.
 pub fn write(edit run: Run, script: Script, wanted: Write) -> Value {
   claim if succeeds { nothing_failed() }
+  claim if succeeds { run.work_left() <= (old run).work_left() }
+  decreases (run.work_left(), 2)
 
   check_grant(script, :write, wanted.type_name)
   change = run.perform(wanted)

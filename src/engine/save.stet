@@ -15,6 +15,7 @@ pub data Report { outcome: Outcome, steps: Int, trace: List<Entry> }
 
 // Works out what a save would do. It can use no port, so not the time or a random number.
 pub fn plan(state: State, write: Write, max_steps: Size = steps_per_save) -> Report uses nothing {
+  claim terminates
   claim result.steps <= max_steps
 
   // No failure is lost on the way here, however deep in the scripts it arose.
