@@ -4,7 +4,7 @@ import /src/language/value { Record }
 import /src/problem
 import /src/record { Change, RecordKey, Row, Scalar }
 import /src/schema { RecordType }
-import /src/script { Attached, Phase }
+import /src/script { Attached, Phase, Script }
 import /src/state { RecordTable, State }
 
 pub type Draft {
@@ -16,15 +16,34 @@ pub type Draft {
 
 pub fn Draft.new(saved: State) -> Draft { Draft { saved: copy saved, records: copy saved.records } }
 
+pub spec fn Draft.row(self, key: RecordKey) -> Row? { @records.row(key) }
+
+// No record has changed since `earlier`, except in the types that the script was granted to write.
+pub spec fn Draft.is_within_grants(self, earlier: Draft, script: Script) -> Bool {
+  every key: RecordKey {
+    identical(@row(key), earlier.row(key))
+      or (script.when is :after and script.grants.get(key.0) is some(:write))
+  }
+}
+
+// No record has changed since `earlier`, except in this type.
+pub spec fn Draft.differs_only_in(self, earlier: Draft, type_name: Str) -> Bool {
+  every key: RecordKey { identical(@row(key), earlier.row(key)) or key.0 == type_name }
+}
+
 pub fn Draft.record_type(self, name: Str) -> Frozen<RecordType> {
   @saved.types.get(name) else fail problem.not_found("there is no type called {name}")
 }
 
 // Returns the scripts that a change sets off, in the order that they run.
 pub fn Draft.scripts_for(self, change: Change, phase: Phase) -> List<Attached> {
+  claim every each in result { each.script.when == phase }
+
   trigger = (change.type_name[..], phase.name, change.action().name)
   rows = @saved.scripts.all_by(it => it.trigger).under(trigger)
-  rows.to_list().map(((name, script)) => Attached { name, script })
+  scripts = rows.to_list().map(((name, script)) => Attached { name, script })
+  if scripts.any(each => each.script.when != phase) { panic("the index has each script's phase") }
+  scripts
 }
 
 pub fn Draft.get(self, type_name: Str, id: Int) -> Row? { @records.get((type_name, id)) }

@@ -19,6 +19,8 @@ type Flow = next | leave_loop | leave_script
 pub fn run_script(edit run: Run, attached: Attached, change: Change) -> Change {
   claim if succeeds { nothing_failed() }
   claim if succeeds { run.work_left() < (old run).work_left() }
+  claim run.draft.is_within_grants(old run.draft, attached.script.value)
+  claim if succeeds { result.key() == change.key() }
   decreases (run.work_left(), 0)
 
   caller = replace(edit run.place, Place { script: attached.name, line: 1 })
@@ -41,6 +43,8 @@ pub fn run_script(edit run: Run, attached: Attached, change: Change) -> Change {
 fn run_block(edit run: Run, edit frame: Frame, body: [Statement]) -> Flow {
   claim if succeeds { nothing_failed() }
   claim if succeeds { run.work_left() <= (old run).work_left() }
+  claim identical(frame.script, old frame.script) and frame.change.key() == (old frame.change).key()
+  claim run.draft.is_within_grants(old run.draft, frame.script.value)
   decreases (run.work_left(), 1)
 
   outer_count = frame.variables.size
@@ -57,6 +61,8 @@ fn run_block(edit run: Run, edit frame: Frame, body: [Statement]) -> Flow {
 fn execute(edit run: Run, edit frame: Frame, statement: Statement) -> Flow {
   claim if succeeds { nothing_failed() }
   claim if succeeds { run.work_left() < (old run).work_left() }
+  claim identical(frame.script, old frame.script) and frame.change.key() == (old frame.change).key()
+  claim run.draft.is_within_grants(old run.draft, frame.script.value)
   decreases (run.work_left(), 0)
 
   run.go_to_line(statement.line)
@@ -127,6 +133,7 @@ fn execute(edit run: Run, edit frame: Frame, statement: Statement) -> Flow {
 fn holds(edit run: Run, frame: Frame, branch: Branch) -> Bool {
   claim if succeeds { nothing_failed() }
   claim if succeeds { run.work_left() < (old run).work_left() }
+  claim run.draft.is_within_grants(old run.draft, frame.script.value)
   decreases (run.work_left(), 1)
 
   run.go_to_line(branch.line)
@@ -154,6 +161,11 @@ fn adjust(edit run: Run, edit change: Change, field: Str, new_value: Value) {
 fn evaluate(edit run: Run, frame: Frame, expression: Expression) -> Value {
   claim if succeeds { nothing_failed() }
   claim if succeeds { run.work_left() < (old run).work_left() }
+  claim run.draft.is_within_grants(old run.draft, frame.script.value)
+  claim if succeeds and expression is :get(type_name, _) | :all(type_name) | :find(type_name, _) {
+    frame.script.grants.has(type_name)
+  }
+
   decreases (run.work_left(), 0)
 
   run.budget.spend(1)
@@ -203,6 +215,7 @@ fn evaluate(edit run: Run, frame: Frame, expression: Expression) -> Value {
 fn evaluate_chain(edit run: Run, frame: Frame, first: Expression, links: [Link]) -> Value {
   claim if succeeds { nothing_failed() }
   claim if succeeds { run.work_left() <= (old run).work_left() }
+  claim run.draft.is_within_grants(old run.draft, frame.script.value)
   decreases (run.work_left(), 1)
 
   var left = evaluate(edit run, frame, first)
@@ -218,6 +231,7 @@ fn evaluate_chain(edit run: Run, frame: Frame, first: Expression, links: [Link])
 fn evaluate_settings(edit run: Run, frame: Frame, settings: [Setting]) -> Edits {
   claim if succeeds { nothing_failed() }
   claim if succeeds { run.work_left() <= (old run).work_left() }
+  claim run.draft.is_within_grants(old run.draft, frame.script.value)
   decreases (run.work_left(), 1)
 
   var edits = Edits()

@@ -1,7 +1,7 @@
 // A save that's under way.
 import format
 import /src/problem { Problem }
-import /src/record { Change, Edits, Row }
+import /src/record { Change, Edits, RecordKey, Row }
 import /src/schema { RecordType }
 import ./budget { Budget }
 import ./draft { Draft }
@@ -67,11 +67,15 @@ pub fn Run.locate(self, take found: Problem) -> Problem {
 pub fn Run.perform(edit self, write: Write) -> Change {
   claim if succeeds { nothing_failed() }
   claim if succeeds { @work_left() <= (old self).work_left() }
+  claim @draft.differs_only_in(old @draft, write.type_name)
   decreases (@work_left(), 1)
 
   record_type = @draft.record_type(write.type_name)
   var change = @propose(record_type.value, write)
   for script in @draft.scripts_for(change, :before) {
+    invariant change.type_name == write.type_name
+    invariant every key: RecordKey { identical(@draft.row(key), (old @draft).row(key)) }
+
     change = interpreter.run_script(edit self, script, change)
   }
 

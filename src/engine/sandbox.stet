@@ -6,6 +6,7 @@ import /src/problem
 import /src/record { Scalar }
 import /src/script { Access, Script }
 import ./budget
+import ./draft { Draft }
 import ./run { Run, Write, nothing_failed }
 import ./trace { Reading }
 
@@ -16,6 +17,8 @@ fn check_grant(script: Script, access: Access, type_name: Str) {
 }
 
 pub fn get(edit run: Run, script: Script, type_name: Str, id: Int) -> Value {
+  claim before Draft.get(_, asked) { script.grants.has(asked) }
+
   check_grant(script, :read, type_name)
   run.budget.spend(budget.steps_per_read)
   row = run.draft.get(type_name, id)
@@ -24,12 +27,16 @@ pub fn get(edit run: Run, script: Script, type_name: Str, id: Int) -> Value {
 }
 
 pub fn all(edit run: Run, script: Script, type_name: Str) -> Value {
+  claim before Draft.all(_, asked) { script.grants.has(asked) }
+
   check_grant(script, :read, type_name)
   records = run.draft.all(type_name, limit: run.budget.left())
   pay_for_list(edit run, type_name, records)
 }
 
 pub fn find(edit run: Run, script: Script, type_name: Str, field: Str, wanted: Scalar?) -> Value {
+  claim before Draft.find(_, asked) { script.grants.has(asked) }
+
   check_grant(script, :read, type_name)
   run.draft.record_type(type_name).value.check_value(field, wanted)
   scalar = wanted else fail problem.script_failed("find can't look for null")
@@ -48,6 +55,7 @@ fn pay_for_list(edit run: Run, type_name: Str, take records: List<Record>) -> Va
 pub fn write(edit run: Run, script: Script, wanted: Write) -> Value {
   claim if succeeds { nothing_failed() }
   claim if succeeds { run.work_left() <= (old run).work_left() }
+  claim run.draft.is_within_grants(old run.draft, script)
   decreases (run.work_left(), 2)
 
   check_grant(script, :write, wanted.type_name)
