@@ -79,7 +79,7 @@ fn respond(caller: SignedIn<Text>, request: Request, write: Write) -> Response {
           id: saved.id,
           fields: saved.row,
           steps: report.steps,
-          changes: saved.commit.changes,
+          changes: saved.commit.changes.values(),
         }
 
         http.json_of(if write.operation is :create(_) { 201 } else { 200 }, reply)

@@ -42,7 +42,12 @@ TrialReply is Json { writes_null = true }
 fn TrialReply.of_report(take report: Report) -> TrialReply {
   Report { outcome, steps, trace } = take report
   match take outcome {
-    :saved(saved) => TrialReply { problem: none, steps, changes: saved.commit.changes, trace }
+    :saved(saved) => TrialReply {
+      problem: none,
+      steps,
+      changes: saved.commit.changes.values(),
+      trace,
+    }
     :stopped(problem) => TrialReply { problem, steps, changes: [], trace }
   }
 }

@@ -13,6 +13,9 @@ pub type Draft {
   written: Set<RecordKey> = Set(),
   last_ids: Map<Text, Int> = Map(),  // Only for the types that the draft has added to.
 }
+  claim every key: RecordKey {
+    @written.has(key) or identical(@records.row(key), @saved.records.row(key))
+  }
 
 pub fn Draft.new(saved: State) -> Draft { Draft { saved: copy saved, records: copy saved.records } }
 
@@ -74,16 +77,37 @@ pub fn Draft.put(edit self, key: RecordKey, row: Row?) {
   @written.add(key)
 }
 
-// All that has to be stored to keep a draft. It has one change for each record that ended up
+// All that has to be stored to keep a draft. It has a change for each record that ended up
 // different, in the order that they were first written.
-pub data Commit { changes: List<Change>, last_ids: Map<Text, Int> }
+pub data Commit { changes: Map<RecordKey, Change>, last_ids: Map<Text, Int> }
+
+// Each change has been made, and no other record has been touched.
+pub spec fn Commit.leads_to(self, before: RecordTable, after: RecordTable) -> Bool {
+  every key: RecordKey {
+    identical(
+      after.row(key),
+      if @changes.get(key) is some(change) { change.after } else { before.row(key) },
+    )
+  }
+}
 
 pub fn Draft.commit(self) -> Commit {
-  var changes = List<Change>()
+  // No write is left out, and none is made up.
+  claim every key: RecordKey {
+    if result.changes.get(key) is some(change) {
+      change.key() == key
+        and identical(change.before, @saved.records.row(key))
+        and identical(change.after, @row(key))
+    } else {
+      @saved.records.row(key) == @row(key)
+    }
+  }
+
+  var changes = Map<RecordKey, Change>()
   for key in @written {
     (before, after) = (@saved.records.get(key), @records.get(key))
     if before != after {
-      changes.push(Change { type_name: key.0, id: key.1, before, after })
+      changes[key] = Change { type_name: key.0, id: key.1, before, after }
     }
   }
 
@@ -91,9 +115,8 @@ pub fn Draft.commit(self) -> Commit {
 }
 
 pub fn Commit.apply(self, edit saved: State) {
-  for change in @changes {
-    state.set_row(edit saved.records, change.key(), change.after)
-  }
+  claim @leads_to(old saved.records, saved.records)
 
+  for key, change in @changes { state.set_row(edit saved.records, key, change.after) }
   for type_name, id in @last_ids { saved.last_ids.put(type_name, id) }
 }

@@ -37,6 +37,9 @@ pub fn save(edit state: State, write: Write, max_steps: Size = steps_per_save) -
     uses nothing {
   claim identical(result, plan(old state, write, max_steps))
   claim if result.outcome is :stopped(_) { identical(state, old state) }
+  claim if result.outcome is :saved(saved) {
+    saved.commit.leads_to(old state.records, state.records)
+  }
 
   report = plan(state, write, max_steps)
   if report.outcome is :saved(saved) { saved.commit.apply(edit state) }

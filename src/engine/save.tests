@@ -205,7 +205,7 @@ test "a script that updates its own record stops once nothing changes" {
   )
   :saved(saved) = save(edit state, create("audit")).outcome else panic("it's saved")
   expect json.encode(saved.row) == `{"note":"seen"}`
-  expect json.encode(saved.commit.changes)
+  expect json.encode(saved.commit.changes.values())
     == `[{"type":"audit","id":1,"before":null,"after":{"note":"seen"}}]`
 }
 
@@ -213,7 +213,7 @@ test "a record that's created and deleted in one save is no change, but uses its
   var state = shop()
   attach(edit state, "s", "after create order write:audit", "delete(audit, create(audit).id)")
   :saved(saved) = save(edit state, create("order")).outcome else panic("it's saved")
-  expect saved.commit.changes.map(change => change.type_name) == ["order"]
+  expect saved.commit.changes.values().map(change => change.type_name) == ["order"]
   expect send(edit state, create("audit")) == "saved" and stored(state, "audit") == `2 {}`
 }
 
