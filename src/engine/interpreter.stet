@@ -17,6 +17,7 @@ type Flow = next | leave_loop | leave_script
 
 // Returns the change, as the script has adjusted it.
 pub fn run_script(edit run: Run, attached: Attached, change: Change) -> Change {
+  claim terminates
   claim if succeeds { nothing_failed() }
   claim if succeeds { run.work_left() < (old run).work_left() }
   claim run.draft.is_within_grants(old run.draft, attached.script.value)
@@ -34,6 +35,9 @@ pub fn run_script(edit run: Run, attached: Attached, change: Change) -> Change {
   }))
 
   var frame = Frame { script: attached.script, change }
+
+  // allow(deep-input): the parser limits a script's nesting, and only two scripts run at a time,
+  // since after scripts wait in a queue and before scripts can't write.
   _ = run_block(edit run, edit frame, attached.script.program.body)
   run.note(:end)
   run.place = caller
