@@ -165,10 +165,10 @@ fn contents(state: State) -> Text {
   "{stored(state, "order")} | {stored(state, "audit")} | {state.last_ids.all().to_list()}"
 }
 
-const small_budget = 2_000
+const small_budget = 1_000
 
-test "whatever the scripts do, a save keeps the rules" (sketches: List<Sketch>, id: Small) {
-  first = shop_with(sketches)
+test "whatever the scripts do, a save keeps the rules" (sketches: [Sketch; 5], id: Small) {
+  (first, reversed) = (shop_with(sketches), shop_with(sketches, is_reversed: true))
   for shelf in Shelf.all {
     for action in Action.all {
       write = request(action, shelf, id)
@@ -179,7 +179,7 @@ test "whatever the scripts do, a save keeps the rules" (sketches: List<Sketch>, 
       expect report.steps <= small_budget
 
       // The same data and request give the same trace and steps, however the scripts were stored.
-      expect save.plan(shop_with(sketches, is_reversed: true), write, small_budget) == report
+      expect save.plan(reversed, write, small_budget) == report
 
       // The trace has only what each script was granted, and its writes are all that's stored.
       var replayed = copy first.records
