@@ -26,3 +26,15 @@ SPEC.md is a short brief, so these were decided here. The owner may want another
 ## Other rules
 - An administrator chooses a new person's first password, and can log in as them until they change it.
 - A type that's removed and defined again goes on from its last id.
+- A record's reply leaves out its null fields.
+- Numbers are whole, so money is kept in cents. One of over 15 digits may be rounded by a JavaScript client.
+- A field that holds another record's id is just a number. Deleting that record doesn't touch it,
+  unless a script does.
+- A script is refused when it's attached if it names a type that it isn't granted, or a field that
+  doesn't exist. A field that it reads through a variable or a call is only checked when it runs.
+- Attaching a script doesn't run it on the records that are already there.
+- A required field is checked after the before scripts, so they can fill it in.
+- Anything can be compared with null by `==` and `!=`. `find` can't look for null.
+- Texts are put in order by their bytes, and `len` counts their code points.
+- A trial's trace shows an editor the values that scripts work with, so keep secrets out of scripts.
+- A trial's ids aren't reserved, so another save may take them first.

@@ -1,3 +1,130 @@
 # Sandboxed record scripts
 
-An HTTP service that runs administrators' small scripts whenever custom records change.
+An HTTP service that runs administrators' small scripts whenever custom records change. A script can
+adjust a record, refuse it, or write others, which sets off more scripts. All of that shares one
+budget of steps, and is saved together or not at all. A trial shows what a save would do.
+
+## Running it
+
+    stet build
+    OWNER_NAME=olga OWNER_PASSWORD='a long password' tmp/main
+
+It listens on `HOST` and `PORT` (127.0.0.1:8080), and keeps its data in the folder `DATA` (data).
+The owner is its first administrator. This has each order lower the stock:
+
+```sh
+TOKEN=$(curl -s 127.0.0.1:8080/login --json '{"name": "olga", "password": "a long password"}' |
+  sed 's/.*"token":"\([^"]*\)".*/\1/')
+api() { curl -s -w '\n' -X "$1" "127.0.0.1:8080$2" -H "Authorization: Bearer $TOKEN" --json "$3"; }
+
+api PUT /types/product '{"fields": {"name": {"kind": "text", "required": true}, "stock": {"kind": "number"}}}'
+api PUT /types/order '{"fields": {"product": {"kind": "number"}, "quantity": {"kind": "number"}}}'
+api PUT /scripts/lower_stock '{
+  "type": "order", "when": "after", "on": ["create"], "grants": {"product": "write"},
+  "source": "let item = get(product, record.product)\nif item.stock < record.quantity { refuse \"only \" + text(item.stock) + \" left\" }\nupdate(product, item.id, stock: item.stock - record.quantity)"
+}'
+
+api POST /records/product '{"fields": {"name": "tea", "stock": 3}}'
+api POST /trial '{"action": "create", "type": "order", "fields": {"product": 1, "quantity": 2}}'
+api POST /records/order '{"fields": {"product": 1, "quantity": 2}}'
+api POST /records/order '{"fields": {"product": 1, "quantity": 2}}'
+```
+
+The last one gets 422 and `{"error":"refused","message":"only 1 left","script":"lower_stock","line":2}`.
+
+## Routes
+
+| Route | Who | Body, and what it does |
+|-|-|-|
+| `POST /login` | anyone | `name`, `password`. Returns a bearer `token` |
+| `POST /logout` | everyone | |
+| `POST /password` | everyone | `old_password`, `new_password`. Returns a new `token` |
+| `GET`, `POST /people` | admins | `name`, `password`, and a `role` up to the caller's: `editor`, `admin` or `owner` |
+| `DELETE /people/:id` | admins | Removes someone of a lower role |
+| `GET /types`, `/types/:name` | everyone | |
+| `PUT`, `DELETE /types/:name` | admins | `fields`, each with a `kind` (`text`, `number` or `bool`) and optionally `required`. 409 if a record or a script wouldn't fit |
+| `GET /scripts`, `/scripts/:name` | admins | |
+| `PUT`, `DELETE /scripts/:name` | admins | `type`, `when` (`before` or `after`), `on` (any of `create`, `update`, `delete`), `source`, and optionally `order` and `grants` |
+| `GET /records/:type`, `/records/:type/:id` | everyone | A list takes `?limit=`, and `?from=` with the last page's `next` |
+| `POST /records/:type` | everyone | `fields` |
+| `PATCH`, `DELETE /records/:type/:id` | everyone | `fields` to change. A null empties one |
+| `POST /trial` | everyone | `action` and `type`, and `id` and `fields` as the action needs them |
+| `GET /healthz` | anyone | |
+
+"Everyone" is everyone who has logged in. A save returns the record's `id` and final `fields`, the
+`steps` that it took, and its `changes`: each record that ended up different, `before` and `after`.
+One that a script stops gets 422, with the `error` `refused`, `script_failed` or `out_of_steps`, and
+a `message`, `script` and `line`. To retry a save safely, send an `Idempotency-Key` header.
+
+A trial returns 200 with that same `problem` or null, `steps`, `changes` and the `trace`. That lists
+each script's `start` and `end`, and every `set` of a variable, `test` of a condition, `adjust`,
+`read`, `write` and `log`, with its script, its line and the steps spent so far.
+
+## Scripts
+
+    # After an order is deleted, remove its lines.
+    let count = 0
+    for line in find(order_line, order: old.id) {
+      delete(order_line, line.id)
+      count = count + 1
+    }
+    if count > 0 { create(audit, note: "removed " + text(count) + " lines") }
+
+| | |
+|-|-|
+| Values | `null`, `true`, `false`, whole numbers, `"text"` with `\"`, `\\` and `\n`, and the records and lists that the calls below return |
+| Given | `record` (null in a delete), `old` (null in a create) and `action`. Read a field as `record.stock` or `record.id` |
+| Statements | `let x = e`, `x = e`, `if e {} else if e {} else {}`, `while e {}`, `for x in list {}`, `break`, `return`, `log e`, `refuse e` |
+| Operators, loosest first | `or`; `and`; `not`; `==` `!=` `<` `<=` `>` `>=`; `+` `-`; `*` `/` `%`; a leading `-`. `+` also joins texts, and `/` rounds toward zero |
+| Functions | `text(e)`, and `len(e)` of a text or a list |
+| Adjusting, in a before script | `record.field = e` |
+| Reading, with a `read` or `write` grant | `get(type, id)`, which may be null, and `all(type)` and `find(type, field: e)`, in the order of their ids |
+| Writing, in an after script with a `write` grant | `create(type, field: e, …)`, `update(type, id, field: e, …)` and `delete(type, id)`. The first two return the record |
+
+Nothing is converted for you. Mixing kinds, overflowing 64 bits or dividing by zero fails the script.
+
+**The order is fixed.** A write runs its before scripts at once, is checked against its type, and is
+made. Its after scripts then wait in a queue, behind the running script and those of earlier writes.
+A write's scripts run by their `order`, and then by name. A write that changes nothing runs no after
+scripts. `record`, `old` and what a call returned don't follow later writes, so use `get` for that.
+
+**A save has 100,000 steps.**
+
+| This | Costs |
+|-|-|
+| Starting a script, a statement, or a turn of a `for` | 1 |
+| An expression, and each one inside it. A run such as `a + b - c` is one, with three inside | 1, and 1 for each whole 64 bytes of a text that it gives or goes on from |
+| `get`, `all` or `find` | 5 more, and 1 for each record in a list |
+| A write, including the person's own | 10 more, and the record's size both before and after |
+| An adjustment | The record's size, which is 4 for each field that isn't null and 1 for each whole 64 bytes of a text |
+
+There may be 200 types of 50 fields, and 500 scripts of 16,000 bytes, nested 32 deep. A text has up to
+4,000 bytes. A name has up to 40 lower-case letters, digits and underscores, and begins with a letter.
+
+## What's proved, and what isn't
+
+The proofs are about the code between a parsed request and the store, and trust the store's library.
+
+**Proved**
+- If any script fails or refuses, or the steps run out, the save is stopped, and a stopped save
+  changes nothing. Otherwise the changes that it reports are all of its writes that made a
+  difference, and just those are stored.
+- Every save ends, and never counts more steps than its budget.
+- While a script runs, no record changes except in the types that it may write, and a before script
+  changes none. A `get`, `all` or `find` only succeeds with a grant. This relies on one check at run
+  time, that the scripts which were looked up for a phase belong to it.
+- A save's outcome, steps and changes are those of the function that a trial calls.
+- The check of a record accepts exactly those that fit its type.
+- The arithmetic behind `+ - * / %` gives the exact answer or fails.
+
+**Checked by the compiler:** working out a save can't use the time, a random number or any I/O, and
+the trial's route can't store anything.
+
+**Checked at every change, before it's stored:** each record that's written fits its type, no id is
+given twice, and only an administrator changes a type or a script.
+
+**Only tested:** parsing, what each statement does, the order of scripts, the cost of each step, which
+records `find` returns, the trace, that a change to a type suits its records, the routes and who may
+use them, and that saves stay whole through races, crashes and disk faults. Saves are also compared
+with a plain model of a shop, and run with generated scripts. test/run.stet sends the largest inputs
+to the built server. The slowest save that was measured, with 500,000 records stored, took 0.2 s.

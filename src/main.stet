@@ -34,7 +34,11 @@ fn main() {
   system.private_file_modes()  // so that this machine's other users can't read what it saves
   host = settings.host("HOST") else "127.0.0.1"
   port = settings.port("PORT") else 8080
-  http_config = http.Config { max_body: 131_072, staff_role: Role.admin.rank }
+  http_config = http.Config {
+    max_body: 131_072,
+    staff_role: Role.admin.rank,
+    logged_params: ["name", "type_name", "id"],  // so that the log says what each write was to
+  }
 
   // Check the settings first, since opening the data may upgrade it, and that can't be undone.
   http_config.validate(host)
