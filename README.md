@@ -107,15 +107,16 @@ The proofs are about the code between a parsed request and the store, and trust 
 
 **Proved**
 - If any script fails or refuses, or the steps run out, the save is stopped, and a stopped save
-  changes nothing. Otherwise the changes that it reports are all of its writes that made a
-  difference, and just those are stored.
+  changes nothing. Otherwise the records get just the changes that it reports. A save works on a copy
+  of the records, and listing that copy's changes leaves none out.
 - Every save ends, and never counts more steps than its budget.
 - While a script runs, no record changes except in the types that it may write, and a before script
   changes none. A `get`, `all` or `find` only succeeds with a grant. This relies on one check at run
   time, that the scripts which were looked up for a phase belong to it.
 - A save's outcome, steps and changes are those of the function that a trial calls.
 - The check of a record accepts exactly those that fit its type.
-- The arithmetic behind `+ - * / %` gives the exact answer or fails.
+- The arithmetic behind `+ - * / %` gives the exact answer if there is one that fits in 64 bits, and
+  otherwise fails.
 
 **Checked by the compiler:** working out a save can't use the time, a random number or any I/O, and
 the trial's route can't store anything.
@@ -123,7 +124,7 @@ the trial's route can't store anything.
 **Checked at every change, before it's stored:** each record that's written fits its type, no id is
 given twice, and only an administrator changes a type or a script.
 
-**Only tested:** parsing, what each statement does, the order of scripts, the cost of each step, which
+**Only tested:** parsing, what each statement and write does to that copy, the order of scripts, the cost of each step, which
 records `find` returns, the trace, that a change to a type suits its records, the routes and who may
 use them, and that saves stay whole through races, crashes and disk faults. Saves are also compared
 with a plain model of a shop, and run with generated scripts. test/run.stet sends the largest inputs

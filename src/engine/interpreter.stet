@@ -63,6 +63,7 @@ fn run_block(edit run: Run, edit frame: Frame, body: [Statement]) -> Flow {
 }
 
 fn execute(edit run: Run, edit frame: Frame, statement: Statement) -> Flow {
+  claim if statement.command is :refuse(_) { fails }
   claim if succeeds { nothing_failed() }
   claim if succeeds { run.work_left() < (old run).work_left() }
   claim identical(frame.script, old frame.script) and frame.change.key() == (old frame.change).key()

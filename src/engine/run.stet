@@ -24,7 +24,11 @@ pub data Run {
 
 // No script has failed or refused, no write was turned down, and the steps haven't run out.
 pub spec fn nothing_failed() -> Bool {
-  interpreter.run_script never failed and Run.perform never failed and Budget.spend never failed
+  interpreter.run_script never failed
+    and interpreter.execute never failed
+    and interpreter.evaluate never failed
+    and Run.perform never failed
+    and Budget.spend never failed
 }
 
 // This is why every save ends. It never rises, since a write costs more than the one that it adds

@@ -147,15 +147,23 @@ fn is_less(left: Value, right: Value) -> Bool {
 
 type Arithmetic = add | subtract | multiply | divide | remainder
 
+// The answer with no limit on its size, if there is one.
+spec fn true_answer(operator: Arithmetic, a: Int, b: Int) -> Int? {
+  match operator {
+    :add => a + b
+    :subtract => a - b
+    :multiply => a * b
+    :divide => if b == 0 { none } else { a / b }
+    :remainder => if b == 0 { none } else { a % b }
+  }
+}
+
 fn calculate(operator: Arithmetic, a: Int, b: Int) -> Int {
-  claim if succeeds {
-    result == match operator {
-      :add => a + b
-      :subtract => a - b
-      :multiply => a * b
-      :divide => a / b
-      :remainder => a % b
-    }
+  claim if true_answer(operator, a, b) is some(answer)
+      and Int.min_value() <= answer <= Int.max_value() {
+    succeeds and result == answer
+  } else {
+    fails
   }
 
   if b == 0 and operator is :divide | :remainder { fail problem.script_failed("division by zero") }
