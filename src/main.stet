@@ -10,11 +10,15 @@ import server/http
 import server/members
 import server/saved_state
 import ./accounts { Role }
+import ./engine/save
 import ./record_routes
 import ./script_routes
 import ./state { database }
 import ./trial_routes
 import ./type_routes
+
+// Every route that saves or tries a save has the budget that README.md gives. Only tests use less.
+claim before save.plan(_, _, max_steps) { max_steps == 100_000 }
 
 fn add_routes(edit router: http.Router<Text>) {
   accounts.add_routes(edit router)

@@ -335,6 +335,48 @@ test "a trial that fails has no changes, and shows how far it got" with scenario
   })
 }
 
+// A script that takes just this many steps: 7 to start and to leave its loop, 7 for each turn, and
+// 2 for each `log`.
+fn source_taking(steps: Int) -> Text {
+  logs = (4 * steps) % 7
+  "let i = 0 while i < {(steps - 2 * logs) / 7 - 1} \{ i = i + 1 }" + " log 0".repeat(logs)
+}
+
+test "a save of 100,000 steps is kept and one of 100,001 isn't, as its trial says" with scenarios {
+  set_time_limit(120s)
+  with_server(() => {
+    (ed, olga) = (open_shop(), log_in("olga"))
+    (tea, jam) = (`"fields":{"name":"tea"}`, `"fields":{"name":"jam"}`)
+    for (action, trial, method, path, body, write_steps, status) in [
+      ("create", tea, "POST", "/records/product", "\{{tea}}", 14, 201),
+      ("update", "\"id\":1,{jam}", "PATCH", "/records/product/1", "\{{jam}}", 18, 200),
+      ("delete", `"id":1`, "DELETE", "/records/product/1", "", 14, 200),
+    ] {
+      for steps in [100_001, 100_000] {
+        script = json.object()
+          .put("type", "product")
+          .put("when", "after")
+          .put("on", [action])
+          .put("source", source_taking(steps - write_steps))
+        expect olga.put("/scripts/slow", script.finish()).status() is 200 | 201
+        before = ed.get("/records/product").body
+        tried = ed.post("/trial", "\{\"action\":\"{action}\",\"type\":\"product\",{trial}}")
+        saved = ed.call(method, path, body)
+        expect tried.int_at("steps") == 100_000
+        if steps == 100_000 {
+          expect saved.status() == status and saved.int_at("steps") == 100_000
+          expect tried.json_at("changes") == saved.json_at("changes")
+          expect ed.get("/records/product").body != before
+        } else {
+          expect saved.status() == 422 and saved.text_at("error") == "out_of_steps"
+          expect tried.json_at("problem") == saved.body
+          expect ed.get("/records/product").body == before
+        }
+      }
+    }
+  })
+}
+
 fn order_one(client: TestClient, key: Int) -> Reply {
   client.with_header("idempotency-key", "key-{key}")
     .post("/records/order", `{"fields":{"product":1,"quantity":1}}`)
