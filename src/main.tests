@@ -3,7 +3,7 @@ import json
 import tasks
 import server/access_test { Customer }
 import server/request_search
-import server/scenarios { Reply, TestClient, anonymous, as_user, kill, start }
+import server/scenarios { Reply, TestClient, anonymous, as_user, kill, power_loss, start, wait }
 
 fn with_server(scenario: fn()) {
   scenarios.run(main, settings: ["OWNER_NAME=olga", "OWNER_PASSWORD=olga password"], scenario)
@@ -374,6 +374,96 @@ test "a save of 100,000 steps is kept and one of 100,001 isn't, as its trial say
         }
       }
     }
+  })
+}
+
+fn order_script(when: Str, order: Int, source: Str) -> Text {
+  access = if when == "after" { "write" } else { "read" }
+  json.object()
+    .put("type", "order")
+    .put("when", when)
+    .put("on", ["delete", "update", "create"])
+    .put("order", order)
+    .object("grants", json.object().put("product", access))
+    .put("source", source)
+    .finish()
+}
+
+// Its comment, blank lines, escapes and spaces all show in a trace's lines, values or steps.
+const tally = `
+  # Counts the "products".
+
+  let names = "  é\"\\\n"
+  for item in find(product, stock: -1) {
+    if item.id % 2 == 0 { names = names + item.name } else if item.id > 9 { break }
+    else { update(product, item.id, stock: null) }
+  }
+  for item in find(product, name: get(product, 1).name) { log item.id }
+  let extra = create(product, stock: len(all(product)), name: names)
+  while not extra.stock >= len(all(product)) { delete(product, extra.id) }
+  `
+
+// Its records and scripts were added out of order, and some were then changed or removed. So
+// indexes that are built afresh have had another history than the running server's.
+fn open_worn_shop() -> TestClient {
+  (ed, olga) = (open_for_orders(), log_in("olga"))
+  for (name, when, order, source) in [
+    ("z", "after", 300, "log 1"),
+    ("b", "after", 2, tally),
+    ("gone", "after", 1, "refuse 1"),
+    ("a_b", "after", 2, "log action"),
+    ("a", "before", 2, "log 2"),
+    ("fill", "before", 0, `if record != null { record.product = null record.product = 1 }`),
+    ("z", "after", -300, "log old"),
+    ("a", "after", 2, "log record"),
+  ] {
+    expect olga.put("/scripts/{name}", order_script(when, order, source)).status() is 200 | 201
+  }
+
+  expect olga.delete("/scripts/gone").status() == 204
+  long_name = "\{\"fields\":\{\"name\":\"{"long ".repeat(20)}\"}}"
+  for _ in 2..=13 {
+    _ = ed.post("/records/product", `{"fields":{"stock":0,"name":"jam"}}`)
+  }
+
+  for id in [11, 2, 10, 5, 3, 7] {
+    _ = ed.patch("/records/product/{id}", `{"fields":{"stock":-1}}`)
+  }
+
+  for id in [12, 1, 4] { _ = ed.patch("/records/product/{id}", long_name) }
+  expect ed.post("/records/order", `{"fields":{"quantity":1}}`).status() == 201
+  for id in [9, 6] {
+    _ = ed.patch("/records/product/{id}", `{"fields":{"stock":-1}}`)
+  }
+
+  for id in [13, 10] { expect ed.delete("/records/product/{id}").status() == 200 }
+  ed
+}
+
+test "the same request gives the same writes, steps and trace after a restart" with scenarios {
+  with_server(() => {
+    ed = open_worn_shop()
+    trials = [
+      `{"action":"create","type":"order","fields":{"product":2,"quantity":1}}`,
+      `{"action":"create","type":"order","fields":{"quantity":9}}`,
+      `{"action":"update","type":"order","id":1,"fields":{"quantity":2}}`,
+      `{"action":"delete","type":"order","id":1}`,
+    ]
+    first = trials.map(trial => ed.post("/trial", trial))
+    expect first.map(reply => reply.int_at("changes.size")) == [3, 0, 2, 2]
+
+    // The first start replays every change. By the second, the store has rewritten its files.
+    for delay in [0s, 48h] {
+      wait(delay)
+      expect (scenarios.count_files_containing("refuse 1") > 0) == (delay == 0s)
+      power_loss()
+      start([])
+      expect trials.map(trial => ed.post("/trial", trial).body) == first.map(reply => reply.body)
+    }
+
+    saved = ed.post("/records/order", `{"fields":{"product":2,"quantity":1}}`)
+    expect saved.json_at("changes") == first[0].json_at("changes")
+    expect saved.int_at("steps") == first[0].int_at("steps")
   })
 }
 

@@ -138,6 +138,25 @@ fn try_most_scripts(api: web.Client) {
   _ = call(api, "PUT", "/types/job", job_type, 200)
 }
 
+// Logs the records that have a short text, and those that have a long one.
+fn search_wide() -> Text {
+  loops = [63, 4_000].map(size => {
+    "for each in find(wide, {wide_fields()[0]}: \"{awkward_text(size)}\") \{ log each.id }"
+  })
+
+  loops.join("\n")
+}
+
+// One of these trials runs 499 scripts, and the other searches.
+fn trial_replies(api: web.Client) -> List<Text> {
+  ["job", "tiny"].map(type_name => {
+    trial = "\{\"action\":\"create\",\"type\":\"{type_name}\",\"fields\":\{}}"
+    reply = call(api, "POST", "/trial", trial, 200)
+    if reply.at("steps").int() < 1_000 { panic("the trial of a {type_name} did too little") }
+    reply.root().json()
+  })
+}
+
 const job_type = `{"fields":{"n":{"kind":"number"}}}`
 
 fn main() {
@@ -153,9 +172,13 @@ fn main() {
   try_deepest_scripts(api)
   try_most_scripts(api)
 
-  // It's all really on the disk.
+  // It's all really on the disk, and the scripts and indexes work as they did.
+  detach(api, "s0")
+  attach(api, "search", "after", "tiny", search_wide())
+  before = trial_replies(api)
   _ = exec.stop(server, :kill, 0s)
   server = start()
+  if trial_replies(api) != before { panic("a trial gave another answer after the restart") }
   _ = call(api, "GET", "/records/wide/{20 + 365 + 15}", "", 200)
   _ = call(api, "GET", "/scripts/s499", "", 200)
 
