@@ -1,7 +1,7 @@
 // A script, and how it's attached to a type.
 import json { Json }
 import ./language/syntax { Need, Program }
-import ./record { Action }
+import ./record { Action, Change }
 
 // A script that runs before a write may adjust its record, and one that runs after may write
 // others. If a before script could write too, the pending write would overwrite what it did to that
@@ -31,6 +31,10 @@ pub fn Script.may(self, access: Access, type_name: Str) -> Bool {
   }
 }
 
+pub spec fn Script.is_set_off_by(self, change: Change, phase: Phase) -> Bool {
+  @type_name == change.type_name and @when == phase and @on.has(change.action())
+}
+
 // The type that it's attached to, and those that it's granted.
 pub fn Script.type_names(self) -> List<Text> { [@type_name] + @grants.keys() }
 
@@ -44,3 +48,7 @@ pub fn Script.field_needed(self, need: Need) -> (Str, Str)? {
 }
 
 pub data Attached { name: Text, script: Frozen<Script> }
+
+pub spec fn Attached.comes_before(self, other: Attached) -> Bool {
+  @script.order < other.script.order or (@script.order == other.script.order and @name < other.name)
+}

@@ -33,13 +33,24 @@ pub fn index_text(value: Scalar) -> Text {
 
 pub type RecordTable = store.Table<RecordKey, Row, store.InMemory, RecordIndexes>
 
-// By type, phase, action and order. Rows with the same key come in the order of their names.
-pub data ScriptIndexes { trigger: store.Index<(Text, Text, Text, Int)> }
+// A type, a phase and an action.
+pub type Trigger = (Text, Text, Text)
+
+// Rows with the same key come in the order of their names.
+pub data ScriptIndexes { trigger: store.Index<Trigger> }
 
 pub ScriptIndexes is store.Indexes<Text, Frozen<Script>> {
   fn add_keys(edit self, _name: Text, script: Frozen<Script>) {
+    claim every key: Trigger {
+      is_new = any action in script.on {
+        key.0 == script.type_name and key.1 == script.when.name and key.2 == action.name
+      }
+
+      @trigger.has(key) == (old @trigger.has(key) or is_new)
+    }
+
     for action in script.on {
-      @trigger.add((script.type_name, script.when.name, action.name, script.order))
+      @trigger.add((script.type_name, script.when.name, action.name))
     }
   }
 }

@@ -38,14 +38,42 @@ pub fn Draft.record_type(self, name: Str) -> Frozen<RecordType> {
   @saved.types.get(name) else fail problem.not_found("there is no type called {name}")
 }
 
+// These are all the scripts that the change sets off in this phase, and no others. Each comes once,
+// by its order and then by its name.
+pub spec fn are_scripts_for(
+  scripts: [Attached],
+  saved: State,
+  change: Change,
+  phase: Phase,
+) -> Bool {
+  are_set_off = every each in scripts {
+    identical(saved.scripts.row(each.name), some(each.script))
+      and each.script.value.is_set_off_by(change, phase)
+  }
+
+  miss_none = every name: Text {
+    if saved.scripts.row(name) is some(script) and script.value.is_set_off_by(change, phase) {
+      any each in scripts { each.name == name }
+    }
+  }
+
+  are_in_order = every i in 1..scripts.size { scripts[i - 1].comes_before(scripts[i]) }
+  are_set_off and miss_none and are_in_order
+}
+
 // Returns the scripts that a change sets off, in the order that they run.
 pub fn Draft.scripts_for(self, change: Change, phase: Phase) -> List<Attached> {
-  claim every each in result { each.script.when == phase }
+  claim are_scripts_for(result, @saved, change, phase)
 
   trigger = (change.type_name[..], phase.name, change.action().name)
-  rows = @saved.scripts.all_by(it => it.trigger).under(trigger)
-  scripts = rows.to_list().map(((name, script)) => Attached { name, script })
-  if scripts.any(each => each.script.when != phase) { panic("the index has each script's phase") }
+  rows = @saved.scripts.all_with_key(it => it.trigger, trigger)
+  var scripts = rows.to_list().map(((name, script)) => Attached { name, script })
+  prove every i in 1..scripts.size { scripts[i - 1].name < scripts[i].name }
+  prove every j in 0..scripts.size {
+    every i in 0..j { scripts[i].name != scripts[j].name }
+  }
+
+  scripts.sort_by(each => each.script.order)  // It's stable, so ties stay in the order of names.
   scripts
 }
 
