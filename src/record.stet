@@ -52,3 +52,10 @@ pub fn Change.key(self) -> RecordKey { (@type_name, @id) }
 pub fn Change.action(self) -> Action {
   if @before is none { :create } else if @after is none { :delete } else { :update }
 }
+
+// They differ at most in the fields that the record ends up with.
+pub spec fn Change.is_like(self, other: Change) -> Bool {
+  @key() == other.key()
+    and identical(@before, other.before)
+    and (@after is none) == (other.after is none)
+}

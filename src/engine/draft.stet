@@ -8,7 +8,7 @@ import /src/script { Attached, Phase, Script }
 import /src/state { RecordTable, State }
 
 pub type Draft {
-  saved: State,
+  pub readonly saved: State,
   records: RecordTable,  // This copy shares every row that the draft hasn't written.
   written: Set<RecordKey> = Set(),
   last_ids: Map<Text, Int> = Map(),  // Only for the types that the draft has added to.

@@ -6,6 +6,7 @@ import /src/problem { Problem }
 import /src/record { Change, Edits }
 import /src/script { Attached, Script }
 import ./budget
+import ./history { Round }
 import ./run { Place, Run, Write, nothing_failed }
 import ./sandbox
 import ./trace { Adjustment, Assignment, Message, Start, Test }
@@ -16,12 +17,24 @@ type Frame { script: Frozen<Script>, change: Change, variables: List<Value> = []
 type Flow = next | leave_loop | leave_script
 
 // Returns the change, as the script has adjusted it.
-pub fn run_script(edit run: Run, attached: Attached, change: Change) -> Change {
+pub fn run_script(
+  edit run: Run,
+  attached: Attached,
+  change: Change,
+  edit round: ProofOnly<Round>,
+) -> Change {
+  proved require identical(round.change, change)
   claim terminates
   claim if succeeds { nothing_failed() }
   claim if succeeds { run.work_left() < (old run).work_left() }
   claim run.draft.is_within_grants(old run.draft, attached.script.value)
-  claim if succeeds { result.key() == change.key() }
+  claim if succeeds { run.follows(old run) }
+  claim if succeeds { result.is_like(change) }
+  claim if succeeds {
+    identical(round.scripts, old round.scripts + [attached])
+      and identical(round.change, if attached.script.when is :before { result } else { change })
+  }
+
   decreases (run.work_left(), 0)
 
   caller = replace(edit run.place, Place { script: attached.name, line: 1 })
@@ -41,14 +54,21 @@ pub fn run_script(edit run: Run, attached: Attached, change: Change) -> Change {
   _ = run_block(edit run, edit frame, attached.script.program.body)
   run.note(:end)
   run.place = caller
+  round = proof_only(
+    Round {
+      change: if when is :before { frame.change } else { change },
+      scripts: round.scripts + [attached],
+    }
+  )
   frame.change
 }
 
 fn run_block(edit run: Run, edit frame: Frame, body: [Statement]) -> Flow {
   claim if succeeds { nothing_failed() }
   claim if succeeds { run.work_left() <= (old run).work_left() }
-  claim identical(frame.script, old frame.script) and frame.change.key() == (old frame.change).key()
+  claim identical(frame.script, old frame.script) and frame.change.is_like(old frame.change)
   claim run.draft.is_within_grants(old run.draft, frame.script.value)
+  claim if succeeds { run.follows(old run) }
   decreases (run.work_left(), 1)
 
   outer_count = frame.variables.size
@@ -66,8 +86,9 @@ fn execute(edit run: Run, edit frame: Frame, statement: Statement) -> Flow {
   claim if statement.command is :refuse(_) { fails }
   claim if succeeds { nothing_failed() }
   claim if succeeds { run.work_left() < (old run).work_left() }
-  claim identical(frame.script, old frame.script) and frame.change.key() == (old frame.change).key()
+  claim identical(frame.script, old frame.script) and frame.change.is_like(old frame.change)
   claim run.draft.is_within_grants(old run.draft, frame.script.value)
+  claim if succeeds { run.follows(old run) }
   decreases (run.work_left(), 0)
 
   run.go_to_line(statement.line)
@@ -139,6 +160,7 @@ fn holds(edit run: Run, frame: Frame, branch: Branch) -> Bool {
   claim if succeeds { nothing_failed() }
   claim if succeeds { run.work_left() < (old run).work_left() }
   claim run.draft.is_within_grants(old run.draft, frame.script.value)
+  claim if succeeds { run.follows(old run) }
   decreases (run.work_left(), 1)
 
   run.go_to_line(branch.line)
@@ -167,6 +189,7 @@ fn evaluate(edit run: Run, frame: Frame, expression: Expression) -> Value {
   claim if succeeds { nothing_failed() }
   claim if succeeds { run.work_left() < (old run).work_left() }
   claim run.draft.is_within_grants(old run.draft, frame.script.value)
+  claim if succeeds { run.follows(old run) }
   claim if succeeds and expression is :get(type_name, _) | :all(type_name) | :find(type_name, _) {
     frame.script.grants.has(type_name)
   }
@@ -221,6 +244,7 @@ fn evaluate_chain(edit run: Run, frame: Frame, first: Expression, links: [Link])
   claim if succeeds { nothing_failed() }
   claim if succeeds { run.work_left() <= (old run).work_left() }
   claim run.draft.is_within_grants(old run.draft, frame.script.value)
+  claim if succeeds { run.follows(old run) }
   decreases (run.work_left(), 1)
 
   var left = evaluate(edit run, frame, first)
@@ -237,6 +261,7 @@ fn evaluate_settings(edit run: Run, frame: Frame, settings: [Setting]) -> Edits 
   claim if succeeds { nothing_failed() }
   claim if succeeds { run.work_left() <= (old run).work_left() }
   claim run.draft.is_within_grants(old run.draft, frame.script.value)
+  claim if succeeds { run.follows(old run) }
   decreases (run.work_left(), 1)
 
   var edits = Edits()

@@ -5,12 +5,22 @@ import /src/record { Change, Edits, RecordKey, Row }
 import /src/schema { RecordType }
 import ./budget { Budget }
 import ./draft { Draft }
+import ./history { History, Round, are_complete }
 import ./interpreter
 import ./trace { Entry, Event }
 
 pub type Operation = create(Edits) | update(Int, Edits) | delete(Int)
 
 pub data Write { type_name: Text, operation: Operation }
+
+// The change is to the record that was asked for, and is of the kind that was asked for.
+pub spec fn Write.is_made_by(self, change: Change) -> Bool {
+  change.type_name == @type_name and match @operation {
+    :create(_) => change.action() is :create and change.after is not none
+    :update(id, _) => change.action() is :update and change.id == id and change.after is not none
+    :delete(id) => change.action() is :delete and change.id == id and change.after is none
+  }
+}
 
 pub data Place { script: Text, line: Int }
 
@@ -20,6 +30,7 @@ pub data Run {
   trace: List<Entry> = [],
   waiting: Deque<Change> = Deque(),  // Writes whose after scripts haven't run yet, oldest first.
   place: Place? = none,              // The statement that's running. A failure leaves it as it was.
+  history: ProofOnly<History> = proof_only(History {}),
 }
 
 // No script has failed or refused, no write was turned down, and the steps haven't run out.
@@ -35,6 +46,25 @@ pub spec fn nothing_failed() -> Bool {
 // to the queue, and it falls with each statement, expression and script.
 pub spec fn Run.work_left(self) -> Int { @budget.limit - @budget.spent + @waiting.size }
 
+pub spec fn Run.is_accounted_for(self) -> Bool { @history.accounts_for(@draft, @waiting) }
+
+pub spec fn Run.is_new(self) -> Bool {
+  @is_accounted_for() and @history.taken.is_empty() and @history.after.is_empty()
+}
+
+pub spec fn Run.has_made(self, write: Write) -> Bool {
+  any round in @history.before { write.is_made_by(round.change) }
+}
+
+// A running script may add to the queue, and every write that it makes is in the history.
+pub spec fn Run.follows(self, earlier: Run) -> Bool {
+  identical(@draft.saved, earlier.draft.saved)
+    and earlier.history.before.is_prefix_of(@history.before)
+    and identical(@history.taken, earlier.history.taken)
+    and identical(@history.after, earlier.history.after)
+    and (not earlier.is_accounted_for() or @is_accounted_for())
+}
+
 pub fn Run.go_to_line(edit self, line: Int) {
   if edit @place is some(place) { place.line = line }
 }
@@ -46,15 +76,36 @@ pub fn Run.note(edit self, take event: Event) {
 
 // Makes a person's write and all that it sets off, and returns its record's id.
 pub fn Run.perform_all(edit self, write: Write) -> Int {
+  proved require @is_new()
+  claim if succeeds { @has_made(write) }
   claim if succeeds { nothing_failed() }
+  claim if succeeds {
+    @waiting.is_empty() and @history.skips_no_script(old @draft.saved)
+  }
+
+  claim if succeeds {
+    @is_accounted_for() and identical(@draft.saved, old @draft.saved)
+  }
 
   id = @perform(write).id
   while @waiting.pop_front() is some(change) {
+    invariant @is_accounted_for() and identical(@draft.saved, old @draft.saved)
+    invariant @has_made(write)
+    invariant are_complete(@history.after, @draft.saved, :after)
+    invariant identical(@history.after.map(round => round.change), @history.taken)
     decreases @work_left()
 
-    for script in @draft.scripts_for(change, :after) {
-      _ = interpreter.run_script(edit self, script, change)
+    @history = proof_only(History { ..@history, taken: @history.taken + [change] })
+    var round: ProofOnly<Round> = proof_only(Round { change })
+    scripts = @draft.scripts_for(change, :after)
+    spec start = self
+    for done, script in scripts {
+      invariant @follows(start) and identical(round, Round { change, scripts: scripts[..done] })
+
+      _ = interpreter.run_script(edit self, script, change, edit round)
     }
+
+    @history = proof_only(History { ..@history, after: @history.after + [round] })
   }
 
   id
@@ -72,15 +123,22 @@ pub fn Run.perform(edit self, write: Write) -> Change {
   claim if succeeds { nothing_failed() }
   claim if succeeds { @work_left() <= (old self).work_left() }
   claim @draft.differs_only_in(old @draft, write.type_name)
+  claim if succeeds { @follows(old self) }
+  claim if succeeds { @has_made(write) and write.is_made_by(result) }
   decreases (@work_left(), 1)
 
   record_type = @draft.record_type(write.type_name)
   var change = @propose(record_type.value, write)
-  for script in @draft.scripts_for(change, :before) {
+  var round: ProofOnly<Round> = proof_only(Round { change })
+  scripts = @draft.scripts_for(change, :before)
+  spec proposed = change
+  for done, script in scripts {
+    invariant @follows(old self) and identical(round, Round { change, scripts: scripts[..done] })
+    invariant change.is_like(proposed)
     invariant change.type_name == write.type_name
     invariant every key: RecordKey { identical(@draft.row(key), (old @draft).row(key)) }
 
-    change = interpreter.run_script(edit self, script, change)
+    change = interpreter.run_script(edit self, script, change, edit round)
   }
 
   @budget.spend(
@@ -88,6 +146,7 @@ pub fn Run.perform(edit self, write: Write) -> Change {
   )
   if change.after is some(row) { record_type.value.check_record(row.value) }
   @note(:write(change))
+  @history = proof_only(History { ..@history, before: @history.before + [round] })
 
   // A write that changes nothing sets off nothing, so a script may keep its own record up to date.
   if change.after != change.before {

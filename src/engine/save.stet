@@ -21,6 +21,17 @@ pub fn plan(state: State, write: Write, max_steps: Size = steps_per_save) -> Rep
   // No failure is lost on the way here, however deep in the scripts it arose.
   claim if result.outcome is :saved(_) { nothing_failed() }
 
+  // The person's write was made, no script was skipped, and the changes are what the writes add up
+  // to.
+  claim if result.outcome is :saved(saved) {
+    any finish(ended, _) returned _ {
+      ended.has_made(write)
+        and ended.waiting.is_empty()
+        and ended.history.skips_no_script(state)
+        and ended.history.adds_up_to(saved.commit, state)
+    }
+  }
+
   var run = Run { draft: Draft.new(state), budget: Budget.new(max_steps) }
 
   // allow(lost-edit): only the Commit leaves here, and `save` stores that.
@@ -29,6 +40,8 @@ pub fn plan(state: State, write: Write, max_steps: Size = steps_per_save) -> Rep
 }
 
 fn finish(edit run: Run, write: Write) -> Outcome {
+  proved require run.is_new()
+
   id = run.perform_all(write)
   :saved(Saved { id, row: run.draft.get(write.type_name, id), commit: run.draft.commit() })
 }
