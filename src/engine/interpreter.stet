@@ -31,6 +31,10 @@ pub fn run_script(
   claim if succeeds { run.follows(old run) }
   claim if succeeds { result.is_like(change) }
   claim if succeeds {
+    any run_block(_, _, body) returned _ { identical(body, attached.script.program.body) }
+  }
+
+  claim if succeeds {
     identical(round.scripts, old round.scripts + [attached])
       and identical(round.change, if attached.script.when is :before { result } else { change })
   }
@@ -64,6 +68,17 @@ pub fn run_script(
 }
 
 fn run_block(edit run: Run, edit frame: Frame, body: [Statement]) -> Flow {
+  // No statement is skipped, unless an earlier one has left the block.
+  claim if succeeds and result is :next {
+    every statement in body {
+      any execute(_, _, done) returned :next { identical(done, statement) }
+    }
+  }
+
+  claim if succeeds and result is not :next {
+    any execute(_, _, _) returned flow { flow == result }
+  }
+
   claim if succeeds { nothing_failed() }
   claim if succeeds { run.work_left() <= (old run).work_left() }
   claim identical(frame.script, old frame.script) and frame.change.is_like(old frame.change)
