@@ -17,8 +17,23 @@ pub data RecordIndexes { value: store.Index<(Text, Text, Text)> }
 
 pub RecordIndexes is store.Indexes<RecordKey, Row> {
   fn add_keys(edit self, key: RecordKey, row: Row) {
-    for name, value in row.value { @value.add((key.0, name, index_text(value))) }
+    claim every entry: (Text, Text, Text) {
+      @value.has(entry) == (old @value.has(entry) or has_entry(key, row, entry))
+    }
+
+    for name, value in row.value {
+      invariant every entry: (Text, Text, Text) {
+        is_added = has_entry(key, row, entry) and not _rest.has(entry.1)
+        @value.has(entry) == (old @value.has(entry) or is_added)
+      }
+
+      @value.add((key.0, name, index_text(value)))
+    }
   }
+}
+
+spec fn has_entry(key: RecordKey, row: Row, entry: (Text, Text, Text)) -> Bool {
+  entry.0 == key.0 and row.value.get(entry.1) is some(value) and entry.2 == index_text(value)
 }
 
 // A long text is hashed, so that the index doesn't hold a second copy of it.

@@ -79,14 +79,51 @@ pub fn Draft.scripts_for(self, change: Change, phase: Phase) -> List<Attached> {
 
 pub fn Draft.get(self, type_name: Str, id: Int) -> Row? { @records.get((type_name, id)) }
 
+// These are records of this type, as the draft has them now, in the order of their ids.
+pub spec fn Draft.has_records(self, type_name: Str, records: [Record]) -> Bool {
+  are_current = every each in records {
+    each.type_name == type_name and identical(@row((type_name, each.id)), some(each.row))
+  }
+
+  are_current and every i in 1..records.size { records[i - 1].id < records[i].id }
+}
+
+pub spec fn Draft.has_no_others(self, type_name: Str, records: [Record]) -> Bool {
+  every id: Int {
+    if @row((type_name, id)) is not none {
+      any each in records { each.id == id }
+    }
+  }
+}
+
+pub spec fn Draft.has_no_others_with(
+  self,
+  type_name: Str,
+  field: Str,
+  wanted: Scalar,
+  records: [Record],
+) -> Bool {
+  every id: Int {
+    if @row((type_name, id)) is some(row) and row.value.get(field) == wanted {
+      any each in records { each.id == id }
+    }
+  }
+}
+
 // These two return the first `limit` records, in the order of their ids.
 pub fn Draft.all(self, type_name: Str, limit: Size) -> List<Record> {
-  @records.all().under(type_name).limit(limit).map(row => record_at(row.key(), row.value()))
+  claim @has_records(type_name, result)
+  claim result.size == limit or @has_no_others(type_name, result)
+
+  @records.all().under(type_name).limit(limit).to_list().map(((key, row)) => record_at(key, row))
 }
 
 pub fn Draft.find(self, type_name: Str, field: Str, wanted: Scalar, limit: Size) -> List<Record> {
+  claim @has_records(type_name, result)
+  claim result.size == limit or @has_no_others_with(type_name, field, wanted, result)
+
   rows = @records.all_with_key(it => it.value, (type_name, field, state.index_text(wanted)))
-  rows.limit(limit).map(row => record_at(row.key(), row.value()))
+  rows.limit(limit).to_list().map(((key, row)) => record_at(key, row))
 }
 
 fn record_at(take key: RecordKey, take row: Row) -> Record {

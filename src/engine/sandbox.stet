@@ -18,6 +18,12 @@ fn check_grant(script: Script, access: Access, type_name: Str) {
 
 pub fn get(edit run: Run, script: Script, type_name: Str, id: Int) -> Value {
   claim before Draft.get(_, asked) { script.grants.has(asked) }
+  claim if succeeds {
+    match run.draft.row((type_name, id)) {
+      some(row) => result is :record(found) and identical(found, Record { type_name, id, row })
+      none => result is :null
+    }
+  }
 
   check_grant(script, :read, type_name)
   run.budget.spend(budget.steps_per_read)
@@ -28,6 +34,11 @@ pub fn get(edit run: Run, script: Script, type_name: Str, id: Int) -> Value {
 
 pub fn all(edit run: Run, script: Script, type_name: Str) -> Value {
   claim before Draft.all(_, asked) { script.grants.has(asked) }
+  claim if succeeds {
+    result is :list(records)
+      and run.draft.has_records(type_name, records.value)
+      and run.draft.has_no_others(type_name, records.value)
+  }
 
   check_grant(script, :read, type_name)
   records = run.draft.all(type_name, limit: run.budget.left())
@@ -36,6 +47,12 @@ pub fn all(edit run: Run, script: Script, type_name: Str) -> Value {
 
 pub fn find(edit run: Run, script: Script, type_name: Str, field: Str, wanted: Scalar?) -> Value {
   claim before Draft.find(_, asked) { script.grants.has(asked) }
+  claim if succeeds {
+    result is :list(records)
+      and wanted is some(scalar)
+      and run.draft.has_records(type_name, records.value)
+      and run.draft.has_no_others_with(type_name, field, scalar, records.value)
+  }
 
   check_grant(script, :read, type_name)
   run.draft.record_type(type_name).value.check_value(field, wanted)
