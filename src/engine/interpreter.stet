@@ -3,7 +3,7 @@
 import /src/language/syntax { Branch, Expression, Link, Setting, Statement }
 import /src/language/value { Record, Value }
 import /src/problem { Problem }
-import /src/record { Change, Edits }
+import /src/record { Change, Edits, RecordKey }
 import /src/script { Attached, Script }
 import ./budget
 import ./history { Round }
@@ -12,6 +12,16 @@ import ./sandbox
 import ./trace { Adjustment, Assignment, Message, Start, Test }
 
 type Frame { script: Frozen<Script>, change: Change, variables: List<Value> = [] }
+  claim every held in @variables { may_hold(@script.value, @change.key(), held) }
+
+// Each record in the value is the one that set the script off, or is of a type that it was granted.
+spec fn may_hold(script: Script, own: RecordKey, held: Value) -> Bool {
+  match held {
+    :record(found) => (found.type_name, found.id) == own or script.grants.has(found.type_name)
+    :list(records) => every found in records.value { script.grants.has(found.type_name) }
+    :null | :bool(_) | :number(_) | :text(_) => true
+  }
+}
 
 // Where a statement sends control.
 type Flow = next | leave_loop | leave_script
@@ -201,12 +211,19 @@ fn adjust(edit run: Run, edit change: Change, field: Str, new_value: Value) {
 }
 
 fn evaluate(edit run: Run, frame: Frame, expression: Expression) -> Value {
+  claim if succeeds { may_hold(frame.script.value, frame.change.key(), result) }
   claim if succeeds { nothing_failed() }
   claim if succeeds { run.work_left() < (old run).work_left() }
   claim run.draft.is_within_grants(old run.draft, frame.script.value)
   claim if succeeds { run.follows(old run) }
   claim if succeeds and expression is :get(type_name, _) | :all(type_name) | :find(type_name, _) {
     frame.script.grants.has(type_name)
+  }
+
+  // A write needs its grant even if it changes nothing, since it returns the record.
+  claim if succeeds
+      and expression is :create(type_name, _) | :update(type_name, _, _) | :delete(type_name, _) {
+    frame.script.when is :after and frame.script.grants.get(type_name) is some(:write)
   }
 
   decreases (run.work_left(), 0)
@@ -256,6 +273,7 @@ fn evaluate(edit run: Run, frame: Frame, expression: Expression) -> Value {
 }
 
 fn evaluate_chain(edit run: Run, frame: Frame, first: Expression, links: [Link]) -> Value {
+  claim if succeeds { may_hold(frame.script.value, frame.change.key(), result) }
   claim if succeeds { nothing_failed() }
   claim if succeeds { run.work_left() <= (old run).work_left() }
   claim run.draft.is_within_grants(old run.draft, frame.script.value)

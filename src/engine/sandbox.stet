@@ -70,6 +70,15 @@ fn pay_for_list(edit run: Run, type_name: Str, take records: List<Record>) -> Va
 
 // Returns the record as it was written, which is null after a delete.
 pub fn write(edit run: Run, script: Script, wanted: Write) -> Value {
+  // Without a grant, no step is spent and no script is started on the way to failing.
+  claim if script.when is :before or script.grants.get(wanted.type_name) is not some(:write) {
+    fails and identical(run, old run)
+  }
+
+  claim if succeeds {
+    result is :null or (result is :record(found) and found.type_name == wanted.type_name)
+  }
+
   claim if succeeds { nothing_failed() }
   claim if succeeds { run.work_left() <= (old run).work_left() }
   claim run.draft.is_within_grants(old run.draft, script)

@@ -106,9 +106,20 @@ test "a script's grants and searches need their types and fields" {
 
 test "a write without a grant is refused when it's attached, and again if it runs" {
   var state = stocked_shop()
-  source = each(`create(product, name: "a")`, "update(product, 1, stock: 0)", "delete(product, 1)")
+  source = each(
+    `create(product, name: "a")`,
+    "update(product, 1, stock: 0)",
+    "delete(product, 1)",
+    "refuse update(product, 1).name",  // This changes nothing, but would show the record.
+    "update(product, 9)",              // These would show that there's no such record.
+    "delete(product, 9)",
+  )
   script = compile(
-    each("after create order read:product write:audit", "before create order write:product"),
+    each(
+      "after create order",
+      "after create order read:product write:audit",
+      "before create order write:product",
+    ),
     source,
   )
 
