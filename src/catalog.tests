@@ -1,4 +1,6 @@
 import json
+import server/saved_state
+import ./accounts { Role }
 import ./engine/fixtures { create, delete, send, shop }
 import ./problem { Problem }
 import ./record { Fields, Scalar }
@@ -31,7 +33,13 @@ test "a type can change just when all of its records would still fit" (steps: Li
         definition = RecordType { fields: Map.of(fields, ((label, field)) => (label.name, field)) }
         rows = state.records.all().under("prod").values()
         if rows.all(row => fits(row.value, definition)) {
+          before = copy state
           define_type(edit state, "prod", definition)
+
+          // The rules don't refuse what's fair.
+          var tx = saved_state.fake_tx("ann", Moment.epoch(), Role.admin.rank)
+          saved_state.run_rules(before, state, edit tx)
+          expect tx.broken_rule is none
         } else {
           expect define_type(edit state, "prod", definition) fails Problem { reason: :conflict, .. }
         }

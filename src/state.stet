@@ -98,6 +98,20 @@ fn State.fits(self, type_name: Str, row: Row) -> Bool {
   true
 }
 
+// Returns whether the records that fit a type as it was also fit it now. The catalog decides this
+// for itself, so that a slip there isn't repeated here.
+fn State.still_fit(self, type_name: Str, was: Frozen<RecordType>?) -> Bool {
+  total = @records.count_under(type_name)
+  now = @types.get(type_name) else return total == 0
+  earlier = was else return true
+  keeps_values = earlier.fields.all((name, field) => {
+    now.fields.get(name)?.kind == field.kind or @count_with(type_name, name) == 0
+  })
+
+  keeps_values
+    and now.fields.all((name, field) => not field.required or @count_with(type_name, name) == total)
+}
+
 pub const database = saved_state.Database<State>.new()
 
 pub State is saved_state.Stored {
@@ -120,6 +134,9 @@ pub State is saved_state.Stored {
     })
 
     tx.guard_rule("a record fits its type", all_fit)
+
+    types_suit = types.all_changes(before.types, (name, was, _) => after.still_fit(name, was))
+    tx.guard_rule("a type's records fit it after it changes", types_suit)
 
     ids_are_new = records.all_changes(before.records, ((type_name, id), old_row, _) => {
       old_row is not none

@@ -1,5 +1,6 @@
 // These tests break each rule in `State.rules` on purpose. The routes never do, so nothing else
 // would notice if a rule were weakened or removed.
+import json
 import ./language/parser
 
 // Returns whether the rules let someone make this edit, starting from a State with one type, whose
@@ -8,6 +9,10 @@ fn is_allowed(role: Role, make_edit: fn(edit State)) -> Bool {
   var before = State {}
   add_type(edit before, "note")
   before.last_ids.put("note", 1)
+  is_allowed_from(before, role, make_edit)
+}
+
+fn is_allowed_from(before: State, role: Role, make_edit: fn(edit State)) -> Bool {
   var after = copy before, tx = saved_state.fake_tx("ann", Moment.epoch(), role.rank)
   make_edit(edit after)
   saved_state.run_rules(before, after, edit tx)
@@ -58,8 +63,61 @@ test "a record fits its type" {
   })
 }
 
+fn define(edit state: State, name: Str, fields: Str) {
+  state.types.put(name, Frozen.of(json.decode<RecordType>("\{\"fields\":\{{fields}}}")))
+}
+
+test "a type can't change or be removed so that a record wouldn't fit" {
+  var before = State {}
+  (a, b, c) = (`"a":{"kind":"number"}`, `"b":{"kind":"text"}`, `"c":{"kind":"bool"}`)
+  for name in ["not", "note"] { define(edit before, name, "{a},{b},{c}") }
+  add_record(edit before, ("note", 1), json.decode<record.Fields>(`{"a":1,"b":""}`))
+  add_record(edit before, ("note", 2), json.decode<record.Fields>(`{"a":1}`))
+
+  (fields, is_fair) = each(
+    ("{a},{b}", true),
+    ("{a},{b}," + `"c":{"kind":"text"},"d":{"kind":"text"}`, true),
+    ("{b}," + `"a":{"kind":"number","required":true}`, true),
+    ("{a},{c}", false),
+    ("{a}," + `"b":{"kind":"number"}`, false),
+    ("{a}," + `"b":{"kind":"text","required":true}`, false),
+    ("{a},{b}," + `"d":{"kind":"text","required":true}`, false),
+  )
+
+  expect is_allowed_from(before, :admin, state => define(edit state, "note", fields)) == is_fair
+  expect is_allowed_from(before, :admin, state => define(edit state, "not", fields))
+  expect not is_allowed_from(before, :admin, state => state.types.remove("note"))
+  expect is_allowed_from(before, :admin, state => state.types.remove("not"))
+}
+
 test "an id is never given twice" {
   expect not is_allowed(:editor, state => add_record(edit state, ("note", 1)))
   expect not is_allowed(:editor, state => state.records.put(("note", 2), Frozen.of(Map())))
   expect not is_allowed(:owner, state => state.last_ids.remove("note"))
+}
+
+// Each name begins with the one before it, so a count of too wide a range would show.
+type Label = a | a_ | a_b
+type Id = Int where 1 <= it <= 3
+
+fn row_of(values: [(Label, Scalar)]) -> Row {
+  fields: record.Fields = Map.of(values, ((label, value)) => (label.name, value))
+  Frozen.of(fields)
+}
+
+// Both the catalog and the rules rest on these counts, since neither visits the records.
+test "the index counts just the records that have a field" (
+  writes: List<(Label, Id, List<(Label, Scalar)>?)>,
+) {
+  var state = State {}
+  for (type_label, id, values) in writes {
+    set_row(edit state.records, (type_label.name, id), values.map(pairs => row_of(pairs)))
+    for counted in Label.all {
+      rows = state.records.all().to_list().filter(((key, _)) => key.0 == counted.name)
+      for field in Label.all {
+        expect state.count_with(counted.name, field.name)
+          == rows.count(((_, fields)) => fields.value.has(field.name))
+      }
+    }
+  }
 }
