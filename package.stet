@@ -13,3 +13,4 @@ limits src/main.stet
   only src/engine/run may use src/engine/draft.Draft.put
   only src/engine/save may use src/engine/run.Run.perform_all, src/engine/draft.Commit.apply
   only src/engine/draft may use src/state.set_row
+  nobody may use saved_state.Tx.skip_proof

@@ -2,11 +2,14 @@
 // wouldn't fit is refused.
 import ./language/syntax { Need }
 import ./problem
+import ./record { RecordKey }
 import ./schema { RecordType }
 import ./script { Script }
 import ./state { State }
 
 pub fn define_type(edit state: State, name: Str, definition: RecordType) {
+  claim if (old state).is_valid() and (old state).counts_are_right(name) { state.is_valid() }
+
   check_records_fit(state, name, definition)
   check_scripts_fit(state, name, definition)
   state.types.put(name, Frozen.of(definition))
@@ -14,6 +17,8 @@ pub fn define_type(edit state: State, name: Str, definition: RecordType) {
 
 // The type's last id stays, so that a new type of that name doesn't reuse ids that records hold.
 pub fn remove_type(edit state: State, name: Str) {
+  claim if (old state).is_valid() { state.is_valid() }
+
   if not state.types.has(name) { fail problem.not_found("there is no type called {name}") }
   if state.records.count_under(name) > 0 { fail problem.conflict("{name} still has records") }
   for row in state.scripts.all() {
@@ -74,6 +79,14 @@ fn check_scripts_fit(state: State, type_name: Str, definition: RecordType) {
 
 // This counts in the index and visits no record, so it takes no longer for a large type.
 fn check_records_fit(state: State, type_name: Str, definition: RecordType) {
+  claim if succeeds and state.is_valid() and state.counts_are_right(type_name) {
+    every key: RecordKey {
+      if key.0 == type_name and state.records.row(key) is some(row) {
+        definition.is_fit_by(row.value)
+      }
+    }
+  }
+
   current = state.types.get(type_name) else return
   for name, field in current.fields {
     if definition.fields.get(name)?.kind != field.kind and state.count_with(type_name, name) > 0 {

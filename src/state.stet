@@ -92,7 +92,35 @@ pub fn State.count_with(self, type_name: Str, field: Str) -> Int {
   @records.all_by(it => it.value).under((type_name, field)).count()
 }
 
+// The store doesn't tell a proof what a count of an index's range is, so this is a condition of the
+// proofs that need it. state.tests tests it.
+pub spec fn State.counts_are_right(self, type_name: Str) -> Bool {
+  every key: RecordKey {
+    if key.0 == type_name and @records.row(key) is some(row) {
+      every field: Text {
+        count = @count_with(type_name, field)
+        if row.value.has(field) { count > 0 } else { count < @records.count_under(type_name) }
+      }
+    }
+  }
+}
+
+// The record's type exists, and the record fits it.
+pub spec fn State.can_hold(self, type_name: Str, row: Row) -> Bool {
+  @types.row(type_name) is some(record_type) and record_type.value.is_fit_by(row.value)
+}
+
+pub spec fn State.is_valid(self) -> Bool {
+  every key: RecordKey {
+    if @records.row(key) is some(row) { @can_hold(key.0, row) }
+  }
+}
+
+pub proof fn new_state_is_valid() { claim State {}.is_valid() }
+
 fn State.fits(self, type_name: Str, row: Row) -> Bool {
+  claim result == @can_hold(type_name, row)
+
   record_type = @types.get(type_name) else return false
   record_type.value.check_record(row.value) catch _ { return false }
   true
@@ -101,6 +129,16 @@ fn State.fits(self, type_name: Str, row: Row) -> Bool {
 // Returns whether the records that fit a type as it was also fit it now. The catalog decides this
 // for itself, so that a slip there isn't repeated here.
 fn State.still_fit(self, type_name: Str, was: Frozen<RecordType>?) -> Bool {
+  claim if result and @counts_are_right(type_name) and was is some(earlier) {
+    every key: RecordKey {
+      if key.0 == type_name
+          and @records.row(key) is some(row)
+          and earlier.value.is_fit_by(row.value) {
+        @can_hold(type_name, row)
+      }
+    }
+  }
+
   total = @records.count_under(type_name)
   now = @types.get(type_name) else return total == 0
   earlier = was else return true
@@ -133,7 +171,8 @@ pub State is saved_state.Stored {
       if row is some(fields) { after.fits(type_name, fields) } else { true }
     })
 
-    tx.guard_rule("a record fits its type", all_fit)
+    kept_all_fit = tx.keeps_rule("a record fits its type", all_fit)
+    proved require kept_all_fit
 
     types_suit = types.all_changes(before.types, (name, was, _) => after.still_fit(name, was))
     tx.guard_rule("a type's records fit it after it changes", types_suit)

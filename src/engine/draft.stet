@@ -17,6 +17,10 @@ pub type Draft {
     @written.has(key) or identical(@records.row(key), @saved.records.row(key))
   }
 
+  claim every key in @written {
+    if @records.row(key) is some(row) { @saved.can_hold(key.0, row) }
+  }
+
 pub fn Draft.new(saved: State) -> Draft { Draft { saved: copy saved, records: copy saved.records } }
 
 pub spec fn Draft.row(self, key: RecordKey) -> Row? { @records.row(key) }
@@ -138,6 +142,8 @@ pub fn Draft.new_id(edit self, type_name: Str) -> Int {
 }
 
 pub fn Draft.put(edit self, key: RecordKey, row: Row?) {
+  proved require if row is some(fields) { @saved.can_hold(key.0, fields) }
+
   state.set_row(edit @records, key, row)
   @written.add(key)
 }
@@ -156,7 +162,15 @@ pub spec fn Commit.leads_to(self, before: RecordTable, after: RecordTable) -> Bo
   }
 }
 
+pub spec fn Commit.fits(self, saved: State) -> Bool {
+  every key, change in @changes {
+    if change.after is some(row) { saved.can_hold(key.0, row) }
+  }
+}
+
 pub fn Draft.commit(self) -> Commit {
+  claim result.fits(@saved)
+
   // No write is left out, and none is made up.
   claim every key: RecordKey {
     if result.changes.get(key) is some(change) {

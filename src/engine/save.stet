@@ -32,6 +32,8 @@ pub fn plan(state: State, write: Write, max_steps: Size = steps_per_save) -> Rep
     }
   }
 
+  claim if result.outcome is :saved(saved) { saved.commit.fits(state) }
+
   var run = Run { draft: Draft.new(state), budget: Budget.new(max_steps) }
 
   // allow(lost-edit): only the Commit leaves here, and `save` stores that.
@@ -53,6 +55,9 @@ pub fn save(edit state: State, write: Write, max_steps: Size = steps_per_save) -
   claim if result.outcome is :saved(saved) {
     saved.commit.leads_to(old state.records, state.records)
   }
+
+  claim identical(state.types, old state.types) and identical(state.scripts, old state.scripts)
+  claim if (old state).is_valid() { state.is_valid() }
 
   report = plan(state, write, max_steps)
   if report.outcome is :saved(saved) { saved.commit.apply(edit state) }
