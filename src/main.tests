@@ -4,6 +4,7 @@ import tasks
 import server/access_test { Customer }
 import server/request_search
 import server/scenarios { Reply, TestClient, anonymous, as_user, kill, power_loss, start, wait }
+import server/two_worlds
 
 fn with_server(scenario: fn()) {
   scenarios.run(main, settings: ["OWNER_NAME=olga", "OWNER_PASSWORD=olga password"], scenario)
@@ -76,6 +77,7 @@ test "nobody gives a role above their own, or removes someone of their rank" wit
     al = log_in("al")
     expect log_in("olga").delete("/people/{al_id}").status() == 204
     expect al.get("/people").status() == 401
+    expect log_in("olga").post("/people", new_person("eve", :owner)).status() == 201
   })
 }
 
@@ -511,20 +513,81 @@ test "whatever fails, an order and its stock are saved together, and once" with 
   })
 }
 
+test "a record and a change to its type that it wouldn't fit aren't both kept" with scenarios {
+  with_server(() => {
+    (ed, olga) = (open_shop(), log_in("olga"))
+    calls = [
+      ed.new_request("POST", "/records/product", `{"fields":{"name":"tea","stock":3}}`),
+      olga.new_request("PUT", "/types/product", `{"fields":{"name":{"kind":"text"}}}`),
+      olga.new_request("DELETE", "/types/product", ""),
+    ]
+    statuses = simulate(only: [], () => tasks.map_index(3, i => calls[i].send().status()))
+    if statuses[0] == 201 {
+      expect statuses == [201, 409, 409] and ed.get("/types/product").body == product_type
+    } else {
+      expect statuses is [400 | 404, 200 | 201, 204]
+        and ed.get("/records/product/1").status() == 404
+    }
+  })
+}
+
+// A trace shows the values that a script works with, but not the rest of its source.
+test "an editor can't tell what's in the part of a script that doesn't run" with scenarios {
+  set_time_limit(120s)
+  two_worlds.run(with_server, worlds => {
+    (ed, olga) = (open_shop(), log_in("olga"))
+    _ = worlds.secretly_either(
+      owner: olga,
+      outsiders: [ed],
+      () => olga.put(
+        "/scripts/s",
+        product_script("before", `log 1 / record.stock return log "red"`),
+      ),
+      () => olga.put("/scripts/s", product_script("before", `log 1 / record.stock return # blue`)),
+    )
+    _ = ed.post("/trial", `{"action":"create","type":"product","fields":{"stock":0}}`)
+    _ = ed.post("/trial", `{"action":"create","type":"product","fields":{"stock":1}}`)
+    _ = ed.post("/records/product", `{"fields":{"stock":0}}`)
+    worlds.also_get(["/scripts/s"])
+  })
+}
+
+const counting_script = `
+  {"type": "order", "when": "after", "on": ["update", "delete", "create"],
+   "grants": {"product": "write", "order": "read"},
+   "source": "if old == null { update(product, record.product, stock: len(all(order))) }"}
+  `
+
 // Everyone shares the records, so a "customer" is just some people, and what they've saved.
 fn set_up_people(name: Str) -> Customer {
   (admin, editor) = (join("{name}-admin", :admin), join("{name}-editor", :editor))
   spare_id = add_person("{name}-spare", :editor)
   spare = log_in("{name}-spare")
+  gone_id = add_person("{name}-gone", :editor)
+  password = "{name}-gone password"
+  same = json.object().put("old_password", password).put("new_password", password).finish()
+  gone = as_user("{name}-gone").with_login(log_in("{name}-gone").post("/password", same))
+  _ = admin.delete("/people/{gone_id}")
   _ = admin.put("/types/product", product_type)
   _ = admin.put("/types/{name}", product_type)
+  _ = admin.put("/types/task", `{"fields":{"done":{"kind":"bool"},"note":{"kind":"text"}}}`)
+  _ = admin.put("/types/order", order_type)
   _ = admin.put("/scripts/{name}", product_script("before", `if record.stock == 0 { refuse 1 }`))
+  _ = admin.put("/scripts/{name}_count", counting_script)
   id = editor.post("/records/product", "\{\"fields\":\{\"name\":\"{name}\"}}").int_at("id")
   _ = editor.patch("/records/product/{id}", `{"fields":{"stock":2}}`)
+  _ = editor.post("/records/order", "\{\"fields\":\{\"product\":{id},\"quantity\":1}}")
+  task = `{"fields":{"done":false,"note":"soon"}}`
+  _ = editor.patch("/records/task/{editor.post("/records/task", task).int_at("id")}", task)
   _ = editor.post("/trial", "\{\"action\":\"delete\",\"type\":\"product\",\"id\":{id}}")
   Customer {
     people: [admin, editor],
-    refused: [(editor, "PUT DELETE /types/*"), (editor, "/scripts/*"), (editor, "/people/*")],
+    refused: [
+      (editor, "PUT DELETE /types/*"),
+      (editor, "/scripts/*"),
+      (editor, "/people/*"),
+      (gone, "/* except /login /healthz"),
+    ],
     leavers: [(spare, admin.new_request("DELETE", "/people/{spare_id}", ""))],
   }
 }
@@ -538,5 +601,6 @@ test "each route turns away those who may not use it" with scenarios {
 // This sends thousands of generated requests, and fails if one breaks a rule in state.stet, causes
 // a panic or gets a 500.
 test "no sequence of requests breaks a rule" (seed: request_search.Seed) with scenarios {
+  set_time_limit(120s)
   request_search.run(with_server, seed, set_up_people)
 }
