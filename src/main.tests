@@ -214,6 +214,20 @@ test "a script that can't work is refused, with its line" with scenarios {
   })
 }
 
+test "a script, a type and a text may be as large as README.md says, and no larger" with scenarios {
+  with_server(() => {
+    (ed, olga) = (open_shop(), log_in("olga"))
+    for (extra, status) in [(1, 400), (0, 201)] {
+      source = "#".repeat(16_000 + extra)
+      expect olga.put("/scripts/s", product_script("after", source)).status() == status
+      fields = List.filled_by(50 + extra, i => "\"f{i}\":" + `{"kind":"text"}`).join(",")
+      expect olga.put("/types/wide", "\{\"fields\":\{{fields}}}").status() == status
+      name = "a".repeat(4_000 + extra)
+      expect ed.post("/records/product", "\{\"fields\":\{\"name\":\"{name}\"}}").status() == status
+    }
+  })
+}
+
 test "a type can't lose a field or be removed while a script needs it" with scenarios {
   with_server(() => {
     _ = open_shop()

@@ -23,14 +23,14 @@ fn add_type(edit state: State, name: Str) {
   state.types.put(name, Frozen.of(RecordType { fields: Map() }))
 }
 
-fn add_script(edit state: State, name: Str) {
+fn add_script(edit state: State, name: Str, source: Str = "") {
   script = Script {
     type_name: "note",
     when: :after,
     on: [],
     order: 0,
     grants: Map(),
-    program: parser.parse(""),
+    program: parser.parse(source),
   }
 
   state.scripts.put(name, Frozen.of(script))
@@ -41,6 +41,18 @@ test "only an administrator changes a type or a script" {
   expect is_allowed(role, state => add_script(edit state, "a")) == (role is not :editor)
   expect is_allowed(role, state => add_type(edit state, "order")) == (role is not :editor)
   expect is_allowed(role, state => state.types.remove("note")) == (role is not :editor)
+}
+
+test "an editor can't replace or remove a script, or change a type's fields" {
+  var before = State {}
+  add_type(edit before, "note")
+  add_script(edit before, "a")
+  role = each(Role.all)
+  expect is_allowed_from(before, role, state => state.scripts.remove("a")) == (role is not :editor)
+  expect is_allowed_from(before, role, state => add_script(edit state, "a", "log 1"))
+    == (role is not :editor)
+  expect is_allowed_from(before, role, state => define(edit state, "note", `"a":{"kind":"text"}`))
+    == (role is not :editor)
 }
 
 test "there are at most 200 types and 500 scripts" {
@@ -94,6 +106,16 @@ test "an id is never given twice" {
   expect not is_allowed(:editor, state => add_record(edit state, ("note", 1)))
   expect not is_allowed(:editor, state => state.records.put(("note", 2), Frozen.of(Map())))
   expect not is_allowed(:owner, state => state.last_ids.remove("note"))
+
+  // A type's first id is 1.
+  for id in 0..=1 {
+    is_kept = is_allowed(:admin, state => {
+      add_type(edit state, "order")
+      add_record(edit state, ("order", id))
+    })
+
+    expect is_kept == (id == 1)
+  }
 }
 
 // Each name begins with the one before it, so a count of too wide a range would show.

@@ -1,3 +1,4 @@
+import json
 import /src/catalog
 import /src/problem { Problem }
 import /src/schema { RecordType }
@@ -50,6 +51,40 @@ test "find tells long texts apart by their last byte" {
   source = "for p in find(product, name: \"{stem}y\") \{ refuse p.id }"
   attach(edit state, "s", "before create order read:product", source)
   expect send(edit state, create("order")) == "refused: 2"
+}
+
+test "a script writes a bool, reads it back and finds records by it" {
+  var state = shop()
+  catalog.define_type(
+    edit state,
+    "task",
+    json.decode<RecordType>(`{"fields":{"done":{"kind":"bool"}}}`),
+  )
+  source = `
+    let made = text(create(task, done: true).done) + text(create(task, done: 1 > 2).done)
+    create(task)
+    for each in find(task, done: false) { made = made + " " + text(each.id) }
+    for each in find(task, done: true) { made = made + " " + text(each.id) }
+    refuse made
+    `
+  attach(edit state, "s", "after create order write:task", source)
+  expect send(edit state, create("order")) == "refused: truefalse 2 1"
+}
+
+test "an update returns the record as its before scripts left it, and a delete returns null" {
+  var state = stocked_shop()
+  attach(edit state, "double", "before update product", "record.stock = 2 * record.stock")
+  source = `refuse text(update(product, 1, stock: 4).stock) + " " + text(delete(product, 1))`
+  attach(edit state, "s", "after create order write:product", source)
+  expect send(edit state, create("order")) == "refused: 8 null"
+}
+
+test "a before script can't be granted a write, even one that it doesn't make" {
+  var state = shop()
+  expect attach(edit state, "s", "before create order write:audit", "") fails Problem {
+    message: "only a script that runs after can write other records",
+    ..,
+  }
 }
 
 test "a script never sees part of a list, however few steps are left" {

@@ -80,6 +80,25 @@ test "a before script can't turn a delete into an update" {
     == "script_failed: a record that's being deleted can't be adjusted"
 }
 
+test "a write that changes nothing still has its before scripts, but no after scripts" {
+  var state = shop()
+  expect send(edit state, create("audit", `{"note":"a"}`)) == "saved"
+  attach(edit state, "late", "after update audit", `refuse "late"`)
+  expect send(edit state, update("audit", 1, `{"note":"a"}`)) == "saved"
+  attach(edit state, "early", "before update audit", `refuse "early"`)
+  expect send(edit state, update("audit", 1, `{"note":"a"}`)) == "refused: early"
+}
+
+test "a save reports its own record, and its changes in the order that they were first written" {
+  var state = trading_shop()
+  expect send(edit state, create("order", `{"product":1,"quantity":1}`)) == "saved"
+  :saved(saved) =
+    save(edit state, create("order", `{"product":1,"quantity":2}`)).outcome else panic("it's saved")
+  expect saved.id == 2 and json.encode(saved.row) == `{"product":1,"quantity":2}`
+  expect saved.commit.changes.values().map(change => "{change.type_name} {change.id}")
+    == ["order 2", "audit 3", "product 1", "audit 4"]
+}
+
 test "steps are counted as README.md says, and the last one may be spent" {
   var state = shop()
   attach(
