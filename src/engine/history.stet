@@ -14,6 +14,10 @@ pub spec data History {
   after: List<Round> = [],   // One for each of those whose scripts have all ended.
 }
 
+pub spec fn History.with_write(self, round: Round) -> History {
+  History { ..self, before: @before + [round] }
+}
+
 // The writes that changed something, in order.
 pub spec fn History.changes(self) -> [Change] {
   @before.map(round => round.change).filter(change => change.after != change.before)
@@ -40,6 +44,39 @@ pub spec fn History.accounts_for(self, draft: Draft, waiting: Deque<Change>) -> 
     and every key: RecordKey {
       identical(draft.row(key), row_after(@changes(), draft.saved, key))
     }
+}
+
+// One more write keeps that true. It goes into the draft and the queue if it changes something.
+pub proof fn write_is_accounted_for(
+  history: History,
+  round: Round,
+  was: (Draft, Deque<Change>),
+  now: (Draft, Deque<Change>),
+) {
+  require history.accounts_for(was.0, was.1), identical(now.0.saved, was.0.saved)
+  require are_scripts_for(round.scripts, was.0.saved, round.change, :before)
+  require if round.change.after == round.change.before {
+    identical(now.1.into_list(), was.1.into_list())
+      and every key: RecordKey { identical(now.0.row(key), was.0.row(key)) }
+  } else {
+    identical(now.1.into_list(), was.1.into_list() + [round.change]) and every key: RecordKey {
+      identical(
+        now.0.row(key),
+        if key == round.change.key() { round.change.after } else { was.0.row(key) },
+      )
+    }
+  }
+
+  claim history.with_write(round).accounts_for(now.0, now.1)
+
+  prove identical(
+    history.with_write(round).changes(),
+    if round.change.after == round.change.before {
+      history.changes()
+    } else {
+      history.changes() + [round.change]
+    },
+  )
 }
 
 // Every write has had all of its before scripts. Each that changed something has then had all of

@@ -5,7 +5,7 @@ import /src/record { Change, Edits, RecordKey, Row }
 import /src/schema { RecordType }
 import ./budget { Budget }
 import ./draft { Draft }
-import ./history { History, Round, are_complete }
+import ./history { History, Round, are_complete, write_is_accounted_for }
 import ./interpreter
 import ./trace { Entry, Event }
 
@@ -146,12 +146,23 @@ pub fn Run.perform(edit self, write: Write) -> Change {
   )
   if change.after is some(row) { record_type.value.check_record(row.value) }
   @note(:write(change))
-  @history = proof_only(History { ..@history, before: @history.before + [round] })
+  spec earlier = self
+  @history = proof_only(@history.with_write(round))
 
   // A write that changes nothing sets off nothing, so a script may keep its own record up to date.
   if change.after != change.before {
     @draft.put(change.key(), change.after)
     @waiting.push_back(change)
+  }
+
+  // Without this step the proof takes a long search.
+  prove if earlier.is_accounted_for() { @is_accounted_for() } by {
+    write_is_accounted_for(
+      earlier.history,
+      round,
+      (earlier.draft, earlier.waiting),
+      (@draft, @waiting),
+    )
   }
 
   change
