@@ -18,7 +18,8 @@ SPEC.md is a short brief, so these were decided here. The owner may want another
    Otherwise every write of the save is kept, even if the server then crashes.
 2. **Every save ends.** All the scripts of a save share one budget of steps, and never go over it.
 3. **A script can't read or write a type that it wasn't granted.**
-4. **The same data and request give the same writes and the same step count.**
+4. **The same data and request give the same writes and the same step count,** even after a restart.
+   No script is skipped, and they run in a fixed order.
 5. **A trial keeps nothing,** and shows just what the save would have done.
 6. **Every stored record fits its type,** whether a person or a script wrote it.
 7. **Only an administrator changes a type or a script.**
@@ -38,3 +39,5 @@ SPEC.md is a short brief, so these were decided here. The owner may want another
 - Texts are put in order by their bytes, and `len` counts their code points.
 - A trial's trace shows an editor the values that scripts work with, so keep secrets out of scripts.
 - A trial's ids aren't reserved, so another save may take them first.
+- A retry with the same `Idempotency-Key` never saves twice. If the first reply was too large to keep,
+  it gets 409 `already_done` instead of that reply.

@@ -106,26 +106,50 @@ There may be 200 types of 50 fields, and 500 scripts of 16,000 bytes, nested 32 
 The proofs are about the code between a parsed request and the store, and trust the store's library.
 
 **Proved**
-- If any script fails or refuses, or the steps run out, the save is stopped, and a stopped save
-  changes nothing. Otherwise the records get just the changes that it reports. A save works on a copy
-  of the records, and listing that copy's changes leaves none out.
-- Every save ends, and never counts more steps than its budget.
-- While a script runs, no record changes except in the types that it may write, and a before script
-  changes none. A `get`, `all` or `find` only succeeds with a grant. This relies on one check at run
-  time, that the scripts which were looked up for a phase belong to it.
-- A save's outcome, steps and changes are those of the function that a trial calls.
+- **All or nothing.** If any script fails or refuses, or the steps run out, the save is stopped, and a
+  stopped save changes nothing. Otherwise the records get just the changes that it reports, which
+  leave each record as its last write did. No save changes a type or a script.
+- **No script is skipped.** In a save that's kept, the person's own write was made, and every write
+  had all of its before scripts. Each write that changed something then had all of its after scripts,
+  in the order of the writes, and the queue is empty. A write's scripts are just those attached to
+  its type and action, once each, by their `order` and then by name. A block that reaches its end has
+  run each of its statements.
+- **Every save ends,** and never counts more steps than its budget.
+- **A trial matches its save.** A save's outcome, steps and changes are those of the function that a
+  trial calls, and every route gives that function 100,000 steps.
+- **A script keeps to its grants.** While it runs, no record changes except in the types that it may
+  write, and a before script changes none. A `get`, `all` or `find` only succeeds with a grant, and a
+  `create`, `update` or `delete` only with a `write` grant, even if it changes nothing. Every record
+  that an expression gives or a variable holds is of a granted type, or is the one that set the
+  script off.
+- **Reads miss nothing.** `get` and `all` give the records as the save has left them so far. `all`
+  has every record of the type, and `find` every one that matches, in the order of their ids.
+- **Every record fits its type.** No route can write one that doesn't, and no type can be removed
+  while it has records. A change to a type's fields leaves every record fitting it, provided that the
+  index counts the records with each field correctly. Those counts are only tested.
 - The check of a record accepts exactly those that fit its type.
 - The arithmetic behind `+ - * / %` gives the exact answer if there is one that fits in 64 bits, and
   otherwise fails.
 
+None of that says that a good save is accepted, which is tested.
+
 **Checked by the compiler:** working out a save can't use the time, a random number or any I/O, and
 the trial's route can't store anything.
 
-**Checked at every change, before it's stored:** each record that's written fits its type, no id is
-given twice, and only an administrator changes a type or a script.
+**Checked at every change, before it's stored:** each record that's written fits its type, a type
+that's changed or removed leaves no record that doesn't fit (by those same counts), no id is given
+twice, and only an administrator changes a type or a script.
 
-**Only tested:** parsing, what each statement and write does to that copy, the order of scripts, the cost of each step, which
-records `find` returns, the trace, that a change to a type suits its records, the routes and who may
-use them, and that saves stay whole through races, crashes and disk faults. Saves are also compared
-with a plain model of a shop, and run with generated scripts. test/run.stet sends the largest inputs
-to the built server. The slowest save that was measured, with 500,000 records stored, took 0.2 s.
+**Only tested**
+- Parsing, what each statement and operator does, the fields that a write ends up with, and that
+  `find` returns no record that doesn't match.
+- Each cost in the table above, the trace, and that a change to a type suits its scripts.
+- That each route keeps a save of 100,000 steps and not one of 100,001, as its trial says.
+- That a request gives the same writes, steps and trace after a restart.
+- The routes, their replies and who may use them, and that an editor learns nothing from the part of
+  a script that doesn't run.
+- That saves stay whole through races, crashes and disk faults.
+
+Saves are also compared with a plain model of a shop, and run with generated scripts. test/run.stet
+sends the largest inputs to the built server. The slowest save that was measured, with 500,000 records
+stored, took 0.2 s.
