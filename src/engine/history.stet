@@ -68,15 +68,6 @@ pub proof fn write_is_accounted_for(
   }
 
   claim history.with_write(round).accounts_for(now.0, now.1)
-
-  prove identical(
-    history.with_write(round).changes(),
-    if round.change.after == round.change.before {
-      history.changes()
-    } else {
-      history.changes() + [round.change]
-    },
-  )
 }
 
 // Every write has had all of its before scripts. Each that changed something has then had all of
