@@ -214,6 +214,17 @@ test "a script that can't work is refused, with its line" with scenarios {
   })
 }
 
+test "a script that returns a write is refused, since it would never be made" with scenarios {
+  with_server(() => {
+    _ = open_for_orders()
+    source = "log 1\nreturn update(product, record.product, stock: 0)"
+    reply = log_in("olga").put("/scripts/s", order_script("after", 0, source))
+    expect reply.status() == 400
+    expect reply.text_at("message")
+      == "line 2: return and break take no value, so this write would never be made"
+  })
+}
+
 test "a script, a type and a text may be as large as README.md says, and no larger" with scenarios {
   with_server(() => {
     (ed, olga) = (open_shop(), log_in("olga"))
