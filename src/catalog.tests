@@ -1,7 +1,7 @@
 import json
 import server/saved_state
 import ./accounts { Role }
-import ./engine/fixtures { create, delete, send, shop }
+import ./engine/fixtures { attach, create, delete, send, shop }
 import ./problem { Problem }
 import ./record { Fields, Scalar }
 import ./schema { Field, Kind }
@@ -58,4 +58,50 @@ test "a type can change just when all of its records would still fit" (steps: Li
       }
     }
   }
+}
+
+// One of each kind of expression. A write is the only one that's also a statement.
+const expressions: List<Text> = [
+  "1",
+  `"a"`,
+  "null",
+  "true",
+  "x",
+  "-x",
+  "not true",
+  "(x)",
+  "x + 1",
+  "record",
+  "old.note",
+  "action",
+  "len(x)",
+  "text(x)",
+  "get(audit, 1)",
+  "all(audit)",
+  `find(audit, note: "a")`,
+  "create(audit)",
+  "update(\naudit, 1)",
+  "delete (audit, 1)",
+]
+
+fn is_accepted(body: Str) -> Bool {
+  var state = shop()
+  source = "let x = 1 let created = 0\nwhile true \{ {body}\n}"
+  attach(edit state, "s", "after create order write:audit", source) catch _ { return false }
+  true
+}
+
+test "no value can be given to a return or a break, which would drop it" {
+  (word, value) = (each("return", "break"), expressions[each(0..expressions.size)])
+  expect is_accepted("log {value}")
+  expect not is_accepted("{word}{each(" ", "\t  ")}{value}")
+}
+
+test "a script may still leave early, ahead of a write" {
+  word = each("return", "break")
+  for rest in ["\ncreate(audit)", " # create(audit)\r\ncreate(audit)", " created = 1", ""] {
+    expect is_accepted(word + rest)
+  }
+
+  expect is_accepted("if false \{ {word} } create(audit)")
 }
