@@ -33,6 +33,8 @@ SPEC.md is a short brief, so these were decided here. The owner may want another
   unless a script does.
 - A script is refused when it's attached if it names a type that it isn't granted, or a field that
   doesn't exist. A field that it reads through a variable or a call is only checked when it runs.
+- `return` and `break` take no value. A script with a write after one, on the same line, is refused
+  when it's attached. One that's already stored still runs, and never makes that write.
 - Attaching a script doesn't run it on the records that are already there.
 - A required field is checked after the before scripts, so they can fill it in.
 - Anything can be compared with null by `==` and `!=`. `find` can't look for null.

@@ -48,6 +48,13 @@ pub fn attach_script(edit state: State, name: Str, script: Script) {
     }
   }
 
+  // The parser can't refuse this, since it has to go on reading any that are stored.
+  if syntax.line_of_dropped_write(script.program.body) is some(line) {
+    fail problem.invalid(
+      "line {line}: return and break take no value, so this write would never be made"
+    )
+  }
+
   state.scripts.put(name, Frozen.of(script))
 }
 

@@ -97,6 +97,18 @@ test "no value can be given to a return or a break, which would drop it" {
   expect not is_accepted("{word}{each(" ", "\t  ")}{value}")
 }
 
+test "a returned write is refused in every kind of block" {
+  block = each(
+    `if true {…} else if true {} else {}`,
+    `if true { return } else if true {…}`,
+    `if true {} else {…}`,
+    `for each in all(audit) { while true {…} }`,
+  )
+
+  expect is_accepted(block.replace("…", "create(audit) return"))
+  expect not is_accepted(block.replace("…", "return create(audit)"))
+}
+
 test "a script may still leave early, ahead of a write" {
   word = each("return", "break")
   for rest in ["\ncreate(audit)", " # create(audit)\r\ncreate(audit)", " created = 1", ""] {

@@ -16,6 +16,7 @@ const sample = `
 
 expect complaint(sample) == "parsed"
 expect complaint("") == "parsed"
+expect complaint("return create(a)") == "parsed"  // It can't be attached, but one may be stored.
 expect complaint("let iffy = 1 let order = iffy order = 2") == "parsed"
 
 expect complaint("log 1\n  log") == "line 2, column 6: expected a value"

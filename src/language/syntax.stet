@@ -63,6 +63,30 @@ pub type Command =
 
 pub data Branch { line: Int, condition: Expression, body: List<Statement> }
 
+// A write is both a value and a statement, so `return create(…)` parses, as two statements. Returns
+// the line of the first write that follows a `return` or a `break` like that.
+pub fn line_of_dropped_write(body: [Statement]) -> Int? {
+  for i, statement in body {
+    found: Int? = match statement.command {
+      :leave_loop | :leave_script => {
+        next = body.get(i + 1) else break
+        if next.command is :write(_) and next.line == statement.line { next.line } else { none }
+      }
+      :choose(branches, otherwise) => branches
+          .filter_map(branch => line_of_dropped_write(branch.body))
+          .first()
+        else line_of_dropped_write(otherwise)
+      :repeat(branch) => line_of_dropped_write(branch.body)
+      :for_each(_, _, inner) => line_of_dropped_write(inner)
+      :declare(_, _) | :assign(_, _, _) | :adjust(_, _) | :write(_) | :refuse(_) | :log(_) => none
+    }
+
+    if found is not none { return found }
+  }
+
+  none
+}
+
 // Something that a script takes for granted, which depends on how it's attached.
 pub type Need =
   | own_field(Text)
