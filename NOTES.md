@@ -12,6 +12,8 @@ SPEC.md is a short brief, so these were decided here. The owner may want another
    try records of every type. Only administrators define types, see or change scripts, and add people.
 4. **Does a change to a type rewrite its records?** No. It's refused if a stored record or a script
    wouldn't fit it.
+5. **Is a day long enough for a retry?** An `Idempotency-Key` is forgotten after that, so a client that
+   resends an order after a weekend saves it twice. Keys could last longer, but they're kept in memory.
 
 ## Rules that must always hold
 1. **All or nothing.** If any script fails or refuses, or the steps run out, no record changes.
@@ -41,5 +43,5 @@ SPEC.md is a short brief, so these were decided here. The owner may want another
 - Texts are put in order by their bytes, and `len` counts their code points.
 - A trial's trace shows an editor the values that scripts work with, so keep secrets out of scripts.
 - A trial's ids aren't reserved, so another save may take them first.
-- A retry with the same `Idempotency-Key` never saves twice. If the first reply was too large to keep,
-  it gets 409 `already_done` instead of that reply.
+- A retry by the same person with the same `Idempotency-Key` doesn't save twice, for a day. After that
+  it's a new save. If the first reply was too large to keep, a retry gets 409 `already_done` instead.

@@ -54,7 +54,7 @@ The last one gets 422 and `{"error":"refused","message":"only 1 left","script":"
 "Everyone" is everyone who has logged in. A save returns the record's `id` and final `fields`, the
 `steps` that it took, and its `changes`: each record that ended up different, `before` and `after`.
 One that a script stops gets 422, with the `error` `refused`, `script_failed` or `out_of_steps`, and
-a `message`, `script` and `line`. To retry a save safely, send an `Idempotency-Key` header.
+a `message`, `script` and `line`. To retry a save safely within a day, send an `Idempotency-Key` header.
 
 A trial returns 200 with that same `problem` or null, `steps`, `changes` and the `trace`. That lists
 each script's `start` and `end`, and every `set` of a variable, `test` of a condition, `adjust`,

@@ -538,6 +538,20 @@ test "whatever fails, an order and its stock are saved together, and once" with 
   })
 }
 
+test "a retry is recognized for a day, and only from the same person" with scenarios {
+  with_server(() => {
+    ed = open_for_orders()
+    first = order_one(ed, 0)
+    wait(23h)
+    kill()
+    start([])
+    expect order_one(ed, 0).body == first.body and stock_and_orders(ed) == (2, 1)
+    expect order_one(log_in("olga"), 0).int_at("id") == 2
+    wait(2h)
+    expect order_one(ed, 0).int_at("id") == 3 and stock_and_orders(ed) == (0, 3)
+  })
+}
+
 test "a record and a change to its type that it wouldn't fit aren't both kept" with scenarios {
   with_server(() => {
     (ed, olga) = (open_shop(), log_in("olga"))
