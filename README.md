@@ -123,7 +123,8 @@ The proofs are about the code between a parsed request and the store, and trust 
   that an expression gives or a variable holds is of a granted type, or is the one that set the
   script off.
 - **Reads miss nothing.** `get` and `all` give the records as the save has left them so far. `all`
-  has every record of the type, and `find` every one that matches, in the order of their ids.
+  has every record of the type, and `find` every one that matches, in the order of their ids. A
+  write's `old` is also the record as the save has left it so far.
 - **Every record fits its type.** No route can write one that doesn't, and no type can be removed
   while it has records. A change to a type's fields leaves every record fitting it, provided that the
   index counts the records with each field correctly. Those counts are only tested.
@@ -138,7 +139,7 @@ the trial's route can't store anything.
 
 **Checked at every change, before it's stored:** each record that's written fits its type, a type
 that's changed or removed leaves no record that doesn't fit (by those same counts), no id is given
-twice, and only an administrator changes a type or a script.
+twice, so a create never replaces a record, and only an administrator changes a type or a script.
 
 **Only tested**
 - Parsing, what each statement and operator does, the fields that a write ends up with, and that

@@ -136,7 +136,13 @@ fn record_at(take key: RecordKey, take row: Row) -> Record {
 
 // Ids are counted and not random, so that the same data and request give the same writes.
 pub fn Draft.new_id(edit self, type_name: Str) -> Int {
+  claim @row((type_name, result)) is none
+
   id = (@last_ids.get(type_name) else @saved.last_ids.get(type_name) else 0) + 1
+
+  // State.rules can't see this, since a create over another record looks like an update there.
+  key = (type_name, id)
+  if @records.has(key) or @written.has(key) { panic("no record has had an id above the last") }
   @last_ids[type_name] = id
   id
 }

@@ -125,6 +125,9 @@ pub fn Run.perform(edit self, write: Write) -> Change {
   claim @draft.differs_only_in(old @draft, write.type_name)
   claim if succeeds { @follows(old self) }
   claim if succeeds { @has_made(write) and write.is_made_by(result) }
+
+  // It starts from the record as the save has left it so far, so a create replaces nothing.
+  claim if succeeds { identical(result.before, (old @draft).row(result.key())) }
   decreases (@work_left(), 1)
 
   record_type = @draft.record_type(write.type_name)

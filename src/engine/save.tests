@@ -1,4 +1,6 @@
 import json
+import sim
+import tasks
 import ./fixtures { attach, create, delete, send, shop, stored, update }
 
 test "a record is created, updated and deleted" {
@@ -29,6 +31,15 @@ test "an id is never given twice, and a failed save doesn't use one" {
   expect send(edit state, create("product")) == "invalid: name is required"
   expect send(edit state, create("product", `{"name":"jam"}`)) == "saved"
   expect stored(state, "product") == `2 {"name":"jam"}`
+}
+
+test "a create never replaces a record, even if the count of ids has gone wrong" {
+  sim.allow_panics(1)
+  var state = shop()
+  expect send(edit state, create("product", `{"name":"tea"}`)) == "saved"
+  state.last_ids.put("product", 0)
+  write = create("product", `{"name":"jam"}`)
+  expect tasks.isolated(() => plan(state, write).steps) fails tasks.StopReport { .. }
 }
 
 test "a before script may fill in a required field, and may not empty one" {
