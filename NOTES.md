@@ -10,8 +10,12 @@ SPEC.md is a short brief, so these were decided here. The owner may want another
    products that writes one.
 3. **Who may see and edit what?** There is one team. Everyone who is signed in may read, save and
    try records of every type. Only administrators define types, see or change scripts, and add people.
-4. **Does a change to a type rewrite its records?** No. It's refused if a stored record or a script
-   wouldn't fit it.
+4. **Does a change to a type rewrite its records?** No. It's refused if a stored record wouldn't fit
+   it, or if it removes a field that a script sets, finds by, or reads from `record` or `old`.
+   **Should it be refused whenever it would break a script?** Today it can still change a field's kind,
+   require a field that a script's `create` leaves out, or remove one that's read as `item.stock`.
+   Saves that reach that line then get 422 until the script is mended, so try one after such a
+   change. Refusing them all would take a fixed kind for each variable, which rules out some scripts.
 5. **Is a day long enough for a retry?** An `Idempotency-Key` is forgotten after that, so a client that
    resends an order after a weekend saves it twice. Keys could last longer, but they're kept in memory.
 

@@ -42,7 +42,7 @@ The last one gets 422 and `{"error":"refused","message":"only 1 left","script":"
 | `GET`, `POST /people` | admins | `name`, `password`, and a `role` up to the caller's: `editor`, `admin` or `owner` |
 | `DELETE /people/:id` | admins | Removes someone of a lower role |
 | `GET /types`, `/types/:name` | everyone | |
-| `PUT`, `DELETE /types/:name` | admins | `fields`, each with a `kind` (`text`, `number` or `bool`) and optionally `required`. 409 if a record or a script wouldn't fit |
+| `PUT`, `DELETE /types/:name` | admins | `fields`, each with a `kind` (`text`, `number` or `bool`) and optionally `required`. 409 if a record wouldn't fit, or a script would lose a field that it sets, finds by, or reads from `record` or `old` |
 | `GET /scripts`, `/scripts/:name` | admins | |
 | `PUT`, `DELETE /scripts/:name` | admins | `type`, `when` (`before` or `after`), `on` (any of `create`, `update`, `delete`), `source`, and optionally `order` and `grants` |
 | `GET /records/:type`, `/records/:type/:id` | everyone | A list takes `?limit=`, and `?from=` with the last page's `next` |
@@ -144,7 +144,8 @@ twice, so a create never replaces a record, and only an administrator changes a 
 **Only tested**
 - Parsing, what each statement and operator does, the fields that a write ends up with, and that
   `find` returns no record that doesn't match.
-- Each cost in the table above, the trace, and that a change to a type suits its scripts.
+- Each cost in the table above, the trace, and the checks on a script when it's attached or its
+  types change. Those don't catch every script that will fail (NOTES.md).
 - That each route keeps a save of 100,000 steps and not one of 100,001, as its trial says.
 - That a request gives the same writes, steps and trace after a restart.
 - The routes, their replies and who may use them, and that an editor learns nothing from the part of

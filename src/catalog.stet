@@ -1,5 +1,5 @@
-// Changes to the types and scripts. Nothing that's stored is rewritten, so a change that it
-// wouldn't fit is refused.
+// Changes to the types and scripts. Nothing that's stored is rewritten, so a change is refused if a
+// record wouldn't fit it, or a script would lose a field that it needs.
 import ./language/syntax { Need }
 import ./problem
 import ./record { RecordKey }
@@ -30,7 +30,8 @@ pub fn remove_type(edit state: State, name: Str) {
   state.types.remove(name)
 }
 
-// Whatever can be seen in the source is refused now, and not when an editor's save runs into it.
+// A missing grant or field is refused now, and not when an editor's save runs into it. A value's
+// kind, and a field that's read through a variable or a call, are only checked as the script runs.
 pub fn attach_script(edit state: State, name: Str, script: Script) {
   for type_name in script.type_names() {
     if not state.types.has(type_name) {

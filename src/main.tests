@@ -251,6 +251,28 @@ test "a type can't lose a field or be removed while a script needs it" with scen
   })
 }
 
+// NOTES.md asks the owner whether these should be refused.
+test "a type's change can break a script, whose saves then fail and keep nothing" with scenarios {
+  (fields, message) = each(
+    (`"a":{"kind":"number"}`, "there is no field called b"),
+    (`"a":{"kind":"text"},"b":{"kind":"text"}`, "a must be a text, not a number"),
+    (`"a":{"kind":"number"},"b":{"kind":"text","required":true}`, "b is required"),
+  )
+
+  with_server(() => {
+    olga = log_in("olga")
+    _ = olga.put("/types/order", order_type)
+    _ = olga.put("/types/product", `{"fields":{"a":{"kind":"number"},"b":{"kind":"text"}}}`)
+    source = "let item = create(product, a: 1) log item.b"
+    expect olga.put("/scripts/s", order_script("after", 0, source)).status() == 201
+    expect olga.put("/types/product", "\{\"fields\":\{{fields}}}").status() == 200
+
+    reply = olga.post("/records/order", `{"fields":{}}`)
+    expect reply.status() == 422 and reply.text_at("message") == message
+    expect olga.get("/records/order").int_at("records.size") == 0
+  })
+}
+
 test "a refusal names its script and line, and saves nothing" with scenarios {
   with_server(() => {
     ed = open_shop()
