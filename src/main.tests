@@ -622,6 +622,7 @@ const counting_script = `
 // Everyone shares the records, so a "customer" is just some people, and what they've saved.
 fn set_up_people(name: Str) -> Customer {
   (admin, editor) = (join("{name}-admin", :admin), join("{name}-editor", :editor))
+  _ = add_person("{name}-owner", :owner)
   spare_id = add_person("{name}-spare", :editor)
   spare = log_in("{name}-spare")
   gone_id = add_person("{name}-gone", :editor)
