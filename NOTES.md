@@ -18,6 +18,14 @@ SPEC.md is a short brief, so these were decided here. The owner may want another
    change. Refusing them all would take a fixed kind for each variable, which rules out some scripts.
 5. **Is a day long enough for a retry?** An `Idempotency-Key` is forgotten after that, so a client that
    resends an order after a weekend saves it twice. Keys could last longer, but they're kept in memory.
+6. **Should removing an administrator shut them out for good?** It ends their own account. But they
+   chose the first password of everyone they added, who may be administrators too, and nobody has to
+   change it. So remove those people as well. The alternative is an invitation that works once.
+7. **Should one person's use be limited?** It isn't. An editor can fill the server's memory with
+   records, and saves take turns, so a dozen of the largest at once hold up the others for seconds.
+8. **Who is at fault if a before script empties a required field?** The write is. So an editor gets 400
+   "name is required" even if they sent a name, and only a trial shows which script emptied it. The
+   alternative is 422, with that script and its line.
 
 ## Rules that must always hold
 1. **All or nothing.** If any script fails or refuses, or the steps run out, no record changes.

@@ -116,7 +116,8 @@ The proofs are about the code between a parsed request and the store, and trust 
   run each of its statements.
 - **Every save ends,** and never counts more steps than its budget.
 - **A trial matches its save.** A save's outcome, steps and changes are those of the function that a
-  trial calls, and every route gives that function 100,000 steps.
+  trial calls, and every route gives that function 100,000 steps. That a trial's request becomes the
+  same write is only tested.
 - **A script keeps to its grants.** While it runs, no record changes except in the types that it may
   write, and a before script changes none. A `get`, `all` or `find` only succeeds with a grant, and a
   `create`, `update` or `delete` only with a `write` grant, even if it changes nothing. Every record
@@ -153,5 +154,5 @@ twice, so a create never replaces a record, and only an administrator changes a 
 - That saves stay whole through races, crashes and disk faults.
 
 Saves are also compared with a plain model of a shop, and run with generated scripts. test/run.stet
-sends the largest inputs to the built server. The slowest save that was measured, with 500,000 records
-stored, took 0.2 s.
+sends the largest inputs to the built server. The slowest save that was measured took 0.75 s. It
+deleted 430 scattered records of 50 fields, from among 42,000.
