@@ -5,6 +5,7 @@ import server/access_test { Customer }
 import server/request_search
 import server/scenarios { Reply, TestClient, anonymous, as_user, kill, power_loss, start, wait }
 import server/two_worlds
+import ./engine/fixtures
 
 fn with_server(scenario: fn()) {
   scenarios.run(main, settings: ["OWNER_NAME=olga", "OWNER_PASSWORD=olga password"], scenario)
@@ -222,6 +223,61 @@ test "a script that returns a write is refused, since it would never be made" wi
     expect reply.status() == 400
     expect reply.text_at("message")
       == "line 2: return and break take no value, so this write would never be made"
+  })
+}
+
+const required_name = `"name":{"kind":"text","required":true}`
+const number_stock = `"stock":{"kind":"number"}`
+const number_minimum = `"minimum":{"kind":"number"}`
+const text_note = `"note":{"kind":"text"}`
+
+fn put_type(admin: TestClient, name: Str, fields: [Str]) -> Reply {
+  admin.put("/types/{name}", "\{\"fields\":\{{fields.join(",")}}}")
+}
+
+// `how` is a trigger and then any grants, as in "before create,update order read:product".
+fn put_script(admin: TestClient, name: Str, how: Str, source: Str) -> Reply {
+  admin.put("/scripts/{name}", fixtures.script_json(how, source))
+}
+
+// Defines products, orders and audit records, and returns the owner.
+fn open_empty_shop() -> TestClient {
+  olga = log_in("olga")
+  expect put_type(olga, "product", [required_name, number_stock, number_minimum]).status() == 201
+  expect olga.put("/types/order", order_type).status() == 201
+  expect put_type(olga, "audit", [text_note]).status() == 201
+  olga
+}
+
+test "a statement after a return or a break is refused, with its line" with scenarios {
+  with_server(() => {
+    olga = open_empty_shop()
+    for (source, line) in [
+      (`if record.quantity < 1 { return refuse "too few" }`, 1),
+      ("return record.quantity = 1", 1),
+      (`while true { break log 1 }`, 1),
+      ("return\nlog 1", 2),
+    ] {
+      reply = put_script(olga, "s", "before create order", source)
+      expect reply.status() == 400 and reply.text_at("error") == "invalid"
+      expect reply.text_at("message").starts_with("line {line}: ")
+      expect olga.get("/scripts/s").status() == 404
+    }
+  })
+}
+
+test "a script may return from one block and refuse in the next" with scenarios {
+  with_server(() => {
+    olga = open_empty_shop()
+    source = `
+      if record.quantity == null { return } # nothing to check
+      if record.quantity < 1 { refuse "too few" }
+      `
+    expect put_script(olga, "s", "before create order", source).status() == 201
+    expect olga.post("/records/order", `{"fields":{}}`).status() == 201
+    reply = olga.post("/records/order", `{"fields":{"quantity":-5}}`)
+    expect reply.status() == 422
+    expect reply.body == `{"error":"refused","message":"too few","script":"s","line":2}`
   })
 }
 

@@ -23,7 +23,7 @@ pub fn shop() -> State {
 }
 
 // `how` is a trigger and then any grants, as in "before create,update order read:product".
-pub fn compile(how: Str, source: Str, order: Int = 0) -> Script {
+pub fn script_json(how: Str, source: Str, order: Int = 0) -> Text {
   words = how.words().list()
   var grants = Map<Text, Text>()
   for grant in words[3..] {
@@ -31,14 +31,18 @@ pub fn compile(how: Str, source: Str, order: Int = 0) -> Script {
     grants[type_name else panic("a grant has a colon")] = access
   }
 
-  sent = json.object()
+  json.object()
     .put("when", words[0])
     .put("on", words[1].split(',').list())
     .put("type", words[2])
     .put("order", order)
     .put("grants", grants)
     .put("source", source)
-  json.decode<NewScript>(sent.finish()).compile()
+    .finish()
+}
+
+pub fn compile(how: Str, source: Str, order: Int = 0) -> Script {
+  json.decode<NewScript>(script_json(how, source, order)).compile()
 }
 
 pub fn attach(edit state: State, name: Str, how: Str, source: Str, order: Int = 0) {
