@@ -117,3 +117,81 @@ test "a script may still leave early, ahead of a write" {
 
   expect is_accepted("if false \{ {word} } create(audit)")
 }
+
+// One of each kind of statement that has no block. A piece of a script is one of these, or opens or
+// closes a block.
+table Simple   | source: Str {
+  declare      | "let NEW = 1"
+  assign       | "x = 2"
+  adjust       | `record.note = "return"`
+  write        | "create(\naudit)"
+  refuse       | `refuse "no"`
+  log          | "log 1"
+  leave_loop   | "break"
+  leave_script | "return"
+}
+
+table Block    | opening: Str                | closing: Str {
+  first_branch | `if true {`                 | `} else {}`
+  later_branch | `if true {} else if true {` | "}"
+  otherwise    | `if true { return } else {` | "}"
+  repeat       | `while true {`              | "}"
+  for_each     | `for NEW in all(audit) {`   | "}"
+}
+
+table Gap | source: Str {
+  space   | " "
+  newline | "\n"
+  comment | " # return log 1\r\n\n"
+}
+
+type Piece = simple(Simple) | open(Block) | close
+
+test "a script is refused just if a statement follows a return or a break in its block" (
+  pieces: List<(Gap, Piece)>,
+) {
+  // Only a before script may adjust, and only an after script may write.
+  (how, barred) = each(
+    ("before create order read:audit", Simple.write),
+    ("after create order write:audit", Simple.adjust),
+  )
+
+  var source = `let x = 1 while true {`, blocks: List<Block> = [:repeat]
+  var has_left = false, dead_line: Int? = none
+  for i, (gap, piece) in pieces {
+    source.add(gap.source)
+    is_in_loop = blocks.any(block => block is :repeat | :for_each)
+    statement = match piece {
+      :simple(simple) if simple == barred or (simple is :leave_loop and not is_in_loop) => continue
+      :simple(simple) => simple.source
+      :open(_) if blocks.size == 32 => continue
+      :open(block) => {
+        blocks.push(block)
+        block.opening
+      }
+      :close => {
+        source.add((blocks.pop() else continue).closing)
+        has_left = false
+        continue
+      }
+    }
+
+    if has_left and dead_line is none { dead_line = source.count("\n") + 1 }
+    source.add(statement.replace("NEW", "v{i}"))
+    has_left = piece is :simple(:leave_loop | :leave_script)
+  }
+
+  for block in reverse blocks { source.add(block.closing) }
+  var state = shop()
+  if dead_line is some(line) {
+    expect attach(edit state, "s", how, source) fails Problem {
+      reason: :invalid,
+      message: "line {line}: this would never run, since a return or a break ends its block",
+      ..,
+    }
+  } else {
+    attach(edit state, "s", how, source)
+  }
+
+  expect state.scripts.has("s") == (dead_line is none)
+}
