@@ -37,6 +37,7 @@ SPEC.md is a short brief, so these were decided here. The owner may want another
 5. **A trial keeps nothing,** and shows just what the save would have done.
 6. **Every stored record fits its type,** whether a person or a script wrote it.
 7. **Only an administrator changes a type or a script.**
+8. **No script is accepted with a statement after a `return` or a `break`** in the same block.
 
 ## Other rules
 - An administrator chooses a new person's first password, and can log in as them until they change it.
@@ -47,8 +48,8 @@ SPEC.md is a short brief, so these were decided here. The owner may want another
   unless a script does.
 - A script is refused when it's attached if it names a type that it isn't granted, or a field that
   doesn't exist. A field that it reads through a variable or a call is only checked when it runs.
-- `return` and `break` take no value. A script with a write after one, on the same line, is refused
-  when it's attached. One that's already stored still runs, and never makes that write.
+- A script that's already stored with a statement after a `return` or a `break` still loads and runs,
+  and never reaches that statement.
 - Attaching a script doesn't run it on the records that are already there.
 - A required field is checked after the before scripts, so they can fill it in.
 - Anything can be compared with null by `==` and `!=`. `find` can't look for null.

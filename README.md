@@ -83,6 +83,9 @@ each script's `start` and `end`, and every `set` of a variable, `test` of a cond
 
 Nothing is converted for you. Mixing kinds, overflowing 64 bits or dividing by zero fails the script.
 
+A `return` or a `break` takes no value, and must be the last statement of its block. Attaching a
+script with a statement after one gets 400, with that statement's line.
+
 **The order is fixed.** A write runs its before scripts at once, is checked against its type, and is
 made. Its after scripts then wait in a queue, behind the running script and those of earlier writes.
 A write's scripts run by their `order`, and then by name. A write that changes nothing runs no after

@@ -50,9 +50,9 @@ pub fn attach_script(edit state: State, name: Str, script: Script) {
   }
 
   // The parser can't refuse this, since it has to go on reading any that are stored.
-  if syntax.line_of_dropped_write(script.program.body) is some(line) {
+  if syntax.first_dead_line(script.program.body) is some(line) {
     fail problem.invalid(
-      "line {line}: return and break take no value, so this write would never be made"
+      "line {line}: this would never run, since a return or a break ends its block"
     )
   }
 

@@ -109,13 +109,23 @@ test "a returned write is refused in every kind of block" {
   expect not is_accepted(block.replace("…", "return create(audit)"))
 }
 
-test "a script may still leave early, ahead of a write" {
+test "a script may still leave early, ahead of a write in an outer block" {
   word = each("return", "break")
-  for rest in ["\ncreate(audit)", " # create(audit)\r\ncreate(audit)", " created = 1", ""] {
-    expect is_accepted(word + rest)
+  for rest in ["\ncreate(audit)", " # create(audit)\r\ncreate(audit)", " created = 1"] {
+    expect not is_accepted(word + rest)
   }
 
+  expect is_accepted(word) and is_accepted("{word} # create(audit)")
   expect is_accepted("if false \{ {word} } create(audit)")
+}
+
+test "a stored script with a statement after a return or a break still loads, and skips it" {
+  source = `while true { break refuse 1 } record.note = "ran" return refuse 2`
+  var state = shop()
+  loaded = json.decode<Script>(fixtures.script_json("before create order", source))
+  state.scripts.put("s", Frozen.of(loaded))
+  expect send(edit state, create("order")) == "saved"
+  expect fixtures.stored(state, "order") == `1 {"note":"ran"}`
 }
 
 // One of each kind of statement that has no block. A piece of a script is one of these, or opens or

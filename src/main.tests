@@ -222,7 +222,7 @@ test "a script that returns a write is refused, since it would never be made" wi
     reply = log_in("olga").put("/scripts/s", order_script("after", 0, source))
     expect reply.status() == 400
     expect reply.text_at("message")
-      == "line 2: return and break take no value, so this write would never be made"
+      == "line 2: this would never run, since a return or a break ends its block"
   })
 }
 
@@ -658,9 +658,12 @@ test "an editor can't tell what's in the part of a script that doesn't run" with
       outsiders: [ed],
       () => olga.put(
         "/scripts/s",
-        product_script("before", `log 1 / record.stock return log "red"`),
+        product_script("before", `log 1 / record.stock if true { return } log "red"`),
       ),
-      () => olga.put("/scripts/s", product_script("before", `log 1 / record.stock return # blue`)),
+      () => olga.put(
+        "/scripts/s",
+        product_script("before", `log 1 / record.stock if true { return } # blue`),
+      ),
     )
     _ = ed.post("/trial", `{"action":"create","type":"product","fields":{"stock":0}}`)
     _ = ed.post("/trial", `{"action":"create","type":"product","fields":{"stock":1}}`)

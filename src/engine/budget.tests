@@ -43,7 +43,8 @@ test "starting a script costs 1, and one that isn't set off costs nothing" {
 }
 
 test "a statement costs 1, and only what runs is paid for" {
-  expect cost("return log 1") == 1
+  expect cost("return") == 1
+  expect cost(`if true { return } log 1`) == 1 + 1 + 1
   expect cost("log 1") == 1 + 1
   expect cost("let x = 1 x = 2") == 2 + 2
   expect cost(`if false { log 1 }`) == 1 + 1

@@ -63,21 +63,18 @@ pub type Command =
 
 pub data Branch { line: Int, condition: Expression, body: List<Statement> }
 
-// A write is both a value and a statement, so `return create(…)` parses, as two statements. Returns
-// the line of the first write that follows a `return` or a `break` like that.
-pub fn line_of_dropped_write(body: [Statement]) -> Int? {
+// Returns the line of the first statement that follows a `return` or a `break` in its block. A line
+// break is just a space, so `return refuse "no"` parses, as two statements.
+pub fn first_dead_line(body: [Statement]) -> Int? {
   for i, statement in body {
     found: Int? = match statement.command {
-      :leave_loop | :leave_script => {
-        next = body.get(i + 1) else break
-        if next.command is :write(_) and next.line == statement.line { next.line } else { none }
-      }
+      :leave_loop | :leave_script => body.get(i + 1)?.line
       :choose(branches, otherwise) => branches
-          .filter_map(branch => line_of_dropped_write(branch.body))
+          .filter_map(branch => first_dead_line(branch.body))
           .first()
-        else line_of_dropped_write(otherwise)
-      :repeat(branch) => line_of_dropped_write(branch.body)
-      :for_each(_, _, inner) => line_of_dropped_write(inner)
+        else first_dead_line(otherwise)
+      :repeat(branch) => first_dead_line(branch.body)
+      :for_each(_, _, inner) => first_dead_line(inner)
       :declare(_, _) | :assign(_, _, _) | :adjust(_, _) | :write(_) | :refuse(_) | :log(_) => none
     }
 
