@@ -307,6 +307,59 @@ test "a type can't lose a field or be removed while a script needs it" with scen
   })
 }
 
+// Returns the message of the 409 that this change gets, and checks that the type is as it was.
+fn conflict(admin: TestClient, name: Str, fields: [Str]) -> Text {
+  before = admin.get("/types/{name}").body
+  reply = put_type(admin, name, fields)
+  expect reply.status() == 409 and reply.text_at("error") == "conflict"
+  expect admin.get("/types/{name}").body == before
+  reply.text_at("message")
+}
+
+test "a field that's read through a variable can't be removed or change its kind" with scenarios {
+  with_server(() => {
+    olga = open_empty_shop()
+    source = "let item = get(product, record.product)\nlog item.minimum"
+    expect put_script(olga, "low", "after create order read:product", source).status() == 201
+    kill()
+    start([])
+
+    in_use = "the script low uses minimum, on line 2"
+    text_minimum = `"minimum":{"kind":"text"}`
+    expect conflict(olga, "product", [required_name, number_stock]) == in_use
+    expect conflict(olga, "product", [required_name, number_stock, text_minimum]) == in_use
+    expect put_type(olga, "product", [required_name, number_minimum]).status() == 200
+
+    // It counts in the script's own type too, but not in one that the script isn't granted.
+    expect put_type(olga, "audit", [text_note, number_minimum]).status() == 200
+    expect put_type(olga, "audit", [text_note]).status() == 200
+    order_fields = `"product":{"kind":"number"},"quantity":{"kind":"number"}`
+    expect put_type(olga, "order", [order_fields, number_minimum]).status() == 200
+    expect conflict(olga, "order", [order_fields]) == in_use
+  })
+}
+
+test "a field that a create leaves out can't be required until a script fills it" with scenarios {
+  with_server(() => {
+    olga = open_empty_shop()
+    source = `create(audit, note: "saved")`
+    expect put_script(olga, "log_order", "after create order write:audit", source).status() == 201
+    expect conflict(olga, "audit", [`"note":{"kind":"number"}`])
+      == "the script log_order uses note, on line 1"
+
+    required_who = `"who":{"kind":"text","required":true}`
+    left_out = "who can't be required, since the script log_order leaves it out, on line 1"
+    expect conflict(olga, "audit", [text_note, required_who]) == left_out
+    expect put_type(olga, "audit", [text_note, `"who":{"kind":"text"}`]).status() == 200
+    expect conflict(olga, "audit", [text_note, required_who]) == left_out
+
+    expect put_script(olga, "sign", "before create audit", `record.who = "script"`).status() == 201
+    expect put_type(olga, "audit", [text_note, required_who]).status() == 200
+    expect olga.post("/records/order", `{"fields":{}}`).status() == 201
+    expect olga.get("/records/audit/1").json_at("fields") == `{"note":"saved","who":"script"}`
+  })
+}
+
 // NOTES.md asks the owner whether these should be refused.
 test "a type's change can break a script, whose saves then fail and keep nothing" with scenarios {
   (fields, message) = each(
