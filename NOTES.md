@@ -10,12 +10,6 @@ SPEC.md is a short brief, so these were decided here. The owner may want another
    products that writes one.
 3. **Who may see and edit what?** There is one team. Everyone who is signed in may read, save and
    try records of every type. Only administrators define types, see or change scripts, and add people.
-4. **Does a change to a type rewrite its records?** No. It's refused if a stored record wouldn't fit
-   it, or if it removes a field that a script sets, finds by, or reads from `record` or `old`.
-   **Should it be refused whenever it would break a script?** Today it can still change a field's kind,
-   require a field that a script's `create` leaves out, or remove one that's read as `item.stock`.
-   Saves that reach that line then get 422 until the script is mended, so try one after such a
-   change. Refusing them all would take a fixed kind for each variable, which rules out some scripts.
 5. **Is a day long enough for a retry?** An `Idempotency-Key` is forgotten after that, so a client that
    resends an order after a weekend saves it twice. Keys could last longer, but they're kept in memory.
 6. **Should removing an administrator shut them out for good?** It ends their own account. But they
@@ -38,9 +32,14 @@ SPEC.md is a short brief, so these were decided here. The owner may want another
 6. **Every stored record fits its type,** whether a person or a script wrote it.
 7. **Only an administrator changes a type or a script.**
 8. **No script is accepted with a statement after a `return` or a `break`** in the same block.
+9. **No change to a type removes a field that an attached script uses, or changes its kind.**
 
 ## Other rules
 - An administrator chooses a new person's first password, and can log in as them until they change it.
+- A change to a type never rewrites its records. If both a record and a script stand in its way, the
+  refusal is about the records. Of several scripts or lines, it names one.
+- That refusal gives the line of the field's name, or of the `create` that leaves it out, even if the
+  statement began on an earlier one.
 - A type that's removed and defined again goes on from its last id.
 - A record's reply leaves out its null fields.
 - Numbers are whole, so money is kept in cents. One of over 15 digits may be rounded by a JavaScript client.

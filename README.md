@@ -42,7 +42,7 @@ The last one gets 422 and `{"error":"refused","message":"only 1 left","script":"
 | `GET`, `POST /people` | admins | `name`, `password`, and a `role` up to the caller's: `editor`, `admin` or `owner` |
 | `DELETE /people/:id` | admins | Removes someone of a lower role |
 | `GET /types`, `/types/:name` | everyone | |
-| `PUT`, `DELETE /types/:name` | admins | `fields`, each with a `kind` (`text`, `number` or `bool`) and optionally `required`. 409 if a record wouldn't fit, or a script would lose a field that it sets, finds by, or reads from `record` or `old` |
+| `PUT`, `DELETE /types/:name` | admins | `fields`, each with a `kind` (`text`, `number` or `bool`) and optionally `required`. 409 if a record wouldn't fit, or if a script stands in the way (see Changing a type) |
 | `GET /scripts`, `/scripts/:name` | admins | |
 | `PUT`, `DELETE /scripts/:name` | admins | `type`, `when` (`before` or `after`), `on` (any of `create`, `update`, `delete`), `source`, and optionally `order` and `grants` |
 | `GET /records/:type`, `/records/:type/:id` | everyone | A list takes `?limit=`, and `?from=` with the last page's `next` |
@@ -103,6 +103,27 @@ scripts. `record`, `old` and what a call returned don't follow later writes, so 
 
 There may be 200 types of 50 fields, and 500 scripts of 16,000 bytes, nested 32 deep. A text has up to
 4,000 bytes. A name has up to 40 lower-case letters, digits and underscores, and begins with a letter.
+
+## Changing a type
+
+A script *uses* a field if it sets it, finds by it, or reads it from `record` or `old`. Any other
+`.name`, as through a variable or a call, uses `name` in the script's own type and in every type that
+it's granted.
+
+- A field that a script uses can't be removed, or change its kind.
+- A field can't become required, or be added as required, while a script's `create` of that type
+  leaves it out, unless a before script on that type's creates sets it somewhere.
+
+A refusal is 409 `conflict`, names the script, the field and the line, and changes nothing. Only the
+fields that the change removes, adds or alters count.
+
+This rule is simple, and has two limits.
+- **It refuses some harmless changes.** `item.minimum` holds on to an order's `minimum` even if `item`
+  is always a product, and a line counts even if it never runs. Change or remove the script first.
+- **A script can still fail when it runs.** The before script may set the field only sometimes, or to
+  null, or be removed later. An `update` may empty a field that's now required. And a script can be
+  attached though it leaves out a required field, gives one the wrong kind, or misspells
+  `item.minimum`. So try a save after a change.
 
 ## What's proved, and what isn't
 

@@ -1,17 +1,18 @@
 // Changes to the types and scripts. Nothing that's stored is rewritten, so a change is refused if a
-// record wouldn't fit it, or a script would lose a field that it needs.
+// record wouldn't fit it, or if it might break a script.
 import ./language/syntax { Need }
 import ./problem
-import ./record { RecordKey }
+import ./record { Action, RecordKey }
 import ./schema { RecordType }
-import ./script { Script }
+import ./script { Phase, Script }
 import ./state { State }
 
 pub fn define_type(edit state: State, name: Str, definition: RecordType) {
   claim if (old state).is_valid() and (old state).counts_are_right(name) { state.is_valid() }
 
   check_records_fit(state, name, definition)
-  check_scripts_fit(state, name, definition)
+  check_used_fields_stay(state, name, definition)
+  check_creates_fit(state, name, definition)
   state.types.put(name, Frozen.of(definition))
 }
 
@@ -60,7 +61,7 @@ pub fn attach_script(edit state: State, name: Str, script: Script) {
 }
 
 fn why_unmet(state: State, script: Script, need: Need) -> Text? {
-  if need is :to_adjust and script.when is :after {
+  if need is :to_adjust(_) and script.when is :after {
     return "only a script that runs before can adjust its record"
   }
 
@@ -73,16 +74,58 @@ fn why_unmet(state: State, script: Script, need: Need) -> Text? {
   "{type_name} has no field called {field}"
 }
 
-fn check_scripts_fit(state: State, type_name: Str, definition: RecordType) {
+fn check_used_fields_stay(state: State, type_name: Str, definition: RecordType) {
+  current = state.types.get(type_name) else return
+  var lost = Set<Text>()
+  for name, field in current.fields {
+    if definition.fields.get(name)?.kind != field.kind { lost.add(name) }
+  }
+
+  if lost.is_empty() { return }
   for row in state.scripts.all() {
     script = row.value()
     for each in script.program.needs {
-      (owner, field) = script.value.field_needed(each.need) else continue
-      if owner == type_name and not definition.fields.has(field) {
+      if script.value.field_used(each.need, type_name) is some(field) and lost.has(field) {
         fail problem.conflict("the script {row.key()} uses {field}, on line {each.line}")
       }
     }
   }
+}
+
+// A field that becomes required has to be given by each script's `create`, or else be filled in.
+fn check_creates_fit(state: State, type_name: Str, definition: RecordType) {
+  current = state.types.get(type_name) else return
+  var demanded = List<Text>()
+  for name, field in definition.fields {
+    was_required = current.fields.get(name)?.required else false
+    if field.required and not was_required { demanded.push(name) }
+  }
+
+  if demanded.is_empty() { return }
+  filled = fields_filled_in(state, type_name)
+  demanded.retain(name => not filled.has(name))
+  for row in state.scripts.all() {
+    for each in row.value().program.needs {
+      :to_create(created, given) = each.need else continue
+      if created == type_name and demanded.first_where(name => not given.has(name)) is some(field) {
+        why = "the script {row.key()} leaves it out, on line {each.line}"
+        fail problem.conflict("{field} can't be required, since {why}")
+      }
+    }
+  }
+}
+
+// Returns the fields that the before scripts on this type's creates set anywhere.
+fn fields_filled_in(state: State, type_name: Str) -> Set<Text> {
+  trigger = (type_name, Phase.before.name, Action.create.name)
+  var fields = Set<Text>()
+  for row in state.scripts.all_with_key(it => it.trigger, trigger) {
+    for each in row.value().program.needs {
+      if each.need is :to_adjust(field) { fields.add(field) }
+    }
+  }
+
+  fields
 }
 
 // This counts in the index and visits no record, so it takes no longer for a large type.

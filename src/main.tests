@@ -360,12 +360,14 @@ test "a field that a create leaves out can't be required until a script fills it
   })
 }
 
-// NOTES.md asks the owner whether these should be refused.
-test "a type's change can break a script, whose saves then fail and keep nothing" with scenarios {
+test "a change that would break a script is refused, and its saves go on" with scenarios {
   (fields, message) = each(
-    (`"a":{"kind":"number"}`, "there is no field called b"),
-    (`"a":{"kind":"text"},"b":{"kind":"text"}`, "a must be a text, not a number"),
-    (`"a":{"kind":"number"},"b":{"kind":"text","required":true}`, "b is required"),
+    (`"a":{"kind":"number"}`, "the script s uses b, on line 1"),
+    (`"a":{"kind":"text"},"b":{"kind":"text"}`, "the script s uses a, on line 1"),
+    (
+      `"a":{"kind":"number"},"b":{"kind":"text","required":true}`,
+      "b can't be required, since the script s leaves it out, on line 1",
+    ),
   )
 
   with_server(() => {
@@ -374,11 +376,33 @@ test "a type's change can break a script, whose saves then fail and keep nothing
     _ = olga.put("/types/product", `{"fields":{"a":{"kind":"number"},"b":{"kind":"text"}}}`)
     source = "let item = create(product, a: 1) log item.b"
     expect olga.put("/scripts/s", order_script("after", 0, source)).status() == 201
-    expect olga.put("/types/product", "\{\"fields\":\{{fields}}}").status() == 200
+    expect conflict(olga, "product", [fields]) == message
+    expect olga.post("/records/order", `{"fields":{}}`).status() == 201
+  })
+}
+
+test "an allowed change can still break a script, whose saves then keep nothing" with scenarios {
+  with_server(() => {
+    olga = open_empty_shop()
+    _ = put_script(olga, "s", "after create order write:audit", "create(audit)")
+    _ = put_script(olga, "fill", "before create audit", `if false { record.note = "never" }`)
+    expect put_type(olga, "audit", [`"note":{"kind":"text","required":true}`]).status() == 200
 
     reply = olga.post("/records/order", `{"fields":{}}`)
-    expect reply.status() == 422 and reply.text_at("message") == message
+    expect reply.status() == 422 and reply.text_at("message") == "note is required"
     expect olga.get("/records/order").int_at("records.size") == 0
+  })
+}
+
+test "a script and the removal of a field that it sets aren't both kept" with scenarios {
+  with_server(() => {
+    olga = open_empty_shop()
+    calls = [
+      olga.new_request("PUT", "/scripts/s", product_script("before", "record.minimum = 1")),
+      olga.new_request("PUT", "/types/product", product_type),
+    ]
+    statuses = simulate(only: [], () => tasks.map_index(2, i => calls[i].send().status()))
+    expect statuses is [201, 409] | [400, 200]
   })
 }
 

@@ -38,13 +38,23 @@ pub spec fn Script.is_set_off_by(self, change: Change, phase: Phase) -> Bool {
 // The type that it's attached to, and those that it's granted.
 pub fn Script.type_names(self) -> List<Text> { [@type_name] + @grants.keys() }
 
-// Returns the type and the field, if the need is for a field.
+// Returns the type and the field, if the need is for a field of a known type.
 pub fn Script.field_needed(self, need: Need) -> (Str, Str)? {
   match need {
     :own_field(field) => (@type_name, field)
     :field(type_name, field) => (type_name, field)
-    :to_adjust | :grant(_, _) => none
+    :field_of_any(_) | :to_adjust(_) | :to_create(_, _) | :grant(_, _) => none
   }
+}
+
+// Returns the field of this type that the need may use.
+pub fn Script.field_used(self, need: Need, type_name: Str) -> Str? {
+  if need is :field_of_any(field) and (@type_name == type_name or @grants.has(type_name)) {
+    return field
+  }
+
+  (owner, field) = try @field_needed(need)
+  if owner == type_name { field } else { none }
 }
 
 pub data Attached { name: Text, script: Frozen<Script> }

@@ -129,6 +129,18 @@ fn try_deepest_scripts(api: web.Client) {
   for name in ["before", "after"] { detach(api, name) }
 }
 
+// To remove one field and require another, every script has to be searched to its end, twice.
+fn try_largest_type_changes(api: web.Client) {
+  Console.print("changes to a type, under the most reads and creates")
+  source = `let x = 1 create(tiny, n: 1` + "+x.a".repeat(3_993) + ")"
+  _ = call(api, "PUT", "/types/tiny", `{"fields":{"n":{"kind":"number"},"b":{"kind":"bool"}}}`, 200)
+  for i in 0..500 { attach(api, "s{i}", "after", "job", source) }
+  _ = call(api, "PUT", "/types/tiny", `{"fields":{"n":{"kind":"number","required":true}}}`, 200)
+  _ = call(api, "PUT", "/types/tiny", `{"fields":{}}`, 409)
+  for i in 0..500 { detach(api, "s{i}") }
+  _ = call(api, "PUT", "/types/tiny", `{"fields":{}}`, 200)
+}
+
 fn try_most_scripts(api: web.Client) {
   Console.print("the most scripts, each of the largest size")
   source = `if false {` + "log old.n ".repeat(1_598) + "}"
@@ -167,6 +179,7 @@ fn main() {
   _ = call(api, "PUT", "/types/tiny", `{"fields":{}}`, 201)
   _ = call(api, "PUT", "/types/wide", wide_object(`{"kind":"text"}`), 201)
 
+  try_largest_type_changes(api)
   try_largest_record(api)
   try_whole_budgets(api)
   try_deepest_scripts(api)

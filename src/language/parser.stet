@@ -117,7 +117,7 @@ fn Parser.declaration(edit self) -> Command {
 fn Parser.adjustment(edit self) -> Command {
   @input.expect_token(".")
   field = @name("a field")
-  @need(:to_adjust)
+  @need(:to_adjust(field))
   @need(:own_field(field))
   :adjust(field, @assigned_value())
 }
@@ -233,7 +233,11 @@ fn Parser.term(edit self) -> Expression {
   value = @primary()
   if not @input.eat_token(".") { return value }
   field = @name("a field")
-  if value is :new_record | :old_record and field != "id" { @need(:own_field(field)) }
+  if field != "id" {
+    is_own = value is :new_record | :old_record
+    @need(if is_own { :own_field(field) } else { :field_of_any(field) })
+  }
+
   :field(value, field)
 }
 
@@ -301,6 +305,7 @@ fn Parser.quoted_text(edit self) -> Expression {
 
 // The type is always a word in the source, so a script's needs are known before it runs.
 fn Parser.record_call(edit self, function: Str, access: Access) -> Expression {
+  line = @line()
   @input.expect_token("(")
   type_name = @name("a type")
   @need(:grant(access, type_name))
@@ -311,7 +316,11 @@ fn Parser.record_call(edit self, function: Str, access: Access) -> Expression {
       @input.expect_token(",")
       :find(type_name, @setting(type_name))
     }
-    "create" => :create(type_name, @settings(type_name))
+    "create" => {
+      settings = @settings(type_name)
+      @needs.push(NeedAt { line, need: :to_create(type_name, settings.map(each => each.field)) })
+      :create(type_name, settings)
+    }
     "update" => :update(type_name, @next_argument(), @settings(type_name))
     "delete" => :delete(type_name, @next_argument())
     else => panic("the caller matched the function's name")

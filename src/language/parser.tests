@@ -48,9 +48,18 @@ test "deep nesting is refused, and a long sum isn't deep" {
 
 test "a program lists what it needs of its record" {
   expect parse("log record.id\nrecord.a = old.b").needs == [
-    NeedAt { line: 2, need: :to_adjust },
+    NeedAt { line: 2, need: :to_adjust("a") },
     NeedAt { line: 2, need: :own_field("a") },
     NeedAt { line: 2, need: :own_field("b") },
+  ]
+}
+
+test "a need has the line of its field or its create, and not of its statement" {
+  expect parse("let x = 1 log x.id +\ncreate(\nt, a:\nx.b)").needs == [
+    NeedAt { line: 3, need: :grant(:write, "t") },
+    NeedAt { line: 3, need: :field("t", "a") },
+    NeedAt { line: 4, need: :field_of_any("b") },
+    NeedAt { line: 2, need: :to_create("t", ["a"]) },
   ]
 }
 

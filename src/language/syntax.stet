@@ -87,7 +87,9 @@ pub fn first_dead_line(body: [Statement]) -> Int? {
 // Something that a script takes for granted, which depends on how it's attached.
 pub type Need =
   | own_field(Text)
-  | to_adjust
+  | field_of_any(Text)  // It's read through a variable or a call, so its type isn't worked out.
+  | to_adjust(Text)
+  | to_create(type_name: Text, given: List<Text>)
   | grant(Access, Text)
   | field(type_name: Text, name: Text)
 
