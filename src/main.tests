@@ -421,6 +421,55 @@ test "a refusal names its script and line, and saves nothing" with scenarios {
   })
 }
 
+// Its products lose their name when their stock is 0.
+fn open_clearing_shop() -> TestClient {
+  olga = open_empty_shop()
+  source = "log 1\nif record.stock == 0 \{ record.name = null }"
+  expect put_script(olga, "clear", "before create,update product", source).status() == 201
+  olga
+}
+
+const cleared = `{"error":"script_failed","message":"name is required","script":"clear","line":2}`
+const no_jam = `{"fields":{"name":"jam","stock":0}}`
+
+test "a script that empties a required field is blamed, and not the editor" with scenarios {
+  with_server(() => {
+    olga = open_clearing_shop()
+    reply = olga.post("/records/product", no_jam)
+    expect reply.status() == 422 and reply.body == cleared
+    expect olga.get("/records/product").int_at("records.size") == 0
+
+    trial = `{"action":"create","type":"product","fields":{"name":"jam","stock":0}}`
+    tried = olga.post("/trial", trial)
+    expect tried.json_at("problem") == cleared and tried.int_at("steps") == 32
+
+    unnamed = olga.post("/records/product", `{"fields":{"stock":0}}`)
+    expect unnamed.status() == 400
+    expect unnamed.body == `{"error":"invalid","message":"name is required"}`
+  })
+}
+
+test "a script that empties a required field is blamed, and not the one that wrote" with scenarios {
+  with_server(() => {
+    olga = open_clearing_shop()
+    expect olga.post("/records/product", `{"fields":{"name":"tea","stock":3}}`).status() == 201
+    _ = put_script(olga, "zero", "after create order write:product", "update(product, 1, stock: 0)")
+    reply = olga.post("/records/order", `{"fields":{}}`)
+    expect reply.status() == 422 and reply.body == cleared
+    expect stock_and_orders(olga) == (3, 0)
+  })
+}
+
+test "if one script empties a required field, a later one may fill it in" with scenarios {
+  with_server(() => {
+    olga = open_clearing_shop()
+    source = `if record.name == null { record.name = "unnamed" }`
+    expect put_script(olga, "fill", "before create product", source).status() == 201
+    reply = olga.post("/records/product", no_jam)
+    expect reply.status() == 201 and reply.text_at("fields.name") == "unnamed"
+  })
+}
+
 const order_type = `{"fields":{"product":{"kind":"number"},"quantity":{"kind":"number"}}}`
 
 const lower_stock = `
