@@ -17,9 +17,6 @@ SPEC.md is a short brief, so these were decided here. The owner may want another
    change it. So remove those people as well. The alternative is an invitation that works once.
 7. **Should one person's use be limited?** It isn't. An editor can fill the server's memory with
    records, and saves take turns, so a dozen of the largest at once hold up the others for seconds.
-8. **Who is at fault if a before script empties a required field?** The write is. So an editor gets 400
-   "name is required" even if they sent a name, and only a trial shows which script emptied it. The
-   alternative is 422, with that script and its line.
 
 ## Rules that must always hold
 1. **All or nothing.** If any script fails or refuses, or the steps run out, no record changes.
@@ -50,7 +47,7 @@ SPEC.md is a short brief, so these were decided here. The owner may want another
 - A script that's already stored with a statement after a `return` or a `break` still loads and runs,
   and never reaches that statement.
 - Attaching a script doesn't run it on the records that are already there.
-- A required field is checked after the before scripts, so they can fill it in.
+- If several required fields are missing, the answer is about the first in the type's order.
 - Anything can be compared with null by `==` and `!=`. `find` can't look for null.
 - Texts are put in order by their bytes, and `len` counts their code points.
 - A trial's trace shows an editor the values that scripts work with, so keep secrets out of scripts.

@@ -91,6 +91,11 @@ made. Its after scripts then wait in a queue, behind the running script and thos
 A write's scripts run by their `order`, and then by name. A write that changes nothing runs no after
 scripts. `record`, `old` and what a call returned don't follow later writes, so use `get` for that.
 
+**A required field is checked after all of a write's before scripts,** so any of them may fill it in.
+If it's missing then, but had a value when they began, the answer is 422 `script_failed`, with the
+script and line that last took a value out of it. If it had none, the write is at fault: a person
+gets 400 `invalid`, and a script fails at the line of its write.
+
 **A save has 100,000 steps.**
 
 | This | Costs |

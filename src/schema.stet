@@ -66,7 +66,13 @@ pub fn RecordType.check_record(self, fields: Fields) {
   claim succeeds == @is_fit_by(fields)
 
   for name, value in fields { @check_value(name, value) }
+  if @first_missing(fields) is some(name) { fail problem.invalid("{name} is required") }
+}
+
+pub fn RecordType.first_missing(self, fields: Fields) -> Str? {
   for name, field in @fields {
-    if field.required and not fields.has(name) { fail problem.invalid("{name} is required") }
+    if field.required and not fields.has(name) { return name }
   }
+
+  none
 }

@@ -204,6 +204,10 @@ fn adjust(edit run: Run, edit change: Change, field: Str, new_value: Value) {
   run.budget.spend(budget.row_cost(row))
   scalar = new_value.as_field()
   run.draft.record_type(change.type_name).value.check_value(field, scalar)
+  if scalar is none and row.value.has(field) and run.place is some(place) {
+    run.emptied[field] = place
+  }
+
   var fields = copy row.value
   record.set_field(edit fields, field, scalar)
   change.after = Frozen.of(fields)

@@ -29,7 +29,8 @@ pub data Run {
   budget: Budget,
   trace: List<Entry> = [],
   waiting: Deque<Change> = Deque(),  // Writes whose after scripts haven't run yet, oldest first.
-  place: Place? = none,              // The statement that's running. A failure leaves it as it was.
+  place: Place? = none,  // The statement that's running. A failure leaves it as it was.
+  emptied: Map<Text, Place> = Map(),  // Where each field of the latest write last lost a value.
   history: ProofOnly<History> = proof_only(History {}),
 }
 
@@ -132,6 +133,8 @@ pub fn Run.perform(edit self, write: Write) -> Change {
 
   record_type = @draft.record_type(write.type_name)
   var change = @propose(record_type.value, write)
+  given = change.after
+  @emptied = Map()
   var round: ProofOnly<Round> = proof_only(Round { change })
   scripts = @draft.scripts_for(change, :before)
   spec proposed = change
@@ -147,7 +150,7 @@ pub fn Run.perform(edit self, write: Write) -> Change {
   @budget.spend(
     budget.steps_per_write + budget.row_cost(change.before) + budget.row_cost(change.after)
   )
-  if change.after is some(row) { record_type.value.check_record(row.value) }
+  if change.after is some(row) { @check_adjusted(record_type.value, given, row) }
   @note(:write(change))
   spec earlier = self
   @history = proof_only(@history.with_write(round))
@@ -169,6 +172,20 @@ pub fn Run.perform(edit self, write: Write) -> Change {
   }
 
   change
+}
+
+// `given` is the record as it was when its before scripts began. If that had the field that's now
+// missing, the failure is laid at the line that emptied it, and not at whoever asked for the write.
+fn Run.check_adjusted(edit self, record_type: RecordType, given: Row?, adjusted: Row) {
+  record_type.check_record(adjusted.value) catch Problem(found) {
+    if record_type.first_missing(adjusted.value) is some(name)
+        and given is some(row)
+        and row.value.has(name) {
+      @place = @emptied.get(name) else panic("only an adjustment takes a value out")
+    }
+
+    fail found
+  }
 }
 
 fn Run.propose(edit self, record_type: RecordType, write: Write) -> Change {

@@ -47,7 +47,7 @@ test "a before script may fill in a required field, and may not empty one" {
   attach(edit state, "name", "before create product", `record.name = "item " + text(record.id)`)
   attach(edit state, "spoil", "before update product", "record.name = null")
   expect send(edit state, create("product")) == "saved"
-  expect send(edit state, update("product", 1, `{"stock":1}`)) == "invalid: name is required"
+  expect send(edit state, update("product", 1, `{"stock":1}`)) == "script_failed: name is required"
   expect stored(state, "product") == `1 {"name":"item 1"}`
 }
 
@@ -177,13 +177,13 @@ test "a problem is laid at the script and line that caused it" {
   expect plan(state, create("order", `{"product":1,"quantity":6}`)).outcome
     == :stopped(Problem { reason: :refused, message: "sold out", script: "floor", line: 1 })
 
-  // The name is found missing after "blank" has ended, so it's the write in "lower" that fails.
+  // The name is found missing after "blank" has ended, in a write that "lower" asked for.
   attach(edit state, "blank", "before update product", "record.name = null")
   expect plan(state, create("order", `{"product":1,"quantity":1}`)).outcome == :stopped(Problem {
     reason: :script_failed,
     message: "name is required",
-    script: "lower",
-    line: 3,
+    script: "blank",
+    line: 1,
   })
 }
 
