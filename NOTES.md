@@ -25,7 +25,7 @@ SPEC.md is a short brief, so these were decided here. The owner may want another
 3. **A script can't read or write a type that it wasn't granted.**
 4. **The same data and request give the same writes and the same step count,** even after a restart.
    No script is skipped, and they run in a fixed order.
-5. **A trial keeps nothing,** and shows just what the save would have done.
+5. **A trial keeps nothing,** and shows just what the same save would do, whichever record it names.
 6. **Every stored record fits its type,** whether a person or a script wrote it.
 7. **Only an administrator changes a type or a script.**
 8. **No script is accepted with a statement after a `return` or a `break`** in the same block.

@@ -6,6 +6,7 @@ import server/request_search
 import server/scenarios { Reply, TestClient, anonymous, as_user, kill, power_loss, start, wait }
 import server/two_worlds
 import ./engine/fixtures
+import ./record { Action }
 
 fn with_server(scenario: fn()) {
   scenarios.run(main, settings: ["OWNER_NAME=olga", "OWNER_PASSWORD=olga password"], scenario)
@@ -524,6 +525,64 @@ test "a trial keeps nothing, and shows just what the save then does" with scenar
     }
 
     expect ed.get("/records/product/1").int_at("fields.stock") == 1
+  })
+}
+
+fn open_with_tea_and_jam() -> TestClient {
+  olga = open_empty_shop()
+  for body in [`{"fields":{"name":"tea","stock":3}}`, `{"fields":{"name":"jam","stock":7}}`] {
+    expect olga.post("/records/product", body).status() == 201
+  }
+
+  olga
+}
+
+test "a trial is of the record that it names" with scenarios {
+  with_server(() => {
+    olga = open_with_tea_and_jam()
+    jam = `"type":"product","id":2,"before":{"name":"jam","stock":7}`
+    for (action, after) in [
+      (`"action":"update","fields":{"stock":6}`, `{"name":"jam","stock":6}`),
+      (`"action":"delete"`, "null"),
+    ] {
+      expect olga.post("/trial", "\{{action},\"type\":\"product\",\"id\":2}").json_at("changes")
+        == "[\{{jam},\"after\":{after}}]"
+      missing = olga.post("/trial", "\{{action},\"type\":\"product\",\"id\":9}")
+      expect missing.text_at("problem.error") == "not_found"
+    }
+  })
+}
+
+type Target = product | audit | van
+type NearId = Int where -1 <= it <= 4
+data Attempt { action: Action, target: Target, id: NearId, is_named: Bool, stock: Int? }
+type Attempts = List<Attempt> where it.size <= 12
+
+test "a trial shows what its save then does, to any record" (attempts: Attempts) with scenarios {
+  with_server(() => {
+    olga = open_with_tea_and_jam()
+    for Attempt { action, target, id, is_named, stock } in attempts {
+      var fields = json.object()
+      if is_named { fields = fields.put("name", "oil") }
+      if stock is some(count) { fields = fields.put("stock", count) }
+      (sent, path) = ("\"fields\":{fields.finish()}", "/records/{target.name}")
+      (trial, request) = match action {
+        :create => (sent, olga.new_request("POST", path, "\{{sent}}"))
+        :update => ("\"id\":{id},{sent}", olga.new_request("PATCH", "{path}/{id}", "\{{sent}}"))
+        :delete => ("\"id\":{id}", olga.new_request("DELETE", "{path}/{id}", ""))
+      }
+
+      tried =
+        olga.post("/trial", "\{\"action\":\"{action.name}\",\"type\":\"{target.name}\",{trial}}")
+      saved = request.send()
+      if saved.status() is 200 | 201 {
+        expect tried.json_at("problem") == "null"
+        expect tried.json_at("changes") == saved.json_at("changes")
+        expect tried.int_at("steps") == saved.int_at("steps")
+      } else {
+        expect tried.json_at("problem") == saved.body
+      }
+    }
   })
 }
 
