@@ -1,22 +1,7 @@
 # Notes
 
 ## Open questions
-SPEC.md is a short brief, so these were decided here. The owner may want another answer.
-
-1. **Does attaching a script to a type grant it that type?** No. The script is handed the one record
-   that set it off, and needs a grant for any other, even of the same type.
-2. **Whose grants apply when one script sets off another?** Each script has its own. So a script
-   that may write products can cause an audit row, if an administrator has attached a script to
-   products that writes one.
-3. **Who may see and edit what?** There is one team. Everyone who is signed in may read, save and
-   try records of every type. Only administrators define types, see or change scripts, and add people.
-5. **Is a day long enough for a retry?** An `Idempotency-Key` is forgotten after that, so a client that
-   resends an order after a weekend saves it twice. Keys could last longer, but they're kept in memory.
-6. **Should removing an administrator shut them out for good?** It ends their own account. But they
-   chose the first password of everyone they added, who may be administrators too, and nobody has to
-   change it. So remove those people as well. The alternative is an invitation that works once.
-7. **Should one person's use be limited?** It isn't. An editor can fill the server's memory with
-   records, and saves take turns, so a dozen of the largest at once hold up the others for seconds.
+None.
 
 ## Rules that must always hold
 1. **All or nothing.** If any script fails or refuses, or the steps run out, no record changes.
@@ -32,7 +17,17 @@ SPEC.md is a short brief, so these were decided here. The owner may want another
 9. **No change to a type removes a field that an attached script uses, or changes its kind.**
 
 ## Other rules
+- Attaching a script to a type doesn't grant it that type. The script is handed the one record that
+  set it off, and needs a grant for any other.
+- When one script sets off another, each has its own grants. So a script that may write products can
+  cause an audit row, if a script that's attached to products writes one.
+- There is one team. Everyone who is signed in may read, save and try records of every type. Only
+  administrators define types, see or change scripts, and add people.
 - An administrator chooses a new person's first password, and can log in as them until they change it.
+- Removing an administrator ends only their own account. To shut them out for good, also remove the
+  people that they added.
+- One person's use isn't limited. An editor can fill the server's memory with records, and saves take
+  turns, so a dozen of the largest at once hold up the others for seconds.
 - A change to a type never rewrites its records. If both a record and a script stand in its way, the
   refusal is about the records. Of several scripts or lines, it names one.
 - That refusal gives the line of the field's name, or of the `create` that leaves it out, even if the
