@@ -158,6 +158,9 @@ The proofs are about the code between a parsed request and the store, and trust 
 - **Every record fits its type.** No route can write one that doesn't, and no type can be removed
   while it has records. A change to a type's fields leaves every record fitting it, provided that the
   index counts the records with each field correctly. Those counts are only tested.
+- **A script keeps its fields.** Defining a type again never removes a field that the parser has listed
+  as used by an attached script, or changes its kind, and a refused definition changes nothing. That
+  the parser lists every use is only tested, and so is that such a type can't be removed.
 - The check of a record accepts exactly those that fit its type.
 - The arithmetic behind `+ - * / %` gives the exact answer if there is one that fits in 64 bits, and
   otherwise fails.
@@ -174,8 +177,9 @@ twice, so a create never replaces a record, and only an administrator changes a 
 **Only tested**
 - Parsing, what each statement and operator does, the fields that a write ends up with, and that
   `find` returns no record that doesn't match.
-- Each cost in the table above, the trace, and the checks on a script when it's attached or its
-  types change. Those don't catch every script that will fail (NOTES.md).
+- Each cost in the table above, the trace, and who is blamed for a missing required field.
+- The checks on a script when it's attached, such as that nothing follows a `return` or a `break`, and
+  that a field can't become required while a `create` leaves it out.
 - That each route keeps a save of 100,000 steps and not one of 100,001, as its trial says.
 - That a request gives the same writes, steps and trace after a restart.
 - The routes, their replies and who may use them, and that an editor learns nothing from the part of

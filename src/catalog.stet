@@ -9,6 +9,10 @@ import ./state { State }
 
 pub fn define_type(edit state: State, name: Str, definition: RecordType) {
   claim if (old state).is_valid() and (old state).counts_are_right(name) { state.is_valid() }
+  claim if fails { identical(state, old state) }
+  claim if succeeds {
+    state.types.row(name) is some(now) and keeps_used_fields(old state, name, now.value)
+  }
 
   check_records_fit(state, name, definition)
   check_used_fields_stay(state, name, definition)
@@ -74,20 +78,53 @@ fn why_unmet(state: State, script: Script, need: Need) -> Text? {
   "{type_name} has no field called {field}"
 }
 
+// Each of the type's fields that a script uses is in the definition too, and of the same kind.
+spec fn keeps_used_fields(state: State, type_name: Str, definition: RecordType) -> Bool {
+  current = state.types.row(type_name) else return true
+  every script_name: Text {
+    if state.scripts.row(script_name) is some(script) {
+      every name, field in current.value.fields {
+        if script.value.uses_field(type_name, name) {
+          definition.fields.get(name) is some(kept) and kept.kind == field.kind
+        }
+      }
+    }
+  }
+}
+
 fn check_used_fields_stay(state: State, type_name: Str, definition: RecordType) {
+  claim if succeeds { keeps_used_fields(state, type_name, definition) }
+
   current = state.types.get(type_name) else return
   var lost = Set<Text>()
   for name, field in current.fields {
     if definition.fields.get(name)?.kind != field.kind { lost.add(name) }
   }
 
+  prove every name, field in current.fields {
+    lost.has(name) or (definition.fields.get(name) is some(kept) and kept.kind == field.kind)
+  }
+
   if lost.is_empty() { return }
-  for row in state.scripts.all() {
-    script = row.value()
-    for each in script.program.needs {
-      if script.value.field_used(each.need, type_name) is some(field) and lost.has(field) {
-        fail problem.conflict("the script {row.key()} uses {field}, on line {each.line}")
-      }
+  for (name, script) in state.scripts.all().to_list() {
+    check_uses_none(name, script.value, type_name, lost)
+  }
+
+  prove every script_name: Text {
+    if state.scripts.row(script_name) is some(script) {
+      every field in lost { not script.value.uses_field(type_name, field) }
+    }
+  }
+}
+
+fn check_uses_none(name: Str, script: Script, type_name: Str, fields: Set<Text>) {
+  claim if succeeds {
+    every field in fields { not script.uses_field(type_name, field) }
+  }
+
+  for each in script.program.needs {
+    if script.field_used(each.need, type_name) is some(field) and fields.has(field) {
+      fail problem.conflict("the script {name} uses {field}, on line {each.line}")
     }
   }
 }

@@ -47,6 +47,17 @@ pub fn Script.field_needed(self, need: Need) -> (Str, Str)? {
   }
 }
 
+pub spec fn Script.uses_field(self, type_name: Str, field: Str) -> Bool {
+  any each in @program.needs {
+    match each.need {
+      :own_field(name) => name == field and type_name == @type_name
+      :field(owner, name) => name == field and type_name == owner
+      :field_of_any(name) => name == field and (type_name == @type_name or @grants.has(type_name))
+      :to_adjust(_) | :to_create(_, _) | :grant(_, _) => false
+    }
+  }
+}
+
 // Returns the field of this type that the need may use.
 pub fn Script.field_used(self, need: Need, type_name: Str) -> Str? {
   if need is :field_of_any(field) and (@type_name == type_name or @grants.has(type_name)) {
