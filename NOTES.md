@@ -4,6 +4,8 @@
 None.
 
 ## Rules that must always hold
+A batch is one save, so each rule about a save or a trial is about a whole batch too.
+
 1. **All or nothing.** If any script fails or refuses, or the steps run out, no record changes.
    Otherwise every write of the save is kept, even if the server then crashes.
 2. **Every save ends.** All the scripts of a save share one budget of steps, and never go over it.
@@ -15,6 +17,10 @@ None.
 7. **Only an administrator changes a type or a script.**
 8. **No script is accepted with a statement after a `return` or a `break`** in the same block.
 9. **No change to a type removes a field that an attached script uses, or changes its kind.**
+10. **With no checks attached, a batch that's kept does what its writes would do one at a time.** It
+    leaves the same records and next ids, and takes the same steps in all.
+11. **No save is kept unless each changed record has passed all of its checks,** on the records just as
+    they're then stored.
 
 ## Other rules
 - Attaching a script to a type doesn't grant it that type. The script is handed the one record that
@@ -42,6 +48,11 @@ None.
 - A script that's already stored with a statement after a `return` or a `break` still loads and runs,
   and never reaches that statement.
 - Attaching a script doesn't run it on the records that are already there.
+- A batch's 400 for a bad `as` or `ref` has the `write` of the first one at fault. Its 400 for a
+  malformed write, including an `as` on an update or a delete, is that of any bad body, with no `write`.
+- A type, a field or a record that doesn't exist is only found when its write's turn comes, so a
+  batch's trial answers 200 with that problem.
+- A `ref` still stands for its id after the record is deleted. As a field's value, it may be of any type.
 - If several required fields are missing, the answer is about the first in the type's order.
 - Anything can be compared with null by `==` and `!=`. `find` can't look for null.
 - Texts are put in order by their bytes, and `len` counts their code points.
