@@ -10,6 +10,7 @@ import server/http
 import server/members
 import server/saved_state
 import ./accounts { Role }
+import ./batch_routes
 import ./engine/save
 import ./record_routes
 import ./script_routes
@@ -26,6 +27,7 @@ fn add_routes(edit router: http.Router<Text>) {
   script_routes.add_routes(edit router)
   record_routes.add_routes(edit router)
   trial_routes.add_routes(edit router)
+  batch_routes.add_routes(edit router)
   router.health("/healthz", () => true)
 }
 

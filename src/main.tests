@@ -886,6 +886,8 @@ fn set_up_people(name: Str) -> Customer {
   task = `{"fields":{"done":false,"note":"soon"}}`
   _ = editor.patch("/records/task/{editor.post("/records/task", task).int_at("id")}", task)
   _ = editor.post("/trial", "\{\"action\":\"delete\",\"type\":\"product\",\"id\":{id}}")
+  new_task = `{"action":"create","type":"task","fields":{"done":false,"note":"soon"}}`
+  _ = editor.post("/batch", batch_of([new_task, set_stock(id, 3)]))
   Customer {
     people: [admin, editor],
     refused: [
@@ -909,4 +911,123 @@ test "each route turns away those who may not use it" with scenarios {
 test "no sequence of requests breaks a rule" (seed: request_search.Seed) with scenarios {
   set_time_limit(120s)
   request_search.run(with_server, seed, set_up_people)
+}
+
+// Batches
+
+const take_stock = `
+  let item = get(product, record.product)
+  if item.stock < record.quantity { refuse "too few" }
+  update(product, item.id, stock: item.stock - record.quantity)
+  `
+
+// Opens a shop with 10 of tea and 1 of jam, where an order's lines lower the stock. Returns the
+// owner.
+fn open_for_lines() -> TestClient {
+  olga = log_in("olga")
+  line_fields = `"order":{"kind":"number"},"product":{"kind":"number"},"quantity":{"kind":"number"}`
+  expect put_type(olga, "product", [required_name, number_stock]).status() == 201
+  expect put_type(olga, "order", [`"customer":{"kind":"text"}`]).status() == 201
+  expect put_type(olga, "line", [line_fields]).status() == 201
+  for body in [`{"fields":{"name":"tea","stock":10}}`, `{"fields":{"name":"jam","stock":1}}`] {
+    expect olga.post("/records/product", body).status() == 201
+  }
+
+  expect put_script(olga, "stock", "after create line write:product", take_stock).status() == 201
+  olga
+}
+
+fn batch_of(writes: List<Text>) -> Text { "\{\"writes\":[{writes.join(",")}]}" }
+
+const cafe_order = `{"action":"create","type":"order","fields":{"customer":"cafe"}}`
+
+fn line_for(product: Int, quantity: Int) -> Text {
+  fields = json.object().put("product", product).put("quantity", quantity)
+  json.object().put("action", "create").put("type", "line").object("fields", fields).finish()
+}
+
+fn set_stock(product: Int, stock: Int) -> Text {
+  write = json.object().put("action", "update").put("type", "product").put("id", product)
+  write.object("fields", json.object().put("stock", stock)).finish()
+}
+
+// Returns the records in a reply's changes, as in "line 1, product 2".
+fn changed(reply: Reply) -> Text {
+  List
+    .filled_by(reply.int_at("changes.size"), i => {
+      "{reply.text_at("changes.{i}.type")} {reply.int_at("changes.{i}.id")}"
+    })
+    .join(", ")
+}
+
+fn holdings(client: TestClient) -> Text {
+  stocks = [1, 2].map(id => client.get("/records/product/{id}").int_at("fields.stock"))
+  counts = ["order", "line"].map(name => client.get("/records/{name}").int_at("records.size"))
+  "stocks {stocks}, orders {counts[0]}, lines {counts[1]}"
+}
+
+test "a write's scripts end before the next write, and a record is one change" with scenarios {
+  with_server(() => {
+    _ = open_for_lines()
+    batch = batch_of([line_for(1, 2), set_stock(1, 20), line_for(1, 15)])
+    expect anonymous().post("/batch", batch).status() == 401
+
+    reply = join("ed", :editor).post("/batch", batch)
+    expect reply.status() == 200 and reply.json_at("ids") == "[1,1,2]"
+    expect reply.int_at("steps") == 164 and changed(reply) == "line 1, product 1, line 2"
+    expect reply.json_at("changes.0.before") == "null"
+    expect reply.int_at("changes.1.before.stock") == 10
+    expect reply.int_at("changes.1.after.stock") == 5
+  })
+}
+
+test "a batch that fails says which write did, and keeps none of them" with scenarios {
+  with_server(() => {
+    olga = open_for_lines()
+    for (write, status, problem) in [
+      (line_for(2, 2), 422, `"refused","message":"too few","script":"stock","line":2`),
+      (set_stock(3, 1), 404, `"not_found","message":"there is no product with id 3"`),
+      (
+        cafe_order.replace("order", "van"),
+        404,
+        `"not_found","message":"there is no type called van"`,
+      ),
+      (
+        cafe_order.replace("customer", "a"),
+        400,
+        `"invalid","message":"there is no field called a"`,
+      ),
+    ] {
+      reply = olga.post("/batch", batch_of([line_for(1, 2), write, cafe_order]))
+      expect reply.status() == status and reply.body == "\{\"error\":{problem},\"write\":2}"
+      expect holdings(olga) == "stocks [10, 1], orders 0, lines 0"
+    }
+  })
+}
+
+test "a batch has 1 to 500 writes" with scenarios {
+  with_server(() => {
+    olga = open_for_lines()
+    for count in [0, 501] {
+      expect olga.post("/batch", batch_of(List.filled(count, cafe_order))).status() == 400
+    }
+
+    reply = olga.post("/batch", batch_of(List.filled(500, cafe_order)))
+    expect reply.int_at("steps") == 7_000 and reply.int_at("changes.499.id") == 500
+  })
+}
+
+test "a batch's writes share one budget" with scenarios {
+  with_server(() => {
+    olga = open_for_lines()
+    source = `let i = 0 while i < 6000 { i = i + 1 }`
+    expect put_script(olga, "spin", "after create order", source).status() == 201
+    expect olga.post("/batch", batch_of([cafe_order, cafe_order])).int_at("steps") == 84_042
+
+    reply = olga.post("/batch", batch_of([cafe_order, cafe_order, cafe_order]))
+    expect reply.status() == 422 and reply.text_at("error") == "out_of_steps"
+    expect reply.text_at("script") == "spin" and reply.int_at("line") == 1
+    expect reply.int_at("write") == 3
+    expect holdings(olga) == "stocks [10, 1], orders 2, lines 0"
+  })
 }

@@ -12,8 +12,15 @@ pub table Reason | status: u16 {
   out_of_steps   | 422
 }
 
-// It has a script and a line if one was running.
-pub data Problem { reason: Reason, message: Text, script: Text? = none, line: Int? = none }
+// It has a script and a line if one was running. In a batch, `write` says which write led to it.
+pub data Problem {
+  reason: Reason,
+  message: Text,
+  script: Text? = none,
+  line: Int? = none,
+  write: Int? = none,
+}
+
 pub Problem is Json { reason as "error" }
 
 pub fn invalid(take message: Text) -> Problem { Problem { reason: :invalid, message } }

@@ -72,11 +72,11 @@ SavedReply is Json { writes_null = true }
 
 fn respond(caller: SignedIn<Text>, request: Request, write: Write) -> Response {
   database.write(request, caller, (state, _) => {
-    report = save.save(edit state, write)
+    report = save.save(edit state, :single(write))
     match report.outcome {
       :saved(saved) => {
         reply = SavedReply {
-          id: saved.id,
+          id: saved.ids[0],
           fields: saved.row,
           steps: report.steps,
           changes: saved.commit.changes.values(),

@@ -54,7 +54,7 @@ fn TrialReply.of_report(take report: Report) -> TrialReply {
 
 fn try_save(_: SignedIn<Text>, request: Request, trial: Trial) -> Response {
   body = database.read(request, state => {
-    json.encode(TrialReply.of_report(save.plan(state, trial.write())))
+    json.encode(TrialReply.of_report(save.plan(state, :single(trial.write()))))
   })
 
   http.json(200, body)

@@ -6,7 +6,7 @@ import ./run { Write }
 import ./save
 
 fn steps_of(state: State, write: Write) -> Int {
-  report = save.plan(state, write)
+  report = save.plan(state, :single(write))
   expect report.outcome is :saved(_)
   report.steps
 }
@@ -59,7 +59,7 @@ test "a statement costs 1, and only what runs is paid for" {
 test "a refusal costs what any statement does" {
   var state = shop()
   attach(edit state, "s", "before create order", "refuse 1 + 2")
-  expect save.plan(state, create("order")).steps == 1 + 1 + 3
+  expect save.plan(state, :single(create("order"))).steps == 1 + 1 + 3
 }
 
 test "each turn of a `for` costs 1" {

@@ -61,7 +61,7 @@ pub fn delete(type_name: Str, id: Int) -> Write { Write { type_name, operation: 
 
 // Makes a save, and returns "saved" or why it wasn't.
 pub fn send(edit state: State, write: Write) -> Text {
-  match save.save(edit state, write).outcome {
+  match save.save(edit state, :single(write)).outcome {
     :saved(_) => "saved"
     :stopped(problem) => "{problem.reason.name}: {problem.message}"
   }

@@ -30,6 +30,7 @@ pub data Run {
   trace: List<Entry> = [],
   waiting: Deque<Change> = Deque(),  // Writes whose after scripts haven't run yet, oldest first.
   place: Place? = none,  // The statement that's running. A failure leaves it as it was.
+  position: Int? = none,  // Which of a batch's writes is under way, counted from 1.
   emptied: Map<Text, Place> = Map(),  // Where each field of the latest write last lost a value.
   history: ProofOnly<History> = proof_only(History {}),
 }
@@ -114,9 +115,10 @@ pub fn Run.perform_all(edit self, write: Write) -> Int {
 
 // Says where a problem arose. A bad write by a script isn't a fault in the person's request.
 pub fn Run.locate(self, take found: Problem) -> Problem {
+  found.write = @position
   place = @place else return found
   reason = if found.reason is :invalid | :not_found { :script_failed } else { found.reason }
-  Problem { reason, message: found.message, script: place.script, line: place.line }
+  Problem { ..found, reason, script: place.script, line: place.line }
 }
 
 // Runs a write's before scripts and makes it in the draft. Its after scripts wait their turn.

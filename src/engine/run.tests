@@ -176,11 +176,11 @@ test "whatever the scripts do, a save keeps the rules" (sketches: [Sketch; 5], i
       var state = copy first
 
       // allow(lost-edit): each request starts from the same data.
-      report = save.save(edit state, write, small_budget)
+      report = save.save(edit state, :single(write), small_budget)
       expect report.steps <= small_budget
 
       // The same data and request give the same trace and steps, however the scripts were stored.
-      expect save.plan(reversed, write, small_budget) == report
+      expect save.plan(reversed, :single(write), small_budget) == report
 
       // The trace has only what each script was granted, and its writes are all that's stored.
       var replayed = copy first.records
@@ -209,8 +209,8 @@ test "whatever the scripts do, a save keeps the rules" (sketches: [Sketch; 5], i
       expect state.records.all().to_list() == replayed.all().to_list()
 
       // It needs just the steps that it reports.
-      expect save.plan(first, write, report.steps) == report
-      expect save.plan(first, write, report.steps - 1).outcome
+      expect save.plan(first, :single(write), report.steps) == report
+      expect save.plan(first, :single(write), report.steps - 1).outcome
         is :stopped(Problem { reason: :out_of_steps, .. })
     }
   }
@@ -285,7 +285,7 @@ test "a missing field is laid at whoever left it out, or else at the line that l
     (if is_update { update("pair", 1, fields) } else { create("pair", fields) }, none),
   )
 
-  match save.plan(state, write).outcome {
+  match save.plan(state, :single(write)).outcome {
     :saved(_) => expect blame(given, scripts, writer) is none
     :stopped(found) => expect blame(given, scripts, writer) == found
   }
@@ -297,6 +297,6 @@ test "a script isn't blamed for what it emptied in an earlier write" {
   attach(edit state, "rename", "before create product", source)
   writes = "create(product, name: \"tea\")\ncreate(product)"
   attach(edit state, "writer", "after create order write:product", writes)
-  expect save.plan(state, create("order")).outcome
+  expect save.plan(state, :single(create("order"))).outcome
     is :stopped(Problem { script: some("writer"), line: some(2), .. })
 }

@@ -93,7 +93,8 @@ test "a script never sees part of a list, however few steps are left" {
   list = each("all(audit)", `find(audit, note: "a")`)
   attach(edit state, "s", "before create order read:audit", "refuse len({list})")
   for max_steps in 0..50 {
-    :stopped(found) = save.plan(state, create("order"), max_steps).outcome else panic("it refuses")
+    :stopped(found) =
+      save.plan(state, :single(create("order")), max_steps).outcome else panic("it refuses")
     expect found.reason is :out_of_steps or found.message == "30"
   }
 }

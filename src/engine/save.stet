@@ -1,20 +1,24 @@
-// A save is one write by a person, and all that it leads to.
+// A save is a person's write or batch of writes, and all that it leads to.
 import /src/problem { Problem }
 import /src/record { Row }
 import /src/state { State }
+import ./batch { Batch }
 import ./budget { Budget, steps_per_save }
 import ./draft { Commit, Draft }
 import ./run { Run, Write, nothing_failed }
 import ./trace { Entry }
 
-pub data Saved { id: Int, row: Row?, commit: Commit }
+pub type Writes = single(Write) | batch(Batch)
+
+// There is an id for each of the person's writes. `row` is a single write's record, if it has one.
+pub data Saved { ids: List<Int>, row: Row?, commit: Commit }
 
 pub type Outcome = saved(Saved) | stopped(Problem)
 
 pub data Report { outcome: Outcome, steps: Int, trace: List<Entry> }
 
 // Works out what a save would do. It can use no port, so not the time or a random number.
-pub fn plan(state: State, write: Write, max_steps: Size = steps_per_save) -> Report uses nothing {
+pub fn plan(state: State, writes: Writes, max_steps: Size = steps_per_save) -> Report uses nothing {
   claim terminates
   claim result.steps <= max_steps
 
@@ -25,7 +29,7 @@ pub fn plan(state: State, write: Write, max_steps: Size = steps_per_save) -> Rep
   // to.
   claim if result.outcome is :saved(saved) {
     any finish(ended, _) returned _ {
-      ended.has_made(write)
+      (if writes is :single(write) { ended.has_made(write) } else { true })
         and ended.waiting.is_empty()
         and ended.history.skips_no_script(state)
         and ended.history.adds_up_to(saved.commit, state)
@@ -37,20 +41,37 @@ pub fn plan(state: State, write: Write, max_steps: Size = steps_per_save) -> Rep
   var run = Run { draft: Draft.new(state), budget: Budget.new(max_steps) }
 
   // allow(lost-edit): only the Commit leaves here, and `save` stores that.
-  outcome = finish(edit run, write) catch Problem(found) { Outcome.stopped(run.locate(found)) }
+  outcome = finish(edit run, writes) catch Problem(found) { Outcome.stopped(run.locate(found)) }
   Report { outcome, steps: run.budget.spent, trace: run.trace }
 }
 
-fn finish(edit run: Run, write: Write) -> Outcome {
+fn finish(edit run: Run, writes: Writes) -> Outcome {
   proved require run.is_new()
 
-  id = run.perform_all(write)
-  :saved(Saved { id, row: run.draft.get(write.type_name, id), commit: run.draft.commit() })
+  ids: List<Int> = match writes {
+    :single(write) => [run.perform_all(write)]
+    :batch(batch) => perform_batch(edit run, batch)
+  }
+
+  row = if writes is :single(write) { run.draft.get(write.type_name, ids[0]) } else { none }
+  :saved(Saved { ids, row, commit: run.draft.commit() })
 }
 
-pub fn save(edit state: State, write: Write, max_steps: Size = steps_per_save) -> Report
+// Returns the id of each write's record.
+fn perform_batch(edit run: Run, batch: Batch) -> List<Int> {
+  var ids = List<Int>()
+  for done, item in batch.items {
+    run.position = done + 1
+    ids.push(run.perform_all(item.write()))
+  }
+
+  run.position = none
+  ids
+}
+
+pub fn save(edit state: State, writes: Writes, max_steps: Size = steps_per_save) -> Report
     uses nothing {
-  claim identical(result, plan(old state, write, max_steps))
+  claim identical(result, plan(old state, writes, max_steps))
   claim if result.outcome is :stopped(_) { identical(state, old state) }
   claim if result.outcome is :saved(saved) {
     saved.commit.leads_to(old state.records, state.records)
@@ -59,7 +80,7 @@ pub fn save(edit state: State, write: Write, max_steps: Size = steps_per_save) -
   claim identical(state.types, old state.types) and identical(state.scripts, old state.scripts)
   claim if (old state).is_valid() { state.is_valid() }
 
-  report = plan(state, write, max_steps)
+  report = plan(state, writes, max_steps)
   if report.outcome is :saved(saved) { saved.commit.apply(edit state) }
   report
 }

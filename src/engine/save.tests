@@ -39,7 +39,7 @@ test "a create never replaces a record, even if the count of ids has gone wrong"
   expect send(edit state, create("product", `{"name":"tea"}`)) == "saved"
   state.last_ids.put("product", 0)
   write = create("product", `{"name":"jam"}`)
-  expect tasks.isolated(() => plan(state, write).steps) fails tasks.StopReport { .. }
+  expect tasks.isolated(() => plan(state, :single(write)).steps) fails tasks.StopReport { .. }
 }
 
 test "a before script may fill in a required field, and may not empty one" {
@@ -103,9 +103,9 @@ test "a write that changes nothing still has its before scripts, but no after sc
 test "a save reports its own record, and its changes in the order that they were first written" {
   var state = trading_shop()
   expect send(edit state, create("order", `{"product":1,"quantity":1}`)) == "saved"
-  :saved(saved) =
-    save(edit state, create("order", `{"product":1,"quantity":2}`)).outcome else panic("it's saved")
-  expect saved.id == 2 and json.encode(saved.row) == `{"product":1,"quantity":2}`
+  :saved(saved) = save(edit state, :single(create("order", `{"product":1,"quantity":2}`))).outcome
+    else panic("it's saved")
+  expect saved.ids == [2] and json.encode(saved.row) == `{"product":1,"quantity":2}`
   expect saved.commit.changes.values().map(change => "{change.type_name} {change.id}")
     == ["order 2", "audit 3", "product 1", "audit 4"]
 }
@@ -120,8 +120,9 @@ test "steps are counted as README.md says, and the last one may be spent" {
   )
 
   // The script is 1, its lines are 1 + 3 and 1 + 3, and the write is 10 + 4 + 2.
-  expect plan(state, create("audit"), 25) is Report { outcome: :saved(_), steps: 25, .. }
-  expect plan(state, create("audit"), 24).outcome is :stopped(Problem { reason: :out_of_steps, .. })
+  expect plan(state, :single(create("audit")), 25) is Report { outcome: :saved(_), steps: 25, .. }
+  expect plan(state, :single(create("audit")), 24).outcome
+    is :stopped(Problem { reason: :out_of_steps, .. })
 }
 
 // Orders lower the stock, which can't go below zero, and each change to it is audited.
@@ -174,17 +175,18 @@ test "if any script fails, no record changes and no id is used" {
 
 test "a problem is laid at the script and line that caused it" {
   var state = trading_shop()
-  expect plan(state, create("order", `{"product":1,"quantity":6}`)).outcome
+  expect plan(state, :single(create("order", `{"product":1,"quantity":6}`))).outcome
     == :stopped(Problem { reason: :refused, message: "sold out", script: "floor", line: 1 })
 
   // The name is found missing after "blank" has ended, in a write that "lower" asked for.
   attach(edit state, "blank", "before update product", "record.name = null")
-  expect plan(state, create("order", `{"product":1,"quantity":1}`)).outcome == :stopped(Problem {
-    reason: :script_failed,
-    message: "name is required",
-    script: "blank",
-    line: 1,
-  })
+  expect plan(state, :single(create("order", `{"product":1,"quantity":1}`))).outcome
+    == :stopped(Problem {
+      reason: :script_failed,
+      message: "name is required",
+      script: "blank",
+      line: 1,
+    })
 }
 
 test "after scripts wait for the running script, and take the writes in order" {
@@ -233,7 +235,7 @@ test "a script that updates its own record stops once nothing changes" {
     "after create,update audit write:audit",
     `update(audit, record.id, note: "seen")`,
   )
-  :saved(saved) = save(edit state, create("audit")).outcome else panic("it's saved")
+  :saved(saved) = save(edit state, :single(create("audit"))).outcome else panic("it's saved")
   expect json.encode(saved.row) == `{"note":"seen"}`
   expect json.encode(saved.commit.changes.values())
     == `[{"type":"audit","id":1,"before":null,"after":{"note":"seen"}}]`
@@ -242,7 +244,7 @@ test "a script that updates its own record stops once nothing changes" {
 test "a record that's created and deleted in one save is no change, but uses its id" {
   var state = shop()
   attach(edit state, "s", "after create order write:audit", "delete(audit, create(audit).id)")
-  :saved(saved) = save(edit state, create("order")).outcome else panic("it's saved")
+  :saved(saved) = save(edit state, :single(create("order"))).outcome else panic("it's saved")
   expect saved.commit.changes.values().map(change => change.type_name) == ["order"]
   expect send(edit state, create("audit")) == "saved" and stored(state, "audit") == `2 {}`
 }

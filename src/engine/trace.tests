@@ -10,7 +10,7 @@ fn trace_of(source: Str) -> List<Text> {
   }
 
   attach(edit state, "s", "after create order write:product", source)
-  save.plan(state, create("order")).trace.filter_map(entry => in_words(entry))
+  save.plan(state, :single(create("order"))).trace.filter_map(entry => in_words(entry))
 }
 
 fn in_words(entry: Entry) -> Text? {
