@@ -17,7 +17,7 @@ data NewBatch is Json { writes: Items }
 data BatchReply is Json { ids: List<Int>, steps: Int, changes: List<Change> }
 
 fn save_batch(caller: SignedIn<Text>, request: Request, new: NewBatch) -> Response {
-  batch = Batch.new(new.writes)
+  batch = Batch.new(new.writes) catch e { return e.respond() }
   database.write(request, caller, (state, _) => {
     report = save.save(edit state, :batch(batch))
     match report.outcome {

@@ -863,6 +863,15 @@ const counting_script = `
    "source": "if old == null { update(product, record.product, stock: len(all(order))) }"}
   `
 
+const task_batch = `
+  {"writes": [
+    {"action": "create", "type": "task", "as": "t", "fields": {"done": false, "note": "soon"}},
+    {"action": "create", "type": "product", "fields": {"name": "tea", "stock": {"ref": "t"}}},
+    {"action": "update", "type": "product", "id": 1, "fields": {"name": "jam", "stock": 3}},
+    {"action": "update", "type": "task", "id": {"ref": "t"}, "fields": {"done": false, "note": null}},
+    {"action": "delete", "type": "task", "id": {"ref": "t"}}]}
+  `
+
 // Everyone shares the records, so a "customer" is just some people, and what they've saved.
 fn set_up_people(name: Str) -> Customer {
   (admin, editor) = (join("{name}-admin", :admin), join("{name}-editor", :editor))
@@ -886,8 +895,7 @@ fn set_up_people(name: Str) -> Customer {
   task = `{"fields":{"done":false,"note":"soon"}}`
   _ = editor.patch("/records/task/{editor.post("/records/task", task).int_at("id")}", task)
   _ = editor.post("/trial", "\{\"action\":\"delete\",\"type\":\"product\",\"id\":{id}}")
-  new_task = `{"action":"create","type":"task","fields":{"done":false,"note":"soon"}}`
-  _ = editor.post("/batch", batch_of([new_task, set_stock(id, 3)]))
+  _ = editor.post("/batch", task_batch)
   Customer {
     people: [admin, editor],
     refused: [
@@ -1029,5 +1037,138 @@ test "a batch's writes share one budget" with scenarios {
     expect reply.text_at("script") == "spin" and reply.int_at("line") == 1
     expect reply.int_at("write") == 3
     expect holdings(olga) == "stocks [10, 1], orders 2, lines 0"
+  })
+}
+
+const order_as_o = `{"action":"create","type":"order","as":"o","fields":{"customer":"cafe"}}`
+const delete_o = `{"action":"delete","type":"order","id":{"ref":"o"}}`
+
+fn line_of_o(product: Int, quantity: Int) -> Text {
+  line_for(product, quantity).replace(`"fields":{`, `"fields":{"order":{"ref":"o"},`)
+}
+
+// An order for 2 of tea, and some jam.
+fn order_with_lines(jam: Int = 1) -> Text {
+  batch_of([order_as_o, line_of_o(1, 2), line_of_o(2, jam)])
+}
+
+test "an order is saved with its lines, and a retry saves nothing more" with scenarios {
+  with_server(() => {
+    expect open_for_lines().post("/records/order", `{"fields":{}}`).status() == 201
+    ed = join("ed", :editor).with_header("idempotency-key", "key-1")
+    reply = ed.post("/batch", order_with_lines())
+    expect reply.status() == 200 and reply.json_at("ids") == "[2,1,2]"
+    expect reply.int_at("steps") == 160
+    changes = `
+      {"type":"order","id":2,"before":null,"after":{"customer":"cafe"}}
+      {"type":"line","id":1,"before":null,"after":{"order":2,"product":1,"quantity":2}}
+      {"type":"product","id":1,"before":{"name":"tea","stock":10},"after":{"name":"tea","stock":8}}
+      {"type":"line","id":2,"before":null,"after":{"order":2,"product":2,"quantity":1}}
+      {"type":"product","id":2,"before":{"name":"jam","stock":1},"after":{"name":"jam","stock":0}}
+      `
+    expect reply.json_at("changes") == "[{changes.lines().join(",")}]"
+
+    again = ed.post("/batch", order_with_lines())
+    expect again.status() == 200 and again.body == reply.body
+    expect holdings(ed) == "stocks [8, 0], orders 2, lines 2"
+  })
+}
+
+const too_few = `{"error":"refused","message":"too few","script":"stock","line":2,"write":3}`
+
+test "an order whose last line is short of stock leaves nothing, and uses no id" with scenarios {
+  with_server(() => {
+    olga = open_for_lines()
+    reply = olga.post("/batch", order_with_lines(jam: 2))
+    expect reply.status() == 422 and reply.body == too_few
+    expect holdings(olga) == "stocks [10, 1], orders 0, lines 0"
+    expect olga.post("/batch", order_with_lines()).json_at("ids") == "[1,1,2]"
+  })
+}
+
+test "a record that a batch creates and deletes is no change, but uses its id" with scenarios {
+  with_server(() => {
+    olga = open_for_lines()
+    expect olga.post("/batch", batch_of([order_as_o, delete_o])).body
+      == `{"ids":[1,1],"steps":28,"changes":[]}`
+    power_loss()
+    start([])
+    expect olga.post("/records/order", `{"fields":{}}`).int_at("id") == 2
+
+    twice = olga.post("/batch", batch_of([order_as_o, delete_o, delete_o]))
+    expect twice.status() == 404 and twice.text_at("error") == "not_found"
+    expect twice.int_at("write") == 3
+  })
+}
+
+const order_for_o = `{"action":"create","type":"order","fields":{"customer":{"ref":"o"}}}`
+
+test "a ref is a number" with scenarios {
+  with_server(() => {
+    (olga, batch) = (open_for_lines(), batch_of([order_as_o, order_for_o]))
+    reply = olga.post("/batch", batch)
+    expect reply.status() == 400
+    expect reply.body
+      == `{"error":"invalid","message":"customer must be a text, not a number","write":2}`
+  })
+}
+
+test "a bad name or ref is refused before anything runs" with scenarios {
+  with_server(() => {
+    olga = open_for_lines()
+    update_o = `{"action":"update","type":"order","id":{"ref":"o"},"fields":{}}`
+    stock_o = `{"action":"update","type":"product","id":1,"fields":{"stock":{"ref":"o"}}}`
+    unknown = "there is no earlier create called o"
+    other_type = "the create called o is of order, not product"
+    cases: List<(List<Text>, Int, Str)> = [
+      ([line_of_o(1, 2), line_of_o(2, 1), order_as_o], 1, unknown),
+      ([cafe_order, update_o], 2, unknown),
+      ([cafe_order, stock_o], 2, unknown),
+      ([line_for(2, 9), delete_o], 2, unknown),  // If its first write ran, it would be refused.
+      ([order_for_o.replace(`"fields"`, `"as":"o","fields"`)], 1, unknown),
+      ([order_as_o, order_as_o], 2, "the name o is given twice"),
+      ([order_as_o, delete_o.replace("order", "product")], 2, other_type),
+      ([order_as_o, update_o.replace("order", "product")], 2, other_type),
+    ]
+    for (writes, position, message) in cases {
+      reply = olga.post("/batch", batch_of(writes))
+      expect reply.status() == 400 and reply.text_at("error") == "invalid"
+      expect reply.int_at("write") == position and reply.text_at("message") == message
+    }
+  })
+}
+
+test "a malformed write is refused before anything runs" with scenarios {
+  with_server(() => {
+    olga = open_for_lines()
+    for write in [
+      `{"action":"update","type":"order","id":1,"as":"p","fields":{}}`,
+      `{"action":"delete","type":"order","id":1,"as":"p"}`,
+      `{"action":"create","type":"order","as":"P","fields":{}}`,
+      `{"action":"create","type":"order","id":1,"fields":{}}`,
+      `{"action":"create","type":"order"}`,
+      `{"action":"copy","type":"order","id":1}`,
+      `{"action":"delete","type":"order"}`,
+      `{"action":"delete","type":"order","id":"o"}`,
+      `{"action":"delete","type":"order","id":{"ref":1}}`,
+      `{"action":"delete","type":"order","id":{"ref":"o","plus":1}}`,
+      `{"action":"create","type":"line","fields":{"order":{"ref":"o","plus":1}}}`,
+      `{"action":"create","type":"line","fields":{"order":{}}}`,
+      `{"action":"create","type":"line","fields":{"order":1.5}}`,
+      cafe_order.replace("cafe", "a".repeat(4_001)),
+      "null",
+    ] {
+      batch = batch_of([order_as_o, line_for(2, 9), write])
+      expect olga.post("/batch", batch).status() == 400
+    }
+  })
+}
+
+test "only a batch takes names and refs" with scenarios {
+  with_server(() => {
+    olga = open_for_lines()
+    for write in [order_as_o, order_for_o, delete_o] {
+      expect olga.post("/trial", write).status() == 400
+    }
   })
 }

@@ -1,32 +1,127 @@
-// Several writes that a person sends to be saved together.
+// Several writes that a person sends to be saved together. A create may have a name, by which later
+// writes refer to its record's id.
 import json { Json }
-import /src/record { Edits }
+import /src/problem { Problem }
+import /src/record { Edits, Scalar, ShortText }
 import /src/schema { Name }
 import ./run { Write }
+
+pub data Ref { name: Name }
+pub Ref is Json { name as "ref" }
+
+pub type Id = number(Int) | ref(Ref)
+pub Id is Json { tag = :untagged }
+
+// A field's value, as it's sent.
+pub type Given = bool(Bool) | number(Int) | text(ShortText) | ref(Ref)
+pub Given is Json { tag = :untagged }
+
+pub type GivenFields = Map<Text, Given?>
 
 // One write, as it's sent.
 pub type Item = create(Create) | update(Update) | delete(Delete)
 pub Item is Json { tag = :member("action") }
 
-pub data Create { type_name: Name, fields: Edits }
-pub Create is Json { type_name as "type" }
+pub data Create { type_name: Name, name: Name? = none, fields: GivenFields }
 
-pub data Update { type_name: Name, id: Int, fields: Edits }
+pub Create is Json {
+  type_name as "type"
+  name as "as"
+}
+
+pub data Update { type_name: Name, id: Id, fields: GivenFields }
 pub Update is Json { type_name as "type" }
 
-pub data Delete { type_name: Name, id: Int }
+pub data Delete { type_name: Name, id: Id }
 pub Delete is Json { type_name as "type" }
 
 pub type Items = List<Item> where 1 <= it.size <= 500, "must have 1 to 500 writes"
 
-pub type Batch { pub readonly items: Items }
+// The create that has a name, and its index in the batch.
+data Named { index: Size, type_name: Text }
 
-pub fn Batch.new(take items: Items) -> Batch { Batch { items } }
+pub type Batch { pub readonly items: List<Item> = [], names: Map<Text, Named> = Map() }
 
-pub fn Item.write(self) -> Write {
-  match self {
-    :create(it) => Write { type_name: it.type_name, operation: :create(it.fields) }
-    :update(it) => Write { type_name: it.type_name, operation: :update(it.id, it.fields) }
-    :delete(it) => Write { type_name: it.type_name, operation: :delete(it.id) }
+// Fails if a name is given twice, or a ref isn't to a create that it may refer to.
+pub fn Batch.new(take items: Items) -> Batch {
+  var batch = Batch {}
+  for index, item in take items {
+    batch.add(item) catch Problem(found) { fail Problem { ..found, write: index + 1 } }
+  }
+
+  batch
+}
+
+fn Batch.add(edit self, take item: Item) {
+  match item {
+    :create(it) => {
+      @check_fields(it.fields)  // This comes first, since a create can't refer to itself.
+      if it.name is some(name) {
+        if @names.has(name) { fail problem.invalid("the name {name} is given twice") }
+        @names[name] = Named { index: @items.size, type_name: it.type_name }
+      }
+    }
+    :update(it) => {
+      @check_id(it.id, it.type_name)
+      @check_fields(it.fields)
+    }
+    :delete(it) => @check_id(it.id, it.type_name)
+  }
+
+  @items.push(item)
+}
+
+fn Batch.check_id(self, id: Id, type_name: Str) {
+  :ref(ref) = id else return
+  created = @named(ref).type_name
+  if created != type_name {
+    fail problem.invalid("the create called {ref.name} is of {created}, not {type_name}")
+  }
+}
+
+fn Batch.check_fields(self, fields: GivenFields) {
+  for _, given in fields {
+    if given is some(:ref(ref)) { _ = @named(ref) }
+  }
+}
+
+fn Batch.named(self, ref: Ref) -> Named {
+  @names.get(ref.name) else fail problem.invalid("there is no earlier create called {ref.name}")
+}
+
+// `ids` has the id of each write that has been made so far.
+pub fn Batch.next_write(self, ids: [Int]) -> Write {
+  match @items[ids.size] {
+    :create(it) => Write { type_name: it.type_name, operation: :create(@edits(it.fields, ids)) }
+    :update(it) => Write {
+      type_name: it.type_name,
+      operation: :update(@number(it.id, ids), @edits(it.fields, ids)),
+    }
+    :delete(it) => Write { type_name: it.type_name, operation: :delete(@number(it.id, ids)) }
+  }
+}
+
+fn Batch.number(self, id: Id, ids: [Int]) -> Int {
+  match id {
+    :number(number) => number
+    :ref(ref) => {
+      named = @names.get(ref.name) else panic("each ref was checked when its write was added")
+      ids[named.index]
+    }
+  }
+}
+
+fn Batch.edits(self, fields: GivenFields, ids: [Int]) -> Edits {
+  var edits = Edits()
+  for name, given in fields { edits[name] = given.map(value => @scalar(value, ids)) }
+  edits
+}
+
+fn Batch.scalar(self, given: Given, ids: [Int]) -> Scalar {
+  match given {
+    :bool(flag) => :bool(flag)
+    :number(number) => :number(number)
+    :text(text) => :text(text)
+    :ref(ref) => :number(@number(:ref(ref), ids))
   }
 }

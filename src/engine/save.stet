@@ -60,9 +60,9 @@ fn finish(edit run: Run, writes: Writes) -> Outcome {
 // Returns the id of each write's record.
 fn perform_batch(edit run: Run, batch: Batch) -> List<Int> {
   var ids = List<Int>()
-  for done, item in batch.items {
+  for done in 0..batch.items.size {
     run.position = done + 1
-    ids.push(run.perform_all(item.write()))
+    ids.push(run.perform_all(batch.next_write(ids)))
   }
 
   run.position = none
