@@ -1,4 +1,4 @@
-// The routes for saving several records together.
+// The routes for saving several records together, and for trying that.
 import json { Json }
 import server/http { Request, Response, SignedIn }
 import server/verbs { Verbs }
@@ -7,9 +7,13 @@ import ./engine/save
 import ./record { Change }
 import ./record_routes
 import ./state { database }
+import ./trial_routes
 
 pub fn add_routes(edit router: http.Router<Text>) {
-  router.with(record_routes.save_limits, group => group.write("POST /batch", save_batch))
+  router.with(record_routes.save_limits, group => {
+    group.write("POST /batch", save_batch)
+    group.read("POST /batch/trial", try_batch)
+  })
 }
 
 data NewBatch is Json { writes: Items }
@@ -28,4 +32,9 @@ fn save_batch(caller: SignedIn<Text>, request: Request, new: NewBatch) -> Respon
       :stopped(problem) => problem.respond()
     }
   })
+}
+
+fn try_batch(_: SignedIn<Text>, request: Request, new: NewBatch) -> Response {
+  batch = Batch.new(new.writes) catch e { return e.respond() }
+  trial_routes.respond(request, :batch(batch))
 }

@@ -853,6 +853,8 @@ test "an editor can't tell what's in the part of a script that doesn't run" with
     _ = ed.post("/trial", `{"action":"create","type":"product","fields":{"stock":0}}`)
     _ = ed.post("/trial", `{"action":"create","type":"product","fields":{"stock":1}}`)
     _ = ed.post("/records/product", `{"fields":{"stock":0}}`)
+    tea = `{"action":"create","type":"product","fields":{"name":"tea","stock":1}}`
+    for path in batch_paths { _ = ed.post(path, batch_of([tea])) }
     worlds.also_get(["/scripts/s"])
   })
 }
@@ -895,7 +897,7 @@ fn set_up_people(name: Str) -> Customer {
   task = `{"fields":{"done":false,"note":"soon"}}`
   _ = editor.patch("/records/task/{editor.post("/records/task", task).int_at("id")}", task)
   _ = editor.post("/trial", "\{\"action\":\"delete\",\"type\":\"product\",\"id\":{id}}")
-  _ = editor.post("/batch", task_batch)
+  for path in batch_paths { expect editor.post(path, task_batch).status() == 200 }
   Customer {
     people: [admin, editor],
     refused: [
@@ -945,6 +947,8 @@ fn open_for_lines() -> TestClient {
   olga
 }
 
+const batch_paths: List<Text> = ["/batch/trial", "/batch"]
+
 fn batch_of(writes: List<Text>) -> Text { "\{\"writes\":[{writes.join(",")}]}" }
 
 const cafe_order = `{"action":"create","type":"order","fields":{"customer":"cafe"}}`
@@ -978,7 +982,7 @@ test "a write's scripts end before the next write, and a record is one change" w
   with_server(() => {
     _ = open_for_lines()
     batch = batch_of([line_for(1, 2), set_stock(1, 20), line_for(1, 15)])
-    expect anonymous().post("/batch", batch).status() == 401
+    for path in batch_paths { expect anonymous().post(path, batch).status() == 401 }
 
     reply = join("ed", :editor).post("/batch", batch)
     expect reply.status() == 200 and reply.json_at("ids") == "[1,1,2]"
@@ -1016,12 +1020,14 @@ test "a batch that fails says which write did, and keeps none of them" with scen
 test "a batch has 1 to 500 writes" with scenarios {
   with_server(() => {
     olga = open_for_lines()
-    for count in [0, 501] {
-      expect olga.post("/batch", batch_of(List.filled(count, cafe_order))).status() == 400
-    }
+    for path in batch_paths {
+      for count in [0, 501] {
+        expect olga.post(path, batch_of(List.filled(count, cafe_order))).status() == 400
+      }
 
-    reply = olga.post("/batch", batch_of(List.filled(500, cafe_order)))
-    expect reply.int_at("steps") == 7_000 and reply.int_at("changes.499.id") == 500
+      reply = olga.post(path, batch_of(List.filled(500, cafe_order)))
+      expect reply.int_at("steps") == 7_000 and reply.int_at("changes.499.id") == 500
+    }
   })
 }
 
@@ -1110,6 +1116,8 @@ test "a ref is a number" with scenarios {
     expect reply.status() == 400
     expect reply.body
       == `{"error":"invalid","message":"customer must be a text, not a number","write":2}`
+    tried = olga.post("/batch/trial", batch)
+    expect tried.status() == 200 and tried.json_at("problem") == reply.body
   })
 }
 
@@ -1134,6 +1142,8 @@ test "a bad name or ref is refused before anything runs" with scenarios {
       reply = olga.post("/batch", batch_of(writes))
       expect reply.status() == 400 and reply.text_at("error") == "invalid"
       expect reply.int_at("write") == position and reply.text_at("message") == message
+      tried = olga.post("/batch/trial", batch_of(writes))
+      expect tried.status() == 400 and tried.body == reply.body
     }
   })
 }
@@ -1159,7 +1169,7 @@ test "a malformed write is refused before anything runs" with scenarios {
       "null",
     ] {
       batch = batch_of([order_as_o, line_for(2, 9), write])
-      expect olga.post("/batch", batch).status() == 400
+      for path in batch_paths { expect olga.post(path, batch).status() == 400 }
     }
   })
 }
@@ -1170,5 +1180,31 @@ test "only a batch takes names and refs" with scenarios {
     for write in [order_as_o, order_for_o, delete_o] {
       expect olga.post("/trial", write).status() == 400
     }
+  })
+}
+
+data Traced is json.Json { event: Text, write: Int? }
+
+fn trace_in(reply: Reply) -> List<Traced> { json.decode<List<Traced>>(reply.json_at("trace")) }
+
+test "a batch's trial keeps nothing, and shows just what the batch then does" with scenarios {
+  with_server(() => {
+    olga = open_for_lines()
+    tried = olga.post("/batch/trial", order_with_lines())
+    expect tried.status() == 200 and tried.json_at("problem") == "null"
+    expect holdings(olga) == "stocks [10, 1], orders 0, lines 0"
+
+    saved = olga.post("/batch", order_with_lines())
+    expect saved.json_at("changes") == tried.json_at("changes")
+    expect saved.int_at("steps") == tried.int_at("steps")
+  })
+}
+
+test "a batch's trace says which write led to each entry" with scenarios {
+  with_server(() => {
+    tried = open_for_lines().post("/batch/trial", order_with_lines(jam: 2))
+    expect tried.status() == 200 and tried.json_at("problem") == too_few
+    expect tried.int_at("steps") == 127 and tried.json_at("changes") == "[]"
+    expect json.encode(trace_in(tried).map(entry => entry.write)) == "[1,2,2,2,2,2,2,2,3,3,3,3,3]"
   })
 }

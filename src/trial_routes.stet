@@ -3,7 +3,7 @@ import json { Json }
 import server/http { Request, Response, SignedIn }
 import server/verbs { Verbs }
 import ./engine/run { Write }
-import ./engine/save { Report }
+import ./engine/save { Report, Writes }
 import ./engine/trace { Entry }
 import ./problem { Problem }
 import ./record { Change, Edits }
@@ -53,9 +53,12 @@ fn TrialReply.of_report(take report: Report) -> TrialReply {
 }
 
 fn try_save(_: SignedIn<Text>, request: Request, trial: Trial) -> Response {
-  body = database.read(request, state => {
-    json.encode(TrialReply.of_report(save.plan(state, :single(trial.write()))))
-  })
+  respond(request, :single(trial.write()))
+}
+
+pub fn respond(request: Request, writes: Writes) -> Response {
+  body =
+    database.read(request, state => { json.encode(TrialReply.of_report(save.plan(state, writes))) })
 
   http.json(200, body)
 }

@@ -73,7 +73,13 @@ pub fn Run.go_to_line(edit self, line: Int) {
 
 pub fn Run.note(edit self, take event: Event) {
   (script, line) = (@place?.script, @place?.line)
-  @trace.push(Entry { step: @budget.spent, script, line, event: format.Flat(event) })
+  @trace.push(Entry {
+    step: @budget.spent,
+    write: @position,
+    script,
+    line,
+    event: format.Flat(event),
+  })
 }
 
 // Makes a person's write and all that it sets off, and returns its record's id.

@@ -5,8 +5,15 @@ import json { Json }
 import /src/record { Action, Change, Scalar }
 import /src/script { Phase }
 
-// `step` is how many had been spent. A person's own write has no script or line.
-pub data Entry is Json { step: Int, script: Text?, line: Int?, event: format.Flat<Event> }
+// `step` is how many had been spent. A person's own write has no script or line. In a batch,
+// `write` says which of its writes led to the entry.
+pub data Entry is Json {
+  step: Int,
+  write: Int?,
+  script: Text?,
+  line: Int?,
+  event: format.Flat<Event>,
+}
 
 pub type Event =
   | start(Start)
