@@ -44,7 +44,7 @@ pub fn attach_script(edit state: State, name: Str, script: Script) {
     }
   }
 
-  if script.when is :before and script.grants.any((_, access) => access is :write) {
+  if script.when is not :after and script.grants.any((_, access) => access is :write) {
     fail problem.invalid("only a script that runs after can write other records")
   }
 
@@ -65,7 +65,7 @@ pub fn attach_script(edit state: State, name: Str, script: Script) {
 }
 
 fn why_unmet(state: State, script: Script, need: Need) -> Text? {
-  if need is :to_adjust(_) and script.when is :after {
+  if need is :to_adjust(_) and script.when is not :before {
     return "only a script that runs before can adjust its record"
   }
 

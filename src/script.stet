@@ -5,8 +5,8 @@ import ./record { Action, Change }
 
 // A script that runs before a write may adjust its record, and one that runs after may write
 // others. If a before script could write too, the pending write would overwrite what it did to that
-// record.
-pub type Phase = before | after
+// record. A check runs at the end of the save and does neither, so what it passes is what's stored.
+pub type Phase = before | after | check
 
 pub type Access = read | write
 

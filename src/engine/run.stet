@@ -3,8 +3,9 @@ import format
 import /src/problem { Problem }
 import /src/record { Change, Edits, RecordKey, Row }
 import /src/schema { RecordType }
+import /src/script { Phase }
 import ./budget { Budget }
-import ./draft { Draft }
+import ./draft { Commit, Draft }
 import ./history { History, Round, are_complete, write_is_accounted_for }
 import ./interpreter
 import ./trace { Entry, Event }
@@ -104,19 +105,29 @@ pub fn Run.perform_all(edit self, write: Write) -> Int {
     decreases @work_left()
 
     @history = proof_only(History { ..@history, taken: @history.taken + [change] })
-    var round: ProofOnly<Round> = proof_only(Round { change })
-    scripts = @draft.scripts_for(change, :after)
-    spec start = self
-    for done, script in scripts {
-      invariant @follows(start) and identical(round, Round { change, scripts: scripts[..done] })
-
-      _ = interpreter.run_script(edit self, script, change, edit round)
-    }
-
+    round = @run_scripts(change, :after)
     @history = proof_only(History { ..@history, after: @history.after + [round] })
   }
 
   id
+}
+
+// Runs the checks of each record that the save would change.
+pub fn Run.check_all(edit self, commit: Commit) {
+  for _, change in commit.changes { _ = @run_scripts(change, :check) }
+}
+
+// Runs the scripts of a change that has been made.
+fn Run.run_scripts(edit self, change: Change, phase: Phase) -> ProofOnly<Round> {
+  var round: ProofOnly<Round> = proof_only(Round { change })
+  scripts = @draft.scripts_for(change, phase)
+  for done, script in scripts {
+    invariant @follows(old self) and identical(round, Round { change, scripts: scripts[..done] })
+
+    _ = interpreter.run_script(edit self, script, change, edit round)
+  }
+
+  round
 }
 
 // Says where a problem arose. A bad write by a script isn't a fault in the person's request.

@@ -155,6 +155,7 @@ test "a write without a grant is refused when it's attached, and again if it run
       "after create order",
       "after create order read:product write:audit",
       "before create order write:product",
+      "check create order write:product",
     ),
     source,
   )

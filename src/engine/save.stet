@@ -53,8 +53,10 @@ fn finish(edit run: Run, writes: Writes) -> Outcome {
     :batch(batch) => perform_batch(edit run, batch)
   }
 
+  commit = run.draft.commit()
+  run.check_all(commit)
   row = if writes is :single(write) { run.draft.get(write.type_name, ids[0]) } else { none }
-  :saved(Saved { ids, row, commit: run.draft.commit() })
+  :saved(Saved { ids, row, commit })
 }
 
 // Returns the id of each write's record.

@@ -72,7 +72,7 @@ test "scripts run by their order and then their name, however they were attached
 
 test "a script runs only for its type and actions, and sees both versions of the record" {
   var state = shop()
-  when = each("before", "after")
+  when = each("before", "after", "check")
   source = `refuse action + " " + old.name + " " + text(record)`
   attach(edit state, "s", "{when} update,delete product", source)
   expect send(edit state, create("product", `{"name":"tea"}`)) == "saved"
