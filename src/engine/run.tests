@@ -3,6 +3,7 @@ import json
 import /src/record { Action }
 import /src/script { Access, Phase }
 import /src/state { State }
+import ./batch { Batch, Items }
 import ./fixtures { attach, compile, create, delete, send, shop, stored, update }
 import ./save
 
@@ -218,6 +219,178 @@ test "whatever the scripts do, a save keeps the rules" (sketches: [Sketch; 5], i
 
 fn grant(sketch: Sketch?, type_name: Str) -> Access? {
   (try sketch).grants[Int(try Shelf.from_name(type_name))]
+}
+
+// Batches, against their writes saved one at a time
+
+// With `by_name`, it refers to one of the earlier creates on its shelf, if there are any.
+data Wish { action: Action, shelf: Shelf, id: Small, by_name: Bool, note: Action? }
+
+// A batch's writes as JSON, and the id that each had when it was saved alone.
+data Sent { writes: List<Text> = [], ids: List<Int> = [], creates: List<(Shelf, Size)> = [] }
+
+fn Sent.batch(self) -> save.Writes {
+  :batch(Batch.new(json.decode<Items>("[{@writes.join(",")}]")))
+}
+
+// Adds a write to the batch, and returns the same write with its ids spelled out.
+fn Sent.add(edit self, wish: Wish) -> Write {
+  var id: Int = wish.id, given_id = "{wish.id}"
+  earlier = @creates.filter(((shelf, _)) => shelf == wish.shelf)
+  if wish.by_name and not earlier.is_empty() {
+    index = earlier[wish.id % earlier.size].1
+    id = @ids[index]
+    given_id = "\{\"ref\":\"w{index}\"}"
+  }
+
+  (fields, given_fields) = (wish.fields("{id}"), wish.fields(given_id))
+  (write, rest) = match wish.action {
+    :create =>
+      (create(wish.shelf.name, fields), "\"as\":\"w{@writes.size}\",\"fields\":{given_fields}")
+    :update => (update(wish.shelf.name, id, fields), "\"id\":{given_id},\"fields\":{given_fields}")
+    :delete => (delete(wish.shelf.name, id), "\"id\":{given_id}")
+  }
+
+  if wish.action is :create { @creates.push((wish.shelf, @writes.size)) }
+  @writes.push("\{\"action\":\"{wish.action.name}\",\"type\":\"{wish.shelf.name}\",{rest}}")
+  write
+}
+
+fn Wish.fields(self, id: Str) -> Text {
+  note = "\"note\":{@note.map(word => json.quote(word.name)) else "null"}"
+  if @shelf is :order { "\{{note},\"product\":{id}}" } else { "\{{note}}" }
+}
+
+type Wishes = List<Wish> where it.size <= 12
+
+test "with no checks, a batch does what its writes do one at a time" (
+  sketches: [Sketch; 6],
+  wishes: Wishes,
+) {
+  first = shop_with(sketches.filter(sketch => sketch.when is not :check))
+  var singly = copy first, kept = Sent {}, steps: Size = 0, trace = List<Entry>()
+
+  // The batch gains a write at a time, and keeps those that can be saved.
+  for wish in wishes {
+    var sent = copy kept, together = copy first
+    alone = save.save(edit singly, :single(sent.add(wish)), small_budget)
+    report = save.save(edit together, sent.batch(), steps + small_budget)
+    position = sent.writes.size
+    expect report.steps == steps + alone.steps
+    expect report.trace
+      == trace
+        + alone.trace.map(entry => Entry { ..entry, step: steps + entry.step, write: position })
+    match alone.outcome {
+      :stopped(found) => {
+        message = found.message.replace("{small_budget} steps", "{steps + small_budget} steps")
+        expect report.outcome == :stopped(Problem { ..found, message, write: position })
+        expect contents(together) == contents(first)
+      }
+      :saved(one) => {
+        sent.ids += one.ids
+        expect report.outcome is :saved(all) and all.ids == sent.ids
+        expect together.records.all().to_list() == singly.records.all().to_list()
+        expect together.last_ids.all().to_list() == singly.last_ids.all().to_list()
+        kept = sent
+        steps = report.steps
+        trace = report.trace
+      }
+    }
+  }
+}
+
+// Checks, against what was stored before and after the same save without them
+
+data Check { shelf: Shelf, on: Action, is_late: Bool, refused_id: Small? }
+
+// It logs all that it can see, in one message.
+const survey = `
+  let seen = action
+  let id = 0
+  if old != null { id = old.id  seen = seen + " from " + text(old.note) }
+  if record != null { id = record.id  seen = seen + " to " + text(record.note) }
+  for r in all(audit) { seen = seen + ", " + text(r) + " " + text(r.note) }
+  for r in all(order) { seen = seen + ", " + text(r) + " " + text(r.note) }
+  log text(id) + " " + seen
+  `
+
+fn note_in(row: Row) -> Text {
+  if row.value.get("note") is some(:text(note)) { note } else { "null" }
+}
+
+// Returns what the checks should log, and whether they all pass. `keys` are the records that were
+// written, in the order that they first changed.
+fn expected_logs(checks: [Check], keys: [RecordKey], was: State, now: State) -> (List<Text>, Bool) {
+  rows = now.records.all().to_list().map(((key, row)) => ", {key.0} {key.1} {note_in(row)}")
+  var logs = List<Text>()
+  for key in keys {
+    (before, after) = (was.records.get(key), now.records.get(key))
+    (action, versions) = match (before, after) {
+      (none, some(last)) => (Action.create, "to {note_in(last)}")
+      (some(first), none) => (Action.delete, "from {note_in(first)}")
+      (some(first), some(last)) if first != last =>
+        (Action.update, "from {note_in(first)} to {note_in(last)}")
+      else => continue
+    }
+
+    for is_late in [false, true] {
+      for n, each in checks {
+        if each.is_late != is_late or each.shelf.name != key.0 or each.on != action { continue }
+        logs.push("c{n}: {key.1} {action.name} {versions}{rows.join("")}")
+        if each.refused_id is some(id) and id == key.1 { return (logs, false) }
+      }
+    }
+  }
+
+  (logs, true)
+}
+
+test "each changed record has all of its checks, on the records as they're then stored" (
+  sketches: [Sketch; 4],
+  checks: [Check; 8],
+  wishes: Wishes,
+) {
+  unchecked = shop_with(sketches.filter(sketch => sketch.when is not :check))
+  var checked = copy unchecked
+  for n, each in checks {
+    how = "check {each.on.name} {each.shelf.name} read:order read:audit"
+    source = "{survey} if id == {json.encode(each.refused_id)} \{ refuse 1 }"
+    attach(edit checked, "c{n}", how, source, Int(each.is_late))
+  }
+
+  var kept = Sent {}
+  for wish in wishes {
+    var sent = copy kept
+    write = sent.add(wish)
+    for writes in [save.Writes.single(write), sent.batch()] {
+      var expected = copy unchecked, state = copy checked
+      plain = save.save(edit expected, writes, 3 * small_budget)
+      :saved(saved) = plain.outcome else continue
+      if writes is :batch(_) { kept = Sent { ..sent, ids: saved.ids } }
+
+      var keys = List<RecordKey>()
+      for entry in plain.trace {
+        if entry.event.value is :write(it) and it.before != it.after { keys.push_unique(it.key()) }
+      }
+
+      (logs, all_pass) = expected_logs(checks, keys, unchecked, expected)
+      report = save.save(edit state, writes)
+      expect report.trace.filter_map(entry => logged(entry)) == logs
+      expect report.trace[..plain.trace.size] == plain.trace
+      expect report.trace[plain.trace.size..].all(entry => entry.write is none)
+      expect contents(state) == contents(if all_pass { expected } else { checked })
+      if all_pass {
+        expect report.outcome == plain.outcome
+      } else {
+        expect report.outcome is :stopped(Problem { reason: :refused, write: none, .. })
+      }
+    }
+  }
+}
+
+fn logged(entry: Entry) -> Text? {
+  :log(it) = entry.event.value else return none
+  "{try entry.script}: {it.message}"
 }
 
 // Who is blamed for a missing field
