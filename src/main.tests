@@ -1319,3 +1319,40 @@ test "a check spends from the save's budget, to its last step" with scenarios {
     expect holdings(olga) == "stocks [10, 1], orders 1, lines 0"
   })
 }
+
+fn order_tea(client: TestClient, key: Int) -> Reply {
+  client.with_header("idempotency-key", "key-{key}")
+    .post("/batch", batch_of([order_as_o, line_of_o(1, 2), line_of_o(1, 2)]))
+}
+
+test "of four batches at once, just those that the stock and its check allow are kept"
+    with scenarios {
+  (floor, expected, left) = each(
+    (0, [200, 200, 422, 422], "stocks [2, 1], orders 2, lines 4"),
+    (3, [200, 422, 422, 422], "stocks [6, 1], orders 1, lines 2"),
+  )
+
+  with_server(() => {
+    olga = open_for_lines()
+    source = "if record.stock < {floor} \{ refuse 1 }"
+    expect put_script(olga, "floor", "check update product", source).status() == 201
+    statuses = simulate(only: [], () => tasks.map_index(4, i => order_tea(olga, i).status()))
+    expect statuses.sorted() == expected and holdings(olga) == left
+  })
+}
+
+test "whatever fails, a batch is saved whole, and once" with scenarios {
+  set_time_limit(120s)
+  with_server(() => {
+    olga = open_for_lines()
+    replies = simulate(() => tasks.map_index(2, i => order_tea(olga, i)))
+    orders = olga.get("/records/order").int_at("records.size")
+    expect holdings(olga) == "stocks [{10 - 4 * orders}, 1], orders {orders}, lines {2 * orders}"
+    for reply in replies {
+      if reply.end is :status(200) { expect reply.int_at("ids.0") <= orders }
+    }
+
+    for i in 0..2 { expect order_tea(olga, i).status() == 200 }
+    expect holdings(olga) == "stocks [2, 1], orders 2, lines 4"
+  })
+}
