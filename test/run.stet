@@ -117,6 +117,62 @@ fn try_whole_budgets(api: web.Client) {
   run_job(api, "lists of deleted records", "{churn} while true \{ let list = all(tiny) }", 422)
 }
 
+fn batch_of(writes: List<Text>) -> Text { "\{\"writes\":[{writes.join(",")}]}" }
+
+// Tries and then saves a batch, and the two must agree.
+fn run_batch(api: web.Client, title: Str, writes: List<Text>, status: Int) {
+  Console.print(title)
+  tried = call(api, "POST", "/batch/trial", batch_of(writes), 200)
+  saved = call(api, "POST", "/batch", batch_of(writes), status)
+  if status == 200 {
+    if saved.at("steps").int() != tried.at("steps").int() { panic("the trial took other steps") }
+  } else if saved.root().json() != tried.at("problem").json() {
+    panic("the trial had another problem")
+  }
+}
+
+fn wide_write(members: Str, value: Str) -> Text {
+  "\{{members},\"type\":\"wide\",{wide_object(value).trim_prefix("\{")}"
+}
+
+const create_tiny = `{"action":"create","type":"tiny","fields":{}}`
+
+// Most of these bodies are near the limit of 2 MB.
+fn try_largest_batches(api: web.Client) {
+  create_wide = wide_write(`"action":"create"`, json.quote("a".repeat(32)))
+  run_batch(api, "a batch with the most fields", List.filled(476, create_wide), 200)
+  run_batch(api, "a batch with too many fields", List.filled(500, create_wide), 422)
+
+  named: Text = `{"action":"create","type":"wide","as":"w","fields":{}}`
+  empty_all = wide_write(`"action":"update","id":{"ref":"w"}`, "null")
+  run_batch(api, "a batch with the most nulls", [named] + List.filled(499, empty_all), 200)
+  refs = List.filled_by(95_000, i => "\"f{i}\":" + `{"ref":"w"}`).join(",")
+  run_batch(api, "the most refs", [named, create_tiny.replace(`{}`, "\{{refs}}")], 400)
+
+  deletes = List.filled_by(19, i => "\{\"action\":\"delete\",\"type\":\"wide\",\"id\":{i + 2}}")
+  run_batch(api, "a batch that deletes the largest records", deletes, 200)
+
+  Console.print("batches that are too long")
+  for (count, write, status) in [
+    (43_000, create_tiny, 400),
+    (660_000, `{}`, 400),
+    (44_000, create_tiny, 413),
+  ] {
+    body = batch_of(List<Text>.filled(count, write))
+    _ = call(api, "POST", "/batch/trial", body, status)
+    _ = call(api, "POST", "/batch", body, status)
+  }
+}
+
+fn try_most_checks(api: web.Client) {
+  attach(api, "c0", "check", "tiny", "")
+  run_job(api, "the most checked records", times(4_990, "create(tiny)"), 201)
+  for i in 1..500 { attach(api, "c{i}", "check", "tiny", "") }
+  run_batch(api, "the most checks", List<Text>.filled(196, create_tiny), 200)
+  run_batch(api, "too many checks", List<Text>.filled(500, create_tiny), 422)
+  for i in 0..500 { detach(api, "c{i}") }
+}
+
 // The deepest script writes from its deepest point, which runs another that's as deep.
 fn try_deepest_scripts(api: web.Client) {
   Console.print("the deepest scripts")
@@ -182,6 +238,8 @@ fn main() {
   try_largest_type_changes(api)
   try_largest_record(api)
   try_whole_budgets(api)
+  try_largest_batches(api)
+  try_most_checks(api)
   try_deepest_scripts(api)
   try_most_scripts(api)
 
