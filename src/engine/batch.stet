@@ -2,7 +2,7 @@
 // writes refer to its record's id.
 import json { Json }
 import /src/problem { Problem }
-import /src/record { Edits, Scalar, ShortText }
+import /src/record { Change, Edits, Scalar, ShortText }
 import /src/schema { Name }
 import ./run { Write }
 
@@ -41,6 +41,35 @@ pub type Items = List<Item> where 1 <= it.size <= 500, "must have 1 to 500 write
 data Named { index: Size, type_name: Text }
 
 pub type Batch { pub readonly items: List<Item> = [], names: Map<Text, Named> = Map() }
+  claim every name, named in @names {
+    @items.get(named.index) is some(:create(it)) and it.name == name
+  }
+
+// The change at this index is to the record that its write asked for, and is of the kind that it
+// asked for.
+pub spec fn Batch.is_made_at(self, index: Int, changes: [Change]) -> Bool {
+  change = changes.get(index) else return false
+  item = @items.get(index) else return false
+  match item {
+    :create(it) =>
+      change.type_name == it.type_name and change.action() is :create and change.after is not none
+    :update(it) => change.type_name == it.type_name
+      and change.action() is :update
+      and @stands_for(it.id, change.id, index, changes)
+    :delete(it) => change.type_name == it.type_name
+      and change.action() is :delete
+      and @stands_for(it.id, change.id, index, changes)
+  }
+}
+
+spec fn Batch.stands_for(self, id: Id, number: Int, index: Int, changes: [Change]) -> Bool {
+  match id {
+    :number(given) => given == number
+    :ref(ref) => any i in 0..index {
+      @items.get(i) is some(:create(it)) and it.name == ref.name and changes.get(i)?.id == number
+    }
+  }
+}
 
 // Fails if a name is given twice, or a ref isn't to a create that it may refer to.
 pub fn Batch.new(take items: Items) -> Batch {

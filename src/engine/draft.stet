@@ -25,6 +25,11 @@ pub fn Draft.new(saved: State) -> Draft { Draft { saved: copy saved, records: co
 
 pub spec fn Draft.row(self, key: RecordKey) -> Row? { @records.row(key) }
 
+// No record has changed since `earlier`.
+pub spec fn Draft.has_rows_of(self, earlier: Draft) -> Bool {
+  every key: RecordKey { identical(@row(key), earlier.row(key)) }
+}
+
 // No record has changed since `earlier`, except in the types that the script was granted to write.
 pub spec fn Draft.is_within_grants(self, earlier: Draft, script: Script) -> Bool {
   every key: RecordKey {

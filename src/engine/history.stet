@@ -12,6 +12,7 @@ pub spec data History {
   before: List<Round> = [],  // One for each write, even if it changed nothing.
   taken: List<Change> = [],  // The writes that have left the queue.
   after: List<Round> = [],   // One for each of those whose scripts have all ended.
+  asked: List<Change> = [],  // The person's own writes, once all that they set off has ended.
 }
 
 pub spec fn History.with_write(self, round: Round) -> History {

@@ -37,7 +37,7 @@ pub fn run_script(
   claim terminates
   claim if succeeds { nothing_failed() }
   claim if succeeds { run.work_left() < (old run).work_left() }
-  claim run.draft.is_within_grants(old run.draft, attached.script.value)
+  claim run.is_within_grants(old run, attached.script.value)
   claim if succeeds { run.follows(old run) }
   claim if succeeds { result.is_like(change) }
   claim if succeeds {
@@ -92,7 +92,7 @@ fn run_block(edit run: Run, edit frame: Frame, body: [Statement]) -> Flow {
   claim if succeeds { nothing_failed() }
   claim if succeeds { run.work_left() <= (old run).work_left() }
   claim identical(frame.script, old frame.script) and frame.change.is_like(old frame.change)
-  claim run.draft.is_within_grants(old run.draft, frame.script.value)
+  claim run.is_within_grants(old run, frame.script.value)
   claim if succeeds { run.follows(old run) }
   decreases (run.work_left(), 1)
 
@@ -112,7 +112,7 @@ fn execute(edit run: Run, edit frame: Frame, statement: Statement) -> Flow {
   claim if succeeds { nothing_failed() }
   claim if succeeds { run.work_left() < (old run).work_left() }
   claim identical(frame.script, old frame.script) and frame.change.is_like(old frame.change)
-  claim run.draft.is_within_grants(old run.draft, frame.script.value)
+  claim run.is_within_grants(old run, frame.script.value)
   claim if succeeds { run.follows(old run) }
   decreases (run.work_left(), 0)
 
@@ -184,7 +184,7 @@ fn execute(edit run: Run, edit frame: Frame, statement: Statement) -> Flow {
 fn holds(edit run: Run, frame: Frame, branch: Branch) -> Bool {
   claim if succeeds { nothing_failed() }
   claim if succeeds { run.work_left() < (old run).work_left() }
-  claim run.draft.is_within_grants(old run.draft, frame.script.value)
+  claim run.is_within_grants(old run, frame.script.value)
   claim if succeeds { run.follows(old run) }
   decreases (run.work_left(), 1)
 
@@ -218,7 +218,7 @@ fn evaluate(edit run: Run, frame: Frame, expression: Expression) -> Value {
   claim if succeeds { may_hold(frame.script.value, frame.change.key(), result) }
   claim if succeeds { nothing_failed() }
   claim if succeeds { run.work_left() < (old run).work_left() }
-  claim run.draft.is_within_grants(old run.draft, frame.script.value)
+  claim run.is_within_grants(old run, frame.script.value)
   claim if succeeds { run.follows(old run) }
   claim if succeeds and expression is :get(type_name, _) | :all(type_name) | :find(type_name, _) {
     frame.script.grants.has(type_name)
@@ -280,7 +280,7 @@ fn evaluate_chain(edit run: Run, frame: Frame, first: Expression, links: [Link])
   claim if succeeds { may_hold(frame.script.value, frame.change.key(), result) }
   claim if succeeds { nothing_failed() }
   claim if succeeds { run.work_left() <= (old run).work_left() }
-  claim run.draft.is_within_grants(old run.draft, frame.script.value)
+  claim run.is_within_grants(old run, frame.script.value)
   claim if succeeds { run.follows(old run) }
   decreases (run.work_left(), 1)
 
@@ -297,7 +297,7 @@ fn evaluate_chain(edit run: Run, frame: Frame, first: Expression, links: [Link])
 fn evaluate_settings(edit run: Run, frame: Frame, settings: [Setting]) -> Edits {
   claim if succeeds { nothing_failed() }
   claim if succeeds { run.work_left() <= (old run).work_left() }
-  claim run.draft.is_within_grants(old run.draft, frame.script.value)
+  claim run.is_within_grants(old run, frame.script.value)
   claim if succeeds { run.follows(old run) }
   decreases (run.work_left(), 1)
 

@@ -3,9 +3,9 @@ import format
 import /src/problem { Problem }
 import /src/record { Change, Edits, RecordKey, Row }
 import /src/schema { RecordType }
-import /src/script { Phase }
+import /src/script { Phase, Script }
 import ./budget { Budget }
-import ./draft { Commit, Draft }
+import ./draft { Commit, Draft, are_scripts_for }
 import ./history { History, Round, are_complete, write_is_accounted_for }
 import ./interpreter
 import ./trace { Entry, Event }
@@ -51,12 +51,21 @@ pub spec fn Run.work_left(self) -> Int { @budget.limit - @budget.spent + @waitin
 
 pub spec fn Run.is_accounted_for(self) -> Bool { @history.accounts_for(@draft, @waiting) }
 
-pub spec fn Run.is_new(self) -> Bool {
-  @is_accounted_for() and @history.taken.is_empty() and @history.after.is_empty()
+// Every write so far has had all of its before and after scripts.
+pub spec fn Run.is_settled(self) -> Bool {
+  @is_accounted_for() and @waiting.is_empty() and @history.skips_no_script(@draft.saved)
 }
 
-pub spec fn Run.has_made(self, write: Write) -> Bool {
-  any round in @history.before { write.is_made_by(round.change) }
+pub spec fn Run.is_new(self) -> Bool { @is_settled() and @history.asked.is_empty() }
+
+pub spec fn Run.has_made(self, change: Change) -> Bool {
+  any round in @history.before { identical(round.change, change) }
+}
+
+// The person's own writes are among those that were made, and these are their records' ids.
+pub spec fn Run.has_given(self, ids: [Int]) -> Bool {
+  ids.size == @history.asked.size
+    and every i, change in @history.asked { @has_made(change) and change.id == ids[i] }
 }
 
 // A running script may add to the queue, and every write that it makes is in the history.
@@ -65,7 +74,14 @@ pub spec fn Run.follows(self, earlier: Run) -> Bool {
     and earlier.history.before.is_prefix_of(@history.before)
     and identical(@history.taken, earlier.history.taken)
     and identical(@history.after, earlier.history.after)
+    and identical(@history.asked, earlier.history.asked)
     and (not earlier.is_accounted_for() or @is_accounted_for())
+}
+
+// Only an after script changes a record, so no other adds to the queue.
+pub spec fn Run.is_within_grants(self, earlier: Run, script: Script) -> Bool {
+  @draft.is_within_grants(earlier.draft, script)
+    and (script.when is :after or identical(@waiting, earlier.waiting))
 }
 
 pub fn Run.go_to_line(edit self, line: Int) {
@@ -85,21 +101,24 @@ pub fn Run.note(edit self, take event: Event) {
 
 // Makes a person's write and all that it sets off, and returns its record's id.
 pub fn Run.perform_all(edit self, write: Write) -> Int {
-  proved require @is_new()
-  claim if succeeds { @has_made(write) }
+  proved require @is_settled()
+  claim if succeeds {
+    @history.asked.last() is some(made)
+      and identical(@history.asked, old @history.asked + [made])
+      and @has_made(made)
+      and write.is_made_by(made)
+      and made.id == result
+  }
+
   claim if succeeds { nothing_failed() }
-  claim if succeeds {
-    @waiting.is_empty() and @history.skips_no_script(old @draft.saved)
-  }
+  claim if succeeds { @is_settled() and identical(@draft.saved, old @draft.saved) }
+  claim if succeeds { (old @history).before.is_prefix_of(@history.before) }
 
-  claim if succeeds {
-    @is_accounted_for() and identical(@draft.saved, old @draft.saved)
-  }
-
-  id = @perform(write).id
+  own = @perform(write)
   while @waiting.pop_front() is some(change) {
     invariant @is_accounted_for() and identical(@draft.saved, old @draft.saved)
-    invariant @has_made(write)
+    invariant @has_made(own) and identical(@history.asked, old @history.asked)
+    invariant (old @history).before.is_prefix_of(@history.before)
     invariant are_complete(@history.after, @draft.saved, :after)
     invariant identical(@history.after.map(round => round.change), @history.taken)
     decreases @work_left()
@@ -109,16 +128,41 @@ pub fn Run.perform_all(edit self, write: Write) -> Int {
     @history = proof_only(History { ..@history, after: @history.after + [round] })
   }
 
-  id
+  @history = proof_only(History { ..@history, asked: @history.asked + [own] })
+  own.id
 }
 
 // Runs the checks of each record that the save would change.
 pub fn Run.check_all(edit self, commit: Commit) {
-  for _, change in commit.changes { _ = @run_scripts(change, :check) }
+  proved require @is_settled()
+  claim if succeeds { nothing_failed() }
+  claim if succeeds { @follows(old self) and @is_settled() }
+  claim @draft.has_rows_of(old @draft)
+
+  for _, change in commit.changes {
+    invariant @follows(old self) and @waiting.is_empty() and @draft.has_rows_of(old @draft)
+
+    _ = @run_scripts(change, :check)
+  }
 }
 
 // Runs the scripts of a change that has been made.
 fn Run.run_scripts(edit self, change: Change, phase: Phase) -> ProofOnly<Round> {
+  proved require phase is not :before
+  claim if phase is :check {
+    @draft.has_rows_of(old @draft) and identical(@waiting, old @waiting)
+  }
+
+  claim if succeeds { nothing_failed() }
+  claim if succeeds {
+    @follows(old self) and @work_left() <= (old self).work_left()
+  }
+
+  claim if succeeds {
+    identical(result.change, change)
+      and are_scripts_for(result.scripts, @draft.saved, change, phase)
+  }
+
   var round: ProofOnly<Round> = proof_only(Round { change })
   scripts = @draft.scripts_for(change, phase)
   for done, script in scripts {
@@ -144,7 +188,7 @@ pub fn Run.perform(edit self, write: Write) -> Change {
   claim if succeeds { @work_left() <= (old self).work_left() }
   claim @draft.differs_only_in(old @draft, write.type_name)
   claim if succeeds { @follows(old self) }
-  claim if succeeds { @has_made(write) and write.is_made_by(result) }
+  claim if succeeds { @has_made(result) and write.is_made_by(result) }
 
   // It starts from the record as the save has left it so far, so a create replaces nothing.
   claim if succeeds { identical(result.before, (old @draft).row(result.key())) }

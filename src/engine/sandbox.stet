@@ -81,7 +81,7 @@ pub fn write(edit run: Run, script: Script, wanted: Write) -> Value {
 
   claim if succeeds { nothing_failed() }
   claim if succeeds { run.work_left() <= (old run).work_left() }
-  claim run.draft.is_within_grants(old run.draft, script)
+  claim run.is_within_grants(old run, script)
   claim if succeeds { run.follows(old run) }
   decreases (run.work_left(), 2)
 

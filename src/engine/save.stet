@@ -1,6 +1,6 @@
 // A save is a person's write or batch of writes, and all that it leads to.
 import /src/problem { Problem }
-import /src/record { Row }
+import /src/record { Change, Row }
 import /src/state { State }
 import ./batch { Batch }
 import ./budget { Budget, steps_per_save }
@@ -9,6 +9,15 @@ import ./run { Run, Write, nothing_failed }
 import ./trace { Entry }
 
 pub type Writes = single(Write) | batch(Batch)
+
+// There is a change for each write, in the same order.
+spec fn Writes.are_made_by(self, changes: [Change]) -> Bool {
+  match self {
+    :single(write) => changes is [change] and write.is_made_by(change)
+    :batch(batch) => changes.size == batch.items.size
+      and every i in 0..changes.size { batch.is_made_at(i, changes) }
+  }
+}
 
 // There is an id for each of the person's writes. `row` is a single write's record, if it has one.
 pub data Saved { ids: List<Int>, row: Row?, commit: Commit }
@@ -25,12 +34,17 @@ pub fn plan(state: State, writes: Writes, max_steps: Size = steps_per_save) -> R
   // No failure is lost on the way here, however deep in the scripts it arose.
   claim if result.outcome is :saved(_) { nothing_failed() }
 
-  // The person's write was made, no script was skipped, and the changes are what the writes add up
-  // to.
+  // Each of the person's writes was made, and the ids are theirs.
   claim if result.outcome is :saved(saved) {
     any finish(ended, _) returned _ {
-      (if writes is :single(write) { ended.has_made(write) } else { true })
-        and ended.waiting.is_empty()
+      writes.are_made_by(ended.history.asked) and ended.has_given(saved.ids)
+    }
+  }
+
+  // No script was skipped, and the changes are what the writes add up to.
+  claim if result.outcome is :saved(saved) {
+    any finish(ended, _) returned _ {
+      ended.waiting.is_empty()
         and ended.history.skips_no_script(state)
         and ended.history.adds_up_to(saved.commit, state)
     }
@@ -61,8 +75,22 @@ fn finish(edit run: Run, writes: Writes) -> Outcome {
 
 // Returns the id of each write's record.
 fn perform_batch(edit run: Run, batch: Batch) -> List<Int> {
+  proved require run.is_new()
+  claim if succeeds { nothing_failed() }
+  claim if succeeds {
+    run.is_settled() and identical(run.draft.saved, old run.draft.saved)
+  }
+
+  claim if succeeds {
+    Writes.batch(batch).are_made_by(run.history.asked) and run.has_given(result)
+  }
+
   var ids = List<Int>()
   for done in 0..batch.items.size {
+    invariant run.is_settled() and identical(run.draft.saved, old run.draft.saved)
+    invariant ids.size == done and run.has_given(ids)
+    invariant every i in 0..done { batch.is_made_at(i, run.history.asked) }
+
     run.position = done + 1
     ids.push(run.perform_all(batch.next_write(ids)))
   }
