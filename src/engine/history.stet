@@ -13,6 +13,7 @@ pub spec data History {
   taken: List<Change> = [],  // The writes that have left the queue.
   after: List<Round> = [],   // One for each of those whose scripts have all ended.
   asked: List<Change> = [],  // The person's own writes, once all that they set off has ended.
+  checks: List<Round> = [],  // One for each record whose checks have all passed.
 }
 
 pub spec fn History.with_write(self, round: Round) -> History {
@@ -89,4 +90,14 @@ pub spec fn History.adds_up_to(self, commit: Commit, saved: State) -> Bool {
       saved.records.row(key) == written
     }
   }
+}
+
+// Each record that the commit changes has passed all of its checks, in the commit's order. They
+// were given the stored record as `old`, and the one that will be stored as `record`.
+pub spec fn History.has_checked(self, commit: Commit, saved: State) -> Bool {
+  are_complete(@checks, saved, :check)
+    and identical(@checks.map(round => round.change), commit.changes.values())
+    and every key, change in commit.changes {
+      change.key() == key and identical(change.before, saved.records.row(key))
+    }
 }

@@ -134,16 +134,30 @@ pub fn Run.perform_all(edit self, write: Write) -> Int {
 
 // Runs the checks of each record that the save would change.
 pub fn Run.check_all(edit self, commit: Commit) {
-  proved require @is_settled()
-  claim if succeeds { nothing_failed() }
-  claim if succeeds { @follows(old self) and @is_settled() }
+  // They read the records just as the commit will leave them.
+  proved require @is_settled() and @history.adds_up_to(commit, @draft.saved)
   claim @draft.has_rows_of(old @draft)
 
-  for _, change in commit.changes {
-    invariant @follows(old self) and @waiting.is_empty() and @draft.has_rows_of(old @draft)
-
-    _ = @run_scripts(change, :check)
+  claim if succeeds { nothing_failed() }
+  claim if succeeds {
+    are_complete(@history.checks, @draft.saved, :check)
+      and identical(@history.checks.map(round => round.change), commit.changes.values())
   }
+
+  claim if succeeds { @follows(old self) and @is_settled() }
+
+  changes = commit.changes.values()
+  spec var rounds = List<Round>()
+  for done, change in changes {
+    invariant @follows(old self) and @waiting.is_empty() and @draft.has_rows_of(old @draft)
+    invariant are_complete(rounds, @draft.saved, :check)
+    invariant identical(rounds.map(round => round.change), changes[..done])
+
+    round = @run_scripts(change, :check)
+    spec rounds = rounds + [round]
+  }
+
+  @history = proof_only(History { ..@history, checks: rounds })
 }
 
 // Runs the scripts of a change that has been made.

@@ -50,6 +50,10 @@ pub fn plan(state: State, writes: Writes, max_steps: Size = steps_per_save) -> R
     }
   }
 
+  claim if result.outcome is :saved(saved) {
+    any finish(ended, _) returned _ { ended.history.has_checked(saved.commit, state) }
+  }
+
   claim if result.outcome is :saved(saved) { saved.commit.fits(state) }
 
   var run = Run { draft: Draft.new(state), budget: Budget.new(max_steps) }
