@@ -2,7 +2,8 @@
 
 An HTTP service that runs administrators' small scripts whenever custom records change. A script can
 adjust a record, refuse it, or write others, which sets off more scripts. All of that shares one
-budget of steps, and is saved together or not at all. A trial shows what a save would do.
+budget of steps, and is saved together or not at all. A batch saves several records as one, and a check
+script judges how a save leaves them. A trial shows what a save would do.
 
 ## Running it
 
@@ -32,6 +33,28 @@ api POST /records/order '{"fields": {"product": 1, "quantity": 2}}'
 
 The last one gets 422 and `{"error":"refused","message":"only 1 left","script":"lower_stock","line":2}`.
 
+This goes on to give orders lines, requires at least one, and saves an order with its two:
+
+```sh
+api DELETE /scripts/lower_stock
+api DELETE /records/order/1
+api PUT /types/order '{"fields": {"customer": {"kind": "text"}}}'
+api PUT /types/line '{"fields": {"order": {"kind": "number"}, "product": {"kind": "number"}}}'
+api PUT /scripts/has_lines '{
+  "type": "order", "when": "check", "on": ["create"], "grants": {"line": "read"},
+  "source": "if len(find(line, order: record.id)) == 0 { refuse \"no lines\" }"
+}'
+
+api POST /records/product '{"fields": {"name": "jam"}}'
+api POST /batch '{"writes": [
+  {"action": "create", "type": "order", "as": "o", "fields": {"customer": "cafe"}},
+  {"action": "create", "type": "line", "fields": {"order": {"ref": "o"}, "product": 1}},
+  {"action": "create", "type": "line", "fields": {"order": {"ref": "o"}, "product": 2}}]}'
+api POST /records/order '{"fields": {"customer": "cafe"}}'
+```
+
+The batch gets 200 and `"ids":[2,1,2]`. The order by itself gets 422 and "no lines".
+
 ## Routes
 
 | Route | Who | Body, and what it does |
@@ -44,11 +67,12 @@ The last one gets 422 and `{"error":"refused","message":"only 1 left","script":"
 | `GET /types`, `/types/:name` | everyone | |
 | `PUT`, `DELETE /types/:name` | admins | `fields`, each with a `kind` (`text`, `number` or `bool`) and optionally `required`. 409 if a record wouldn't fit, or if a script stands in the way (see Changing a type) |
 | `GET /scripts`, `/scripts/:name` | admins | |
-| `PUT`, `DELETE /scripts/:name` | admins | `type`, `when` (`before` or `after`), `on` (any of `create`, `update`, `delete`), `source`, and optionally `order` and `grants` |
+| `PUT`, `DELETE /scripts/:name` | admins | `type`, `when` (`before`, `after` or `check`), `on` (any of `create`, `update`, `delete`), `source`, and optionally `order` and `grants` |
 | `GET /records/:type`, `/records/:type/:id` | everyone | A list takes `?limit=`, and `?from=` with the last page's `next` |
 | `POST /records/:type` | everyone | `fields` |
 | `PATCH`, `DELETE /records/:type/:id` | everyone | `fields` to change. A null empties one |
 | `POST /trial` | everyone | `action` and `type`, and `id` and `fields` as the action needs them |
+| `POST /batch`, `/batch/trial` | everyone | `writes`, a list of 1 to 500, each as `/trial` takes it (see Batches) |
 | `GET /healthz` | anyone | |
 
 "Everyone" is everyone who has logged in. A save returns the record's `id` and final `fields`, the
@@ -59,6 +83,21 @@ a `message`, `script` and `line`. To retry a save safely within a day, send an `
 A trial returns 200 with that same `problem` or null, `steps`, `changes` and the `trace`. That lists
 each script's `start` and `end`, and every `set` of a variable, `test` of a condition, `adjust`,
 `read`, `write` and `log`, with its script, its line and the steps spent so far.
+
+## Batches
+
+A batch is one save, with one budget and a body of up to 2 MB. Its writes are made in order, and all
+the before and after scripts that one sets off end before the next begins. It returns 200 with `ids`,
+one for each write, `steps` and `changes`. Those compare the start with the end, and list each record
+once, in the order that they first changed.
+
+A create may have a name, as in `"as": "o"`. A later write may give `{"ref": "o"}` as its `id` or as a
+field's value, which stands for that record's id and costs no steps. Both routes answer 400 before
+anything runs if a write is malformed, a name is given twice or not on a create, a `ref` has no
+earlier create, or an `id` refers to a create of another type.
+
+Otherwise a batch fails as a single save does. Its problem, and each entry in its trial's trace, has
+the `write` that led to it, counted from 1. Those of a check have none.
 
 ## Scripts
 
@@ -90,6 +129,14 @@ script with a statement after one gets 400, with that statement's line.
 made. Its after scripts then wait in a queue, behind the running script and those of earlier writes.
 A write's scripts run by their `order`, and then by name. A write that changes nothing runs no after
 scripts. `record`, `old` and what a call returned don't follow later writes, so use `get` for that.
+
+**Checks run last,** in every save and trial, once all of its writes and after scripts are done. They
+run for each record in `changes`, in that order, whoever changed it, and one record's run by their
+`order` and then by name. `old` is the record before the whole save, `record` is as the save leaves
+it, and the action follows from those two. So a record that's created and then updated is a `create`,
+and one that ends as it began has no checks. A check may read, `log` and `refuse`, but can't adjust,
+write or have a `write` grant. It isn't run when a record that it only reads changes: `has_lines`
+above doesn't stop an order's last line from being deleted, which takes a check on lines.
 
 **A required field is checked after all of a write's before scripts,** so any of them may fill it in.
 If it's missing then, but had a value when they began, the answer is 422 `script_failed`, with the
@@ -133,25 +180,32 @@ This rule is simple, and has two limits.
 ## What's proved, and what isn't
 
 The proofs are about the code between a parsed request and the store, and trust the store's library.
+A "save" is a single one or a batch.
 
 **Proved**
 - **All or nothing.** If any script fails or refuses, or the steps run out, the save is stopped, and a
   stopped save changes nothing. Otherwise the records get just the changes that it reports, which
   leave each record as its last write did. No save changes a type or a script.
-- **No script is skipped.** In a save that's kept, the person's own write was made, and every write
-  had all of its before scripts. Each write that changed something then had all of its after scripts,
-  in the order of the writes, and the queue is empty. A write's scripts are just those attached to
-  its type and action, once each, by their `order` and then by name. A block that reaches its end has
-  run each of its statements.
+- **No script is skipped.** In a save that's kept, every write had all of its before scripts. Each
+  write that changed something then had all of its after scripts, in the order of the writes, and
+  before the person's next write began. A write's scripts are just those attached to its type and
+  action, once each, by their `order` and then by name. A block that reaches its end has run each of
+  its statements.
+- **No write is skipped.** In a save that's kept, each of the person's writes was made, in order, to
+  the record that it names by a number or a `ref`, and `ids` are those records' ids. What a `ref` puts
+  in a field is only tested.
+- **No check is skipped.** In a save that's kept, each record in `changes` has passed all of its checks,
+  in order. They were given the record as it was stored and as it will be. They ran after the last
+  write, and changed nothing.
 - **Every save ends,** and never counts more steps than its budget.
 - **A trial matches its save.** A save's outcome, steps and changes are those of the function that a
   trial calls, and every route gives that function 100,000 steps. That a trial's request becomes the
-  same write is only tested.
+  same writes is only tested.
 - **A script keeps to its grants.** While it runs, no record changes except in the types that it may
-  write, and a before script changes none. A `get`, `all` or `find` only succeeds with a grant, and a
-  `create`, `update` or `delete` only with a `write` grant, even if it changes nothing. Every record
-  that an expression gives or a variable holds is of a granted type, or is the one that set the
-  script off.
+  write, and a before script or a check changes none. A `get`, `all` or `find` only succeeds with a
+  grant, and a `create`, `update` or `delete` only with a `write` grant, even if it changes nothing.
+  Every record that an expression gives or a variable holds is of a granted type, or is the one that
+  set the script off.
 - **Reads miss nothing.** `get` and `all` give the records as the save has left them so far. `all`
   has every record of the type, and `find` every one that matches, in the order of their ids. A
   write's `old` is also the record as the save has left it so far.
@@ -180,6 +234,9 @@ twice, so a create never replaces a record, and only an administrator changes a 
 - Each cost in the table above, the trace, and who is blamed for a missing required field.
 - The checks on a script when it's attached, such as that nothing follows a `return` or a `break`, and
   that a field can't become required while a `create` leaves it out.
+- That with no checks, a batch leaves the same records and next ids, and takes the same steps, as its
+  writes saved one at a time. That's compared on generated batches and scripts.
+- The order of `changes`, the `write` of a problem or an entry, and the 400s for a bad batch.
 - That each route keeps a save of 100,000 steps and not one of 100,001, as its trial says.
 - That a request gives the same writes, steps and trace after a restart.
 - The routes, their replies and who may use them, and that an editor learns nothing from the part of
