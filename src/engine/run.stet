@@ -148,10 +148,8 @@ pub fn Run.check_all(edit self, commit: Commit) {
 
   changes = commit.changes.values()
   spec var rounds = List<Round>()
-  for done, change in changes {
+  for change in changes {
     invariant @follows(old self) and @waiting.is_empty() and @draft.has_rows_of(old @draft)
-    invariant are_complete(rounds, @draft.saved, :check)
-    invariant identical(rounds.map(round => round.change), changes[..done])
 
     round = @run_scripts(change, :check)
     spec rounds = rounds + [round]

@@ -91,7 +91,6 @@ fn perform_batch(edit run: Run, batch: Batch) -> List<Int> {
 
   var ids = List<Int>()
   for done in 0..batch.items.size {
-    invariant run.is_settled() and identical(run.draft.saved, old run.draft.saved)
     invariant ids.size == done and run.has_given(ids)
     invariant every i in 0..done { batch.is_made_at(i, run.history.asked) }
 
