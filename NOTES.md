@@ -1,7 +1,10 @@
 # Notes
 
 ## Open questions
-None.
+- **Should a field with a default become required while stored records lack it?** The ticket on defaults
+  says that it can "without a 409". But only a create gets a default, so those records would break
+  rule 6. That change still gets 409, and a default only answers for a script's `create`. To get there
+  today, add the field as optional with its default, fill in the old records, and then require it.
 
 ## Rules that must always hold
 A batch is one save, so each rule about a save or a trial is about a whole batch too.
@@ -21,6 +24,9 @@ A batch is one save, so each rule about a save or a trial is about a whole batch
     leaves the same records and next ids, and takes the same steps in all.
 11. **No save is kept unless each changed record has passed all of its checks,** on the records just as
     they're then stored.
+12. **A create that leaves out a field with a default does just what it would do with that value given,**
+    in the same steps.
+13. **A default never replaces a value or a null that someone gave.**
 
 ## Other rules
 - Attaching a script to a type doesn't grant it that type. The script is handed the one record that
@@ -38,8 +44,10 @@ A batch is one save, so each rule about a save or a trial is about a whole batch
   refusal is about the records. Of several scripts or lines, it names one.
 - That refusal gives the line of the field's name, or of the `create` that leaves it out, even if the
   statement began on an earlier one.
+- Taking the default from a field that stays required is refused in the words for making it required.
 - A type that's removed and defined again goes on from its last id.
-- A record's reply leaves out its null fields.
+- A record's reply leaves out its null fields. A create's defaults follow the fields that it gave, in the
+  type's order.
 - Numbers are whole, so money is kept in cents. One of over 15 digits may be rounded by a JavaScript client.
 - A field that holds another record's id is just a number. Deleting that record doesn't touch it,
   unless a script does.
