@@ -889,6 +889,7 @@ fn set_up_people(name: Str) -> Customer {
   _ = admin.put("/types/{name}", product_type)
   _ = admin.put("/types/task", `{"fields":{"done":{"kind":"bool"},"note":{"kind":"text"}}}`)
   _ = admin.put("/types/order", order_type)
+  _ = admin.put("/types/preorder", order_with_defaults)
   _ = admin.put("/scripts/{name}", product_script("before", `if record.stock == 0 { refuse 1 }`))
   _ = admin.put("/scripts/{name}_count", counting_script)
   id = editor.post("/records/product", "\{\"fields\":\{\"name\":\"{name}\"}}").int_at("id")
@@ -1354,5 +1355,68 @@ test "whatever fails, a batch is saved whole, and once" with scenarios {
 
     for i in 0..2 { expect order_tea(olga, i).status() == 200 }
     expect holdings(olga) == "stocks [2, 1], orders 2, lines 4"
+  })
+}
+
+// Defaults
+
+const order_with_defaults = `
+  {"fields": {
+    "customer": {"kind": "text"},
+    "status": {"kind": "text", "required": true, "default": "new"},
+    "discount": {"kind": "number", "default": 0},
+    "rush": {"kind": "bool", "default": false}}}
+  `
+
+// Defines products, and orders that have defaults. Returns the owner.
+fn open_with_defaults() -> TestClient {
+  olga = log_in("olga")
+  expect put_type(olga, "product", [`"name":{"kind":"text"}`]).status() == 201
+  expect olga.put("/types/order", order_with_defaults).status() == 201
+  olga
+}
+
+test "an editor sees a type's defaults, which survive a crash" with scenarios {
+  with_server(() => {
+    (olga, ed) = (open_with_defaults(), join("ed", :editor))
+    fields = `
+      "customer":{"kind":"text","required":false}
+      "status":{"kind":"text","required":true,"default":"new"}
+      "discount":{"kind":"number","required":false,"default":0}
+      "rush":{"kind":"bool","required":false,"default":false}
+      `
+    shown = "\{\"fields\":\{{fields.lines().join(",")}}}"
+    expect olga.put("/types/order", order_with_defaults).body == shown
+    expect ed.get("/types/order").body == shown
+    kill()
+    start([])
+    expect ed.get("/types/order").body == shown and ed.get("/types").json_at("types.order") == shown
+  })
+}
+
+test "a default is a value that its field could hold, and a null is none" with scenarios {
+  with_server(() => {
+    olga = open_with_defaults()
+    before = olga.get("/types/order").body
+    for (good, bad) in [
+      ("0", `"0"`),
+      ("0", "1.5"),
+      ("0", "9223372036854775808"),
+      ("0", `{"ref":"o"}`),
+      ("false", "1"),
+      (`"new"`, "[]"),
+      (`"new"`, json.quote("a".repeat(4_001))[..]),
+      (`"new"`, json.quote("é".repeat(2_001))[..]),
+    ] {
+      expect olga.put("/types/order", order_with_defaults.replace(good, bad)).status() == 400
+      expect olga.get("/types/order").body == before
+    }
+
+    longest = order_with_defaults.replace("new", "a".repeat(4_000))
+    expect olga.put("/types/order", longest).status() == 200
+
+    reply = olga.put("/types/order", order_with_defaults.replace("0", "null"))
+    expect reply.status() == 200 and reply.body == before.replace(`,"default":0`, "")
+    expect olga.get("/types/order").body == reply.body
   })
 }

@@ -21,7 +21,9 @@ fn is_name(text: Str) -> Bool {
 
 pub type Kind = bool | number | text
 
-pub data Field { kind: Kind, required: Bool = false }
+// A create that leaves the field out gets its default.
+pub data Field { kind: Kind, required: Bool = false, default: Scalar? = none }
+  where @default is none or @default?.kind() == @kind, "has a default that isn't of its kind"
 
 // Scripts read a record's id as `record.id`, so no field can have that name.
 pub type FieldList = Map<Name, Field>

@@ -41,3 +41,12 @@ test "a name is a short word in lower case" {
   for name in ["a", "order_line2", "a".repeat(40)[..]] { expect is_name(name) }
   for name in ["", "2a", "_a", "A", "a-b", "é", "a".repeat(41)[..]] { expect not is_name(name) }
 }
+
+test "a default is of its field's kind" {
+  (kind, (value, its_kind)) =
+    (each(Kind.all), each(("false", Kind.bool), ("0", Kind.number), (`""`, Kind.text)))
+  field = "\{\"kind\":\"{kind.name}\",\"required\":false,\"default\":{value}}"
+  definition = "\{\"fields\":\{\"a\":{field}}}"
+  read_back = json.try_decode<RecordType>(definition).map(found => json.encode(found))
+  expect read_back == if kind == its_kind { some(definition) } else { none }
+}
