@@ -25,6 +25,14 @@ fn fits(fields: Fields, definition: RecordType) -> Bool {
     and definition.fields.all((name, field) => fields.has(name) or not field.required)
 }
 
+fn with_defaults(take fields: Fields, definition: RecordType) -> Fields {
+  for name, field in definition.fields {
+    if field.default is some(value) { _ = fields.get_or_insert(name, value) }
+  }
+
+  fields
+}
+
 test "a type can change just when all of its records would still fit" (steps: List<Step>) {
   var state = shop()
   expect send(edit state, create("product", `{"name":"of another type"}`)) == "saved"
@@ -48,8 +56,8 @@ test "a type can change just when all of its records would still fit" (steps: Li
       :add(values) => {
         fields: Fields = Map.of(values, ((label, kind)) => (label.name, sample(kind)))
         is_saved = send(edit state, create("prod", json.encode(fields))) == "saved"
-        expect is_saved
-          == (state.types.get("prod") is some(current) and fits(fields, current.value))
+        current = state.types.get("prod")?.value
+        expect is_saved == (current is some(it) and fits(with_defaults(fields, it), it))
       }
       :remove(is_first) => {
         keys = state.records.all().under("prod").keys()

@@ -1420,3 +1420,115 @@ test "a default is a value that its field could hold, and a null is none" with s
     expect olga.get("/types/order").body == reply.body
   })
 }
+
+const for_cafe = `{"fields":{"customer":"cafe"}}`
+const all_defaults = `{"status":"new","discount":0,"rush":false}`
+const cafe_with_defaults = `{"customer":"cafe","status":"new","discount":0,"rush":false}`
+
+test "a create gets the defaults that it leaves out, as its trial says" with scenarios {
+  with_server(() => {
+    _ = open_with_defaults()
+    ed = join("ed", :editor)
+    tried = ed.post("/trial", cafe_order)
+    kill()
+    start([])
+    reply = ed.post("/records/order", for_cafe)
+    expect reply.status() == 201 and reply.json_at("fields") == cafe_with_defaults
+    expect reply.int_at("steps") == 26 and tried.int_at("steps") == 26
+    expect tried.json_at("changes") == reply.json_at("changes")
+
+    given = `{"status":"paid","discount":5,"rush":true}`
+    paid = ed.post("/records/order", "\{\"fields\":{given}}")
+    expect paid.json_at("fields") == given and paid.int_at("steps") == 22
+  })
+}
+
+test "a null wins over a default, and an update applies none" with scenarios {
+  with_server(() => {
+    olga = open_with_defaults()
+    reply = olga.post("/records/order", `{"fields":{"customer":"cafe","discount":null}}`)
+    expect reply.json_at("fields") == `{"customer":"cafe","status":"new","rush":false}`
+    expect reply.int_at("steps") == 22
+
+    no_status = olga.post("/records/order", `{"fields":{"status":null}}`)
+    expect no_status.status() == 400
+    expect no_status.body == `{"error":"invalid","message":"status is required"}`
+
+    expect olga.patch("/records/order/1", `{"fields":{"rush":null}}`).status() == 200
+    updated = olga.patch("/records/order/1", `{"fields":{"customer":"bar"}}`)
+    expect updated.json_at("fields") == `{"customer":"bar","status":"new"}`
+    expect updated.int_at("steps") == 26
+  })
+}
+
+test "a null wins over a default in a batch, a script and a trial too" with scenarios {
+  with_server(() => {
+    olga = open_with_defaults()
+    _ = put_script(olga, "s", "after create product write:order", "create(order, discount: null)")
+    order = `{"action":"create","type":"order","fields":{"discount":null}}`
+    expected = `{"status":"new","rush":false}`
+    expect olga.post("/trial", order).json_at("changes.0.after") == expected
+    for path in batch_paths {
+      reply = olga.post(path, batch_of([order, create_tea]))
+      expect [0, 2].all(i => reply.json_at("changes.{i}.after") == expected)
+    }
+  })
+}
+
+test "a before script sees a default, and is blamed for emptying it" with scenarios {
+  with_server(() => {
+    olga = open_with_defaults()
+    expect put_script(olga, "seen", "before create order", "log record.status").status() == 201
+    tried = olga.post("/trial", cafe_order)
+    expect logs_in(tried) == ["new"] and tried.int_at("steps") == 30
+
+    expect olga.delete("/scripts/seen").status() == 204
+    expect put_script(olga, "blank", "before create order", "record.status = null").status() == 201
+    reply = olga.post("/records/order", for_cafe)
+    expect reply.status() == 422
+    expect reply.body
+      == `{"error":"script_failed","message":"status is required","script":"blank","line":1}`
+  })
+}
+
+const create_tea = `{"action":"create","type":"product","fields":{"name":"tea"}}`
+
+// Each new product makes an order. Returns the owner.
+fn open_with_reorder() -> TestClient {
+  olga = open_with_defaults()
+  source = `create(order, customer: "depot")`
+  expect put_script(olga, "reorder", "after create product write:order", source).status() == 201
+  olga
+}
+
+test "a script's create and a batch's get the defaults" with scenarios {
+  with_server(() => {
+    olga = open_with_reorder()
+    expect olga.post("/records/product", `{"fields":{"name":"tea"}}`).int_at("steps") == 44
+
+    batch = batch_of([`{"action":"create","type":"order","fields":{}}`, create_tea])
+    tried = olga.post("/batch/trial", batch)
+    reply = olga.post("/batch", batch)
+    expect reply.json_at("ids") == "[2,2]" and reply.int_at("steps") == 66
+    expect tried.json_at("changes") == reply.json_at("changes") and tried.int_at("steps") == 66
+
+    for_depot = cafe_with_defaults.replace("cafe", "depot")
+    expect [1, 2, 3].map(id => olga.get("/records/order/{id}").json_at("fields"))
+      == [for_depot[..], all_defaults, for_depot[..]]
+  })
+}
+
+test "a record keeps the default that it got, when that changes or is removed" with scenarios {
+  with_server(() => {
+    olga = open_with_defaults()
+    expect olga.post("/records/order", for_cafe).status() == 201
+    changed_type = order_with_defaults.replace("new", "draft").replace("0", "null")
+    expect olga.put("/types/order", changed_type).status() == 200
+    expect olga.get("/records/order/1").json_at("fields") == cafe_with_defaults
+    kill()
+    start([])
+    expect olga.get("/records/order/1").json_at("fields") == cafe_with_defaults
+    expect olga.post("/records/order", for_cafe).json_at("fields")
+      == `{"customer":"cafe","status":"draft","rush":false}`
+  })
+}

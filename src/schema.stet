@@ -53,6 +53,16 @@ pub fn RecordType.edited(self, take fields: Fields, edits: Edits) -> Fields {
   fields
 }
 
+// Returns a new record's fields. One that's given as null stays empty, even if it has a default.
+pub fn RecordType.created(self, edits: Edits) -> Fields {
+  var fields = @edited(Map(), edits)
+  for name, field in @fields {
+    if field.default is some(value) and not edits.has(name) { fields[name] = value }
+  }
+
+  fields
+}
+
 pub spec fn RecordType.is_fit_by(self, fields: Fields) -> Bool {
   (every name, value in fields {
     @fields.get(name) is some(field) and is_of_kind(value, field.kind)

@@ -1,5 +1,7 @@
 // README.md's table of costs, a row at a time. The numbers are written out, so that a change to a
 // constant in budget.stet can't change what's expected too.
+import json
+import /src/schema { RecordType }
 import /src/state { State }
 import ./fixtures { attach, create, delete, send, shop, update }
 import ./run { Write }
@@ -145,4 +147,17 @@ test "an adjustment costs the record's size as it finds it" {
   attach(edit state, "s", "before create order", "record.note = null record.quantity = 1")
   steps = steps_of(state, create("order", "\{\"product\":1,\"note\":{quoted(128)}}"))
   expect steps == 1 + (2 + 10) + (2 + 4) + (10 + 8)
+}
+
+test "a default counts in the record's size, and costs nothing else" {
+  var state = shop()
+  memo = "\{\"fields\":\{\"note\":\{\"kind\":\"text\",\"default\":{quoted(128)}}}}"
+  state.types.put("memo", Frozen.of(json.decode<RecordType>(memo)))
+  size = 4 + 2
+  expect steps_of(state, create("memo")) == 10 + size
+  expect steps_of(state, create("memo", `{"note":null}`)) == 10
+
+  // The script, its statement and its call are 1 each. It has no expression for the default.
+  attach(edit state, "s", "after create order write:memo", "create(memo)")
+  expect steps_of(state, create("order")) == 10 + 3 + 10 + size
 }

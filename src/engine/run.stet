@@ -267,7 +267,7 @@ fn Run.propose(edit self, record_type: RecordType, write: Write) -> Change {
   type_name = write.type_name
   match write.operation {
     :create(edits) => {
-      after = Frozen.of(record_type.edited(Map(), edits))
+      after = Frozen.of(record_type.created(edits))
       Change { type_name, id: @draft.new_id(type_name), before: none, after }
     }
     :update(id, edits) => {
