@@ -129,13 +129,14 @@ fn check_uses_none(name: Str, script: Script, type_name: Str, fields: Set<Text>)
   }
 }
 
-// A field that becomes required has to be given by each script's `create`, or else be filled in.
+// A field that ends up required with no default, and wasn't so before, has to be given by each
+// script's `create`, or else be filled in.
 fn check_creates_fit(state: State, type_name: Str, definition: RecordType) {
   current = state.types.get(type_name) else return
   var demanded = List<Text>()
   for name, field in definition.fields {
-    was_required = current.fields.get(name)?.required else false
-    if field.required and not was_required { demanded.push(name) }
+    was_demanded = current.fields.get(name)?.must_be_given() else false
+    if field.must_be_given() and not was_demanded { demanded.push(name) }
   }
 
   if demanded.is_empty() { return }
@@ -182,6 +183,7 @@ fn check_records_fit(state: State, type_name: Str, definition: RecordType) {
     }
   }
 
+  // A default is no help here, since only a create gets it.
   total = state.records.count_under(type_name)
   for name, field in definition.fields {
     if field.required and state.count_with(type_name, name) < total {

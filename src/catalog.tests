@@ -220,7 +220,12 @@ test "a script is refused just if a statement follows a return or a break in its
 // Every type whose fields are some of the labels.
 fn small_types() -> List<RecordType> {
   var choices: List<Field?> = [none]
-  for kind in Kind.all { choices += [Field { kind }, Field { kind, required: true }] }
+  for kind in Kind.all {
+    for default in [none, some(sample(kind))] {
+      choices += [Field { kind, default }, Field { kind, required: true, default }]
+    }
+  }
+
   choices.flat_map(first => choices.map(second => small_type([first, second])))
 }
 
@@ -240,8 +245,10 @@ test "no change to a type that's allowed stops these scripts' orders" {
     "log find(crate, ab: 1)",
   )
 
+  field =
+    each(Field { kind: :number }, Field { kind: :number, required: true, default: :number(0) })
   var first = shop()
-  define_type(edit first, "crate", small_type([Field { kind: :number }; 2]))
+  define_type(edit first, "crate", small_type([field; 2]))
   attach(edit first, "s", "after create order write:crate", source)
   for definition in small_types() {
     var state = copy first
@@ -310,7 +317,12 @@ fn objections(sketches: [Sketch], was: RecordType, now: RecordType) -> List<Text
         and sketch.lines.has(some(:adjust(label)))
     })
 
-    is_demanded = after?.required == true and before?.required != true and not is_filled
+    is_made_required = after?.required == true and before?.required != true
+    has_default = after is some(Field { default: some(_), .. })
+    had_default = before is some(Field { default: some(_), .. })
+    stays_required = after?.required == true and before?.required == true
+    is_demanded =
+      (is_made_required or (stays_required and had_default)) and not has_default and not is_filled
     for n, sketch in sketches {
       for i, line in sketch.lines {
         mention = line else continue

@@ -1532,3 +1532,60 @@ test "a record keeps the default that it got, when that changes or is removed" w
       == `{"customer":"cafe","status":"draft","rush":false}`
   })
 }
+
+// The fields of `order_with_defaults`, and a text called region that has these other members.
+fn with_region(members: Str) -> List<Text> {
+  fields = json.parse(order_with_defaults).at("fields").json()
+  [fields[1..fields.size - 1], "\"region\":\{\"kind\":\"text\"{members}}"]
+}
+
+const no_region = "region can't be required, since the script reorder leaves it out, on line 1"
+
+test "a field that a create leaves out can be required just while it has a default" with scenarios {
+  with_server(() => {
+    olga = open_with_reorder()
+    (required, north) = (`,"required":true`, `,"required":true,"default":"north"`)
+    expect conflict(olga, "order", with_region(required)) == no_region
+    expect put_type(olga, "order", with_region(north)).status() == 200
+    expect olga.post("/trial", create_tea).text_at("changes.1.after.region") == "north"
+    expect conflict(olga, "order", with_region(required)) == no_region
+    expect conflict(olga, "order", with_region(required + `,"default":null`)) == no_region
+    expect put_type(olga, "order", with_region("")).status() == 200
+
+    // It can be made required too, and a before script can then take over from its default.
+    expect put_type(olga, "order", with_region(north)).status() == 200
+    expect put_script(olga, "fill", "before create order", `record.region = "east"`).status() == 201
+    expect put_type(olga, "order", with_region(required)).status() == 200
+  })
+}
+
+test "a default doesn't let a field be required while a stored record lacks it" with scenarios {
+  with_server(() => {
+    olga = open_with_defaults()
+    expect olga.post("/records/order", for_cafe).status() == 201
+    north = with_region(`,"required":true,"default":"north"`)
+    lacking = "region can't be required, since some records don't have it"
+    expect conflict(olga, "order", north) == lacking
+    expect put_type(olga, "order", with_region(`,"default":"north"`)).status() == 200
+    expect conflict(olga, "order", north) == lacking
+    expect olga.get("/records/order/1").json_at("fields") == cafe_with_defaults
+
+    expect olga.patch("/records/order/1", `{"fields":{"region":"south"}}`).status() == 200
+    expect put_type(olga, "order", north).status() == 200
+  })
+}
+
+test "a create that races the removal of a default gets it, or is refused" with scenarios {
+  with_server(() => {
+    olga = open_with_defaults()
+    calls = [
+      olga.new_request("POST", "/records/order", for_cafe),
+      olga.new_request("PUT", "/types/order", order_with_defaults.replace(`"new"`, "null")),
+    ]
+    statuses = simulate(only: [], () => tasks.map_index(2, i => calls[i].send().status()))
+    expect statuses is [201 | 400, 200]
+    stored = olga.get("/records/order").json_at("records")
+    expect stored
+      == if statuses[0] == 201 { "[\{\"id\":1,\"fields\":{cafe_with_defaults}}]" } else { "[]" }
+  })
+}

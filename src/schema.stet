@@ -25,6 +25,9 @@ pub type Kind = bool | number | text
 pub data Field { kind: Kind, required: Bool = false, default: Scalar? = none }
   where @default is none or @default?.kind() == @kind, "has a default that isn't of its kind"
 
+// A create that leaves it out fails, unless a before script fills it in.
+pub fn Field.must_be_given(self) -> Bool { @required and @default is none }
+
 // Scripts read a record's id as `record.id`, so no field can have that name.
 pub type FieldList = Map<Name, Field>
   where it.size <= max_fields and not it.has("id"),
