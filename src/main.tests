@@ -885,11 +885,14 @@ fn set_up_people(name: Str) -> Customer {
   same = json.object().put("old_password", password).put("new_password", password).finish()
   gone = as_user("{name}-gone").with_login(log_in("{name}-gone").post("/password", same))
   _ = admin.delete("/people/{gone_id}")
+  for (kind, value) in [("text", `"new"`), ("number", "0"), ("bool", "true")] {
+    _ = put_type(admin, "usual_{kind}", ["\"a\":\{\"kind\":\"{kind}\",\"default\":{value}}"])
+  }
+
   _ = admin.put("/types/product", product_type)
   _ = admin.put("/types/{name}", product_type)
   _ = admin.put("/types/task", `{"fields":{"done":{"kind":"bool"},"note":{"kind":"text"}}}`)
   _ = admin.put("/types/order", order_type)
-  _ = admin.put("/types/preorder", order_with_defaults)
   _ = admin.put("/scripts/{name}", product_script("before", `if record.stock == 0 { refuse 1 }`))
   _ = admin.put("/scripts/{name}_count", counting_script)
   id = editor.post("/records/product", "\{\"fields\":\{\"name\":\"{name}\"}}").int_at("id")
