@@ -1592,3 +1592,14 @@ test "a create that races the removal of a default gets it, or is refused" with 
       == if statuses[0] == 201 { "[\{\"id\":1,\"fields\":{cafe_with_defaults}}]" } else { "[]" }
   })
 }
+
+test "each of a type's 50 fields may have the longest default" with scenarios {
+  with_server(() => {
+    (olga, longest) = (log_in("olga"), "a".repeat(4_000))
+    field = json.object().put("kind", "text").put("default", longest).finish()
+    fields = List.filled_by(50, i => "\"f{i}\":{field}").join(",")
+    expect put_type(olga, "wide", [fields]).status() == 201
+    reply = olga.post("/records/wide", `{"fields":{}}`)
+    expect reply.text_at("fields.f49") == longest and reply.int_at("steps") == 10 + 50 * (4 + 62)
+  })
+}

@@ -7,12 +7,17 @@ import ./catalog
 import ./schema { Name, RecordType }
 import ./state { database }
 
+// The largest type takes 1.2 MB of JSON, if every byte of its defaults is escaped, so a list of 200
+// takes 241 MB.
+const define_limits = http.Options { max_body: 2_000_000 }
+const list_limits = http.Options { cpu: 5s }
+
 pub fn add_routes(edit router: http.Router<Text>) {
-  router.read("GET /types", list)
+  router.with(list_limits, group => group.read("GET /types", list))
   router.read("GET /types/:name", show)
 
   // allow(mass-assignment): an administrator sets the whole of a type.
-  router.write("PUT /types/:name", define)
+  router.with(define_limits, group => group.write("PUT /types/:name", define))
   router.write("DELETE /types/:name", remove)
 }
 

@@ -32,7 +32,7 @@ fn start() -> exec.Child {
 
 // Returns the reply's body, and panics unless it has this status. Prints how long a slow call took.
 fn call(api: web.Client, method: Str, path: Url, body: Str, status: Int) -> json.Doc {
-  request = web.Request { method, body: :bytes("application/json", body), max_body: 200 << 20 }
+  request = web.Request { method, body: :bytes("application/json", body), max_body: 256 << 20 }
   began = Clock.monotonic()
   :response(response) = api.send(path, request) else panic("{method} {path} got no reply")
   if response.status != status {
@@ -164,6 +164,27 @@ fn try_largest_batches(api: web.Client) {
   }
 }
 
+fn wide_with_defaults(size: Int) -> Text {
+  wide_object(json.object().put("kind", "text").put("default", awkward_text(size)).finish())
+}
+
+// With defaults, a few bytes of a request or a script make the largest records.
+fn try_largest_defaults(api: web.Client) {
+  create_empty: Text = `{"action":"create","type":"wide","fields":{}}`
+  _ = call(api, "PUT", "/types/wide", wide_with_defaults(63), 200)
+  run_job(api, "the most defaults", times(450, "create(wide)"), 201)
+
+  largest = wide_with_defaults(4_000)
+  _ = call(api, "PUT", "/types/wide", largest, 200)
+  run_job(api, "the longest defaults", times(30, "create(wide)"), 201)
+  run_batch(api, "a batch with the longest defaults", List.filled(30, create_empty), 200)
+  run_batch(api, "a batch with too many defaults", List.filled(500, create_empty), 422)
+
+  Console.print("the most types, with the longest defaults")
+  for i in 3..200 { _ = call(api, "PUT", "/types/t{i}", largest, 201) }
+  _ = call(api, "GET", "/types", "", 200)
+}
+
 fn try_most_checks(api: web.Client) {
   attach(api, "c0", "check", "tiny", "")
   run_job(api, "the most checked records", times(4_990, "create(tiny)"), 201)
@@ -239,6 +260,7 @@ fn main() {
   try_largest_record(api)
   try_whole_budgets(api)
   try_largest_batches(api)
+  try_largest_defaults(api)
   try_most_checks(api)
   try_deepest_scripts(api)
   try_most_scripts(api)
@@ -252,6 +274,8 @@ fn main() {
   if trial_replies(api) != before { panic("a trial gave another answer after the restart") }
   _ = call(api, "GET", "/records/wide/{20 + 365 + 15}", "", 200)
   _ = call(api, "GET", "/scripts/s499", "", 200)
+  kept = call(api, "GET", "/types/t199", "", 200).at("fields").at(wide_fields()[49]).at("default")
+  if kept.text() != awkward_text(4_000) { panic("a default changed in the restart") }
 
   if exec.stop(server, :term, 10s) is not :exited(0) { panic("the server didn't stop cleanly") }
 }
