@@ -47,8 +47,22 @@ pub fn RecordType.check_value(self, name: Str, value: Scalar?) {
   }
 }
 
+// Each field is as it was given, even if that's null. The others are as they were.
+pub spec fn is_edited_to(was: Fields, edits: Edits, now: Fields) -> Bool {
+  every name: Text {
+    now.get(name) == if edits.get(name) is some(given) { given } else { was.get(name) }
+  }
+}
+
 pub fn RecordType.edited(self, take fields: Fields, edits: Edits) -> Fields {
+  claim if succeeds { is_edited_to(old fields, edits, result) }
+
   for name, value in edits {
+    invariant every each: Text {
+      done = if _rest.has(each) { none } else { edits.get(each) }
+      fields.get(each) == if done is some(given) { given } else { (old fields).get(each) }
+    }
+
     @check_value(name, value)
     record.set_field(edit fields, name, value)
   }
@@ -56,14 +70,41 @@ pub fn RecordType.edited(self, take fields: Fields, edits: Edits) -> Fields {
   fields
 }
 
-// Returns a new record's fields. One that's given as null stays empty, even if it has a default.
+// Each field is as it was given, even if that's null. The others have their defaults, if any.
+pub spec fn RecordType.is_created_as(self, edits: Edits, fields: Fields) -> Bool {
+  every name: Text {
+    fields.get(name)
+      == if edits.get(name) is some(given) { given } else { @fields.get(name)?.default }
+  }
+}
+
+// Returns a new record's fields.
 pub fn RecordType.created(self, edits: Edits) -> Fields {
+  claim if succeeds { @is_created_as(edits, result) }
+
   var fields = @edited(Map(), edits)
   for name, field in @fields {
+    invariant every each: Text {
+      default = if _rest.has(each) { none } else { @fields.get(each)?.default }
+      fields.get(each) == if edits.get(each) is some(given) { given } else { default }
+    }
+
     if field.default is some(value) and not edits.has(name) { fields[name] = value }
   }
 
   fields
+}
+
+// Giving a field its default starts the same record as leaving it out.
+pub proof fn default_is_as_if_given(
+  record_type: RecordType,
+  name: Text,
+  edits: (Edits, Edits),
+  fields: Fields,
+) {
+  require not edits.0.has(name), edits.1.get(name) == some(record_type.fields.get(name)?.default)
+  require every other: Text { other == name or edits.0.get(other) == edits.1.get(other) }
+  claim record_type.is_created_as(edits.0, fields) == record_type.is_created_as(edits.1, fields)
 }
 
 pub spec fn RecordType.is_fit_by(self, fields: Fields) -> Bool {

@@ -23,6 +23,17 @@ pub spec fn Write.is_made_by(self, change: Change) -> Bool {
   }
 }
 
+// The change has just the fields that were asked for, and a create's defaults.
+spec fn Write.has_fields_of(self, change: Change, record_type: RecordType) -> Bool {
+  match @operation {
+    :create(edits) => change.after is some(row) and record_type.is_created_as(edits, row.value)
+    :update(_, edits) => change.before is some(was)
+      and change.after is some(now)
+      and schema.is_edited_to(was.value, edits, now.value)
+    :delete(_) => change.after is none
+  }
+}
+
 pub data Place { script: Text, line: Int }
 
 pub data Run {
@@ -204,6 +215,13 @@ pub fn Run.perform(edit self, write: Write) -> Change {
 
   // It starts from the record as the save has left it so far, so a create replaces nothing.
   claim if succeeds { identical(result.before, (old @draft).row(result.key())) }
+
+  // Only a before script can make the record differ from what was proposed.
+  claim if succeeds and are_scripts_for([], old @draft.saved, result, :before) {
+    (old @draft).saved.types.row(write.type_name) is some(it)
+      and write.has_fields_of(result, it.value)
+  }
+
   decreases (@work_left(), 1)
 
   record_type = @draft.record_type(write.type_name)
@@ -215,7 +233,7 @@ pub fn Run.perform(edit self, write: Write) -> Change {
   spec proposed = change
   for done, script in scripts {
     invariant @follows(old self) and identical(round, Round { change, scripts: scripts[..done] })
-    invariant change.is_like(proposed)
+    invariant change.is_like(proposed) and (done > 0 or identical(change, proposed))
     invariant change.type_name == write.type_name
     invariant every key: RecordKey { identical(@draft.row(key), (old @draft).row(key)) }
 
@@ -264,6 +282,8 @@ fn Run.check_adjusted(edit self, record_type: RecordType, given: Row?, adjusted:
 }
 
 fn Run.propose(edit self, record_type: RecordType, write: Write) -> Change {
+  claim if succeeds { write.has_fields_of(result, record_type) }
+
   type_name = write.type_name
   match write.operation {
     :create(edits) => {
