@@ -65,7 +65,7 @@ The batch gets 200 and `"ids":[2,1,2]`. The order by itself gets 422 and "no lin
 | `GET`, `POST /people` | admins | `name`, `password`, and a `role` up to the caller's: `editor`, `admin` or `owner` |
 | `DELETE /people/:id` | admins | Removes someone of a lower role |
 | `GET /types`, `/types/:name` | everyone | |
-| `PUT`, `DELETE /types/:name` | admins | `fields`, each with a `kind` (`text`, `number` or `bool`) and optionally `required`. 409 if a record wouldn't fit, or if a script stands in the way (see Changing a type) |
+| `PUT`, `DELETE /types/:name` | admins | `fields`, each with a `kind` (`text`, `number` or `bool`) and optionally `required` and a `default` (see Defaults). 409 if a record wouldn't fit, or if a script stands in the way (see Changing a type) |
 | `GET /scripts`, `/scripts/:name` | admins | |
 | `PUT`, `DELETE /scripts/:name` | admins | `type`, `when` (`before`, `after` or `check`), `on` (any of `create`, `update`, `delete`), `source`, and optionally `order` and `grants` |
 | `GET /records/:type`, `/records/:type/:id` | everyone | A list takes `?limit=`, and `?from=` with the last page's `next` |
@@ -83,6 +83,28 @@ a `message`, `script` and `line`. To retry a save safely within a day, send an `
 A trial returns 200 with that same `problem` or null, `steps`, `changes` and the `trace`. That lists
 each script's `start` and `end`, and every `set` of a variable, `test` of a condition, `adjust`,
 `read`, `write` and `log`, with its script, its line and the steps spent so far.
+
+## Defaults
+
+```sh
+api PUT /types/delivery '{"fields": {
+  "customer": {"kind": "text"},
+  "status": {"kind": "text", "required": true, "default": "new"},
+  "rush": {"kind": "bool", "default": false}}}'
+api POST /records/delivery '{"fields": {"customer": "cafe", "rush": null}}'
+```
+
+That saves `{"customer":"cafe","status":"new"}`. A create that leaves a field out gets its default,
+whether it's a person's, a batch's, a script's or a trial's. A value that's given wins, and so does a
+null, which leaves the field empty. An update never applies a default, and changing or removing one
+doesn't alter the records that got it.
+
+Defaults go in before the before scripts run, as if the writer had sent them. They count in the
+record's size and cost no other steps, so a script pays for no expression, as it would to give one.
+
+A default must be a value that its field could hold, or the definition gets 400. A `default` of null
+is the same as none, and a type's replies show only those that it has. A definition's body may have
+up to 2 MB, so every field can have the longest text.
 
 ## Batches
 
@@ -164,18 +186,22 @@ it's granted.
 
 - A field that a script uses can't be removed, or change its kind.
 - A field can't become required, or be added as required, while a script's `create` of that type
-  leaves it out, unless a before script on that type's creates sets it somewhere.
+  leaves it out, unless it has a default, or a before script on that type's creates sets it somewhere.
+- Taking the default from a field that stays required is judged as making it required.
 
 A refusal is 409 `conflict`, names the script, the field and the line, and changes nothing. Only the
 fields that the change removes, adds or alters count.
+
+A default isn't given to the records that are already there. So even with one, a field can't be
+required while a stored record lacks it. Add it as optional, fill in those records, and then require it.
 
 This rule is simple, and has two limits.
 - **It refuses some harmless changes.** `item.minimum` holds on to an order's `minimum` even if `item`
   is always a product, and a line counts even if it never runs. Change or remove the script first.
 - **A script can still fail when it runs.** The before script may set the field only sometimes, or to
-  null, or be removed later. An `update` may empty a field that's now required. And a script can be
-  attached though it leaves out a required field, gives one the wrong kind, or misspells
-  `item.minimum`. So try a save after a change.
+  null, or be removed later. An `update` may empty a field that's now required, and a `create` may
+  give it a null, which wins over its default. And a script can be attached though it leaves out a
+  required field, gives one the wrong kind, or misspells `item.minimum`. So try a save after a change.
 
 ## What's proved, and what isn't
 
@@ -215,6 +241,11 @@ A "save" is a single one or a batch.
 - **A script keeps its fields.** Defining a type again never removes a field that the parser has listed
   as used by an attached script, or changes its kind, and a refused definition changes nothing. That
   the parser lists every use is only tested, and so is that such a type can't be removed.
+- **A default fills in only what a create leaves out.** A create's record starts with each value and
+  null that it gave, and the defaults of the other fields, so giving a default starts the same record
+  as leaving it out. An update's starts with what it gave, and the rest as it was. A write that has no
+  before scripts writes just that record. That a null in a batch or a script reaches the write as a
+  null is only tested.
 - The check of a record accepts exactly those that fit its type.
 - The arithmetic behind `+ - * / %` gives the exact answer if there is one that fits in 64 bits, and
   otherwise fails.
@@ -229,11 +260,13 @@ that's changed or removed leaves no record that doesn't fit (by those same count
 twice, so a create never replaces a record, and only an administrator changes a type or a script.
 
 **Only tested**
-- Parsing, what each statement and operator does, the fields that a write ends up with, and that
-  `find` returns no record that doesn't match.
+- Parsing, what each statement and operator does, the fields that a write ends up with after its
+  before scripts, and that `find` returns no record that doesn't match.
+- That a whole save has the same outcome, steps and trace whether a person's create gives a default or
+  leaves it out. That's compared on generated types and scripts.
 - Each cost in the table above, the trace, and who is blamed for a missing required field.
 - The checks on a script when it's attached, such as that nothing follows a `return` or a `break`, and
-  that a field can't become required while a `create` leaves it out.
+  that a field can't become required, or lose the default that it needs, while a `create` leaves it out.
 - That with no checks, a batch leaves the same records and next ids, and takes the same steps, as its
   writes saved one at a time. That's compared on generated batches and scripts.
 - The order of `changes`, the `write` of a problem or an entry, and the 400s for a bad batch.
