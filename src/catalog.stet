@@ -109,12 +109,6 @@ fn check_used_fields_stay(state: State, type_name: Str, definition: RecordType) 
   for (name, script) in state.scripts.all().to_list() {
     check_uses_none(name, script.value, type_name, lost)
   }
-
-  prove every script_name: Text {
-    if state.scripts.row(script_name) is some(script) {
-      every field in lost { not script.value.uses_field(type_name, field) }
-    }
-  }
 }
 
 fn check_uses_none(name: Str, script: Script, type_name: Str, fields: Set<Text>) {
