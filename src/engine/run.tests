@@ -1,5 +1,4 @@
 // Whole saves, against a plain model and with generated scripts.
-import arrays
 import json
 import /src/record { Action, Scalar }
 import /src/schema { Field, Name }
@@ -537,8 +536,9 @@ test "whatever the scripts do, leaving out a default is the same as giving it" (
 }
 
 test "a default only fills in what a create leaves out, whoever writes" (blanks: [Blank; 3]) {
-  var plain = shop_with([])
-  define_order(edit plain, arrays.map(blanks, blank => Blank { ..blank, has_default: false }))
+  var plain = shop_with([]), without_defaults = blanks
+  for edit blank in without_defaults { blank.has_default = false }
+  define_order(edit plain, without_defaults)
   var state = copy plain
   define_order(edit state, blanks)
 
