@@ -205,50 +205,52 @@ This rule is simple, and has two limits.
 
 ## What's proved, and what isn't
 
-The proofs are about the code between a parsed request and the store, and trust the store's library.
-A "save" is a single one or a batch.
+A "save" here is a single one or a batch. The proofs trust the store's library, and they all stop at
+the same places, so these are only tested:
+- Reading a request, and writing its reply.
+- What a script's code does. The proofs cover the reads, writes and sums that are carried out for a
+  script, but not that its statements ask for the right ones, or that `record`, `old` and each call
+  then have the right value.
+- That the values in a batch's or a script's write, including nulls and refs, reach it as they were given.
 
 **Proved**
-- **All or nothing.** If any script fails or refuses, or the steps run out, the save is stopped, and a
-  stopped save changes nothing. Otherwise the records get just the changes that it reports, which
-  leave each record as its last write did. No save changes a type or a script.
+- **All or nothing.** If any script fails or refuses, or the steps run out, the save is stopped and
+  changes nothing. A save that's kept stores just its `changes`, which leave each record as its last
+  write did. No save changes a type or a script.
 - **No script is skipped.** In a save that's kept, every write had all of its before scripts. Each
   write that changed something then had all of its after scripts, in the order of the writes, and
   before the person's next write began. A write's scripts are just those attached to its type and
   action, once each, by their `order` and then by name. A block that reaches its end has run each of
   its statements.
-- **No write is skipped.** In a save that's kept, each of the person's writes was made, in order, to
-  the record that it names by a number or a `ref`, and `ids` are those records' ids. What a `ref` puts
-  in a field is only tested.
+- **None of a person's writes is skipped.** In a save that's kept, each was made, in order, to the
+  record that it names by a number or a `ref`, and `ids` are those records' ids.
 - **No check is skipped.** In a save that's kept, each record in `changes` has passed all of its checks,
-  in order. They were given the record as it was stored and as it will be. They ran after the last
-  write, and changed nothing.
-- **Every save ends,** and never counts more steps than its budget.
-- **A trial matches its save.** A save's outcome, steps and changes are those of the function that a
-  trial calls, and every route gives that function 100,000 steps. That a trial's request becomes the
-  same writes is only tested.
-- **A script keeps to its grants.** While it runs, no record changes except in the types that it may
-  write, and a before script or a check changes none. A `get`, `all` or `find` only succeeds with a
-  grant, and a `create`, `update` or `delete` only with a `write` grant, even if it changes nothing.
-  Every record that an expression gives or a variable holds is of a granted type, or is the one that
-  set the script off.
-- **Reads miss nothing.** `get` and `all` give the records as the save has left them so far. `all`
-  has every record of the type, and `find` every one that matches, in the order of their ids. A
-  write's `old` is also the record as the save has left it so far.
-- **Every record fits its type.** No route can write one that doesn't, and no type can be removed
-  while it has records. A change to a type's fields leaves every record fitting it, provided that the
-  index counts the records with each field correctly. Those counts are only tested.
-- **A script keeps its fields.** Defining a type again never removes a field that the parser has listed
-  as used by an attached script, or changes its kind, and a refused definition changes nothing. That
-  the parser lists every use is only tested, and so is that such a type can't be removed.
-- **A default fills in only what a create leaves out.** A create's record starts with each value and
-  null that it gave, and the defaults of the other fields, so giving a default starts the same record
-  as leaving it out. An update's starts with what it gave, and the rest as it was. A write that has no
-  before scripts writes just that record. That a null in a batch or a script reaches the write as a
-  null is only tested.
-- The check of a record accepts exactly those that fit its type.
-- The arithmetic behind `+ - * / %` gives the exact answer if there is one that fits in 64 bits, and
-  otherwise fails.
+  in order. They ran after the last write, on the record as it was before the save and as it's now
+  stored, and they changed nothing.
+- **Every save ends,** and never counts more steps than its budget, which is 100,000 on every route.
+- **A trial matches its save.** Given the same data and writes, both have the same outcome, steps and
+  changes.
+- **A script keeps to its grants.** It changes records only in the types that it may write, and a before
+  script or a check writes none. A `get`, `all` or `find` only succeeds with a grant, and a `create`,
+  `update` or `delete` only with a `write` grant, even if it changes nothing. The only records that it
+  can hold are those of its granted types, and the one that set it off. The scripts that it sets off
+  have their own grants, so they may reach other types.
+- **Reads miss nothing.** `get`, `all` and `find` see the records as the save has left them so far, and
+  a write starts from those too. `all` has every record of the type, and `find` every one that matches,
+  in the order of their ids.
+- **Every record fits its type.** No route can write one that doesn't, and one that does is never called
+  a bad fit. No type can be removed while it has records. A change to a type's fields leaves every
+  record fitting it, provided that the store's count of the records with each field is right. Those
+  counts are only tested.
+- **A script keeps its fields.** Defining a type again never removes a field that an attached script was
+  found to use, or changes its kind, and a refused definition changes nothing. Finding every use is only
+  tested, and so is refusing to remove a type that a script uses.
+- **A default fills in only what a create leaves out.** A new record starts with each value and null
+  that was given, and the defaults of the other fields. So it starts the same whether a default is given
+  or left out. An update starts with what was given, and the other fields as they were. If there are no
+  before scripts, that's just what is written.
+- **Arithmetic is exact.** `+ - * / %` give the exact answer if there is one that fits in 64 bits, and
+  otherwise fail.
 
 None of that says that a good save is accepted, which is tested.
 
@@ -259,9 +261,9 @@ the trial's route can't store anything.
 that's changed or removed leaves no record that doesn't fit (by those same counts), no id is given
 twice, so a create never replaces a record, and only an administrator changes a type or a script.
 
-**Only tested**
-- Parsing, what each statement and operator does, the fields that a write ends up with after its
-  before scripts, and that `find` returns no record that doesn't match.
+**Also only tested**
+- Parsing, the fields that a write ends up with after its before scripts, and that `find` returns no
+  record that doesn't match.
 - That a whole save has the same outcome, steps and trace whether a person's create gives a default or
   leaves it out. That's compared on generated types and scripts.
 - Each cost in the table above, the trace, and who is blamed for a missing required field.
@@ -277,5 +279,5 @@ twice, so a create never replaces a record, and only an administrator changes a 
 - That saves stay whole through races, crashes and disk faults.
 
 Saves are also compared with a plain model of a shop, and run with generated scripts. test/run.stet
-sends the largest inputs to the built server. The slowest save that was measured took 0.75 s. It
-deleted 430 scattered records of 50 fields, from among 42,000.
+sends the largest inputs to the built server. The slowest save that was measured took 1.2 s. It
+deleted 470 scattered records of 50 fields, from among 160,000.
