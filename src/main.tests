@@ -1603,3 +1603,46 @@ test "each of a type's 50 fields may have the longest default" with scenarios {
     expect reply.text_at("fields.f49") == longest and reply.int_at("steps") == 10 + 50 * (4 + 62)
   })
 }
+
+// People who leave
+
+fn login_status(name: Str) -> Int {
+  anonymous().post("/login", "name={name}&password={name}+password", :form).status()
+}
+
+data Seen is json.Json { id: Text, name: Text, role: Role }
+
+fn people_seen_by(admin: TestClient) -> List<Seen> {
+  json.decode<List<Seen>>(admin.get("/people").json_at("people"))
+}
+
+fn id_seen_by(admin: TestClient, name: Str) -> Text {
+  people_seen_by(admin).first_where(seen => seen.name == name)?.id else panic("they aren't listed")
+}
+
+test "an owner removes another owner, who stays out after a restart" with scenarios {
+  with_server(() => {
+    (olga, otto, ann) = (log_in("olga"), join("otto", :owner), join("ann", :admin))
+    otto_path = "/people/{id_seen_by(olga, "otto")}"
+    expect ann.delete(otto_path).status() == 403
+    expect olga.delete("/people/{id_seen_by(olga, "olga")}").status() == 403
+    expect olga.delete(otto_path).status() == 204
+    expect otto.get("/types").status() == 401 and login_status("otto") == 401
+    kill()
+    start([])
+    expect otto.get("/types").status() == 401 and login_status("otto") == 401
+    expect olga.delete(otto_path).status() == 404
+  })
+}
+
+test "a new OWNER_NAME replaces a lost owner, whom the old settings don't bring back"
+    with scenarios {
+  with_server(() => {
+    start(["OWNER_NAME=nora", "OWNER_PASSWORD=nora password"])
+    nora = log_in("nora")
+    expect nora.delete("/people/{id_seen_by(nora, "olga")}").status() == 204
+    start(["OWNER_NAME=olga", "OWNER_PASSWORD=olga password"])
+    expect login_status("olga") == 401
+    expect people_seen_by(nora).map(seen => seen.name) == ["nora"]
+  })
+}
