@@ -1646,3 +1646,58 @@ test "a new OWNER_NAME replaces a lost owner, whom the old settings don't bring 
     expect people_seen_by(nora).map(seen => seen.name) == ["nora"]
   })
 }
+
+test "an owner removes anyone else, an administrator only editors, and nobody themselves"
+    with scenarios {
+  (role, other_role) = (each(Role.all), each(Role.all))
+  with_server(() => {
+    (olga, remover, other) = (log_in("olga"), join("rem", role), join("other", other_role))
+    expect remover.delete("/people/{id_seen_by(olga, "rem")}").status() == 403
+
+    is_allowed = (role, other_role) is (:owner, _) | (:admin, :editor)
+    reply = remover.delete("/people/{id_seen_by(olga, "other")}")
+    expect reply.status() == if is_allowed { 204 } else { 403 }
+    expect other.get("/types").status() == if is_allowed { 401 } else { 200 }
+    expect login_status("other") == if is_allowed { 401 } else { 200 }
+    expect remover.get("/types").status() == 200
+  })
+}
+
+// Has each of these owners remove the next, all at once. Returns the replies.
+fn remove_in_a_ring(owners: [(TestClient, Text)]) -> List<Reply> {
+  tasks.map_index(owners.size, i => owners[i].0.delete("/people/{owners[(i + 1) % owners.size].1}"))
+}
+
+// Returns a client and the id of each of the service's owners.
+fn open_with_owners(count: Size) -> List<(TestClient, Text)> {
+  names = ["olga", "otto", "oona"].first_items(count)
+  for name in names[1..] { _ = add_person(name, :owner) }
+  names.map(name => (log_in(name), id_seen_by(log_in("olga"), name)))
+}
+
+fn count_still_in(owners: [(TestClient, Text)]) -> Int {
+  owners.count(((client, _)) => client.get("/people").status() == 200)
+}
+
+test "if owners remove each other at once, one of them stays" with scenarios {
+  count = each(2, 3)
+  with_server(() => {
+    owners = open_with_owners(count)
+    statuses = simulate(only: [], () => remove_in_a_ring(owners)).map(reply => reply.status())
+    removed = statuses.count(status => status == 204)
+    expect 1 <= removed < count and count_still_in(owners) == count - removed
+    expect statuses.all(status => status is 204 | 401)
+  })
+}
+
+test "whatever fails, two owners who remove each other aren't both removed" with scenarios {
+  set_time_limit(120s)
+  with_server(() => {
+    owners = open_with_owners(2)
+    replies = simulate(() => remove_in_a_ring(owners))
+    expect count_still_in(owners) >= 1
+    for i, reply in replies {
+      if reply.end is :status(204) { expect owners[1 - i].0.get("/people").status() == 401 }
+    }
+  })
+}
