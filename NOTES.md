@@ -27,6 +27,7 @@ A batch is one save, so each rule about a save or a trial is about a whole batch
 12. **A create that leaves out a field with a default does just what it would do with that value given,**
     in the same steps.
 13. **A default never replaces a value or a null that someone gave.**
+14. **No removal leaves the service without an owner,** even if two owners remove each other at once.
 
 ## Other rules
 - Attaching a script to a type doesn't grant it that type. The script is handed the one record that

@@ -11,7 +11,14 @@ script judges how a save leaves them. A trial shows what a save would do.
     OWNER_NAME=olga OWNER_PASSWORD='a long password' tmp/main
 
 It listens on `HOST` and `PORT` (127.0.0.1:8080), and keeps its data in the folder `DATA` (data).
-The owner is its first administrator. This has each order lower the stock:
+The owner is its first administrator.
+
+`OWNER_PASSWORD` is used only once, at the first start with that `OWNER_NAME`. Changing it later does
+nothing, so change a password with `POST /password`. **To replace a lost owner,** restart with an
+`OWNER_NAME` that nobody has had and a new `OWNER_PASSWORD`, log in as that new owner, and remove the
+old one. Going back to the old settings doesn't bring them back.
+
+This has each order lower the stock:
 
 ```sh
 TOKEN=$(curl -s 127.0.0.1:8080/login --json '{"name": "olga", "password": "a long password"}' |
@@ -63,7 +70,7 @@ The batch gets 200 and `"ids":[2,1,2]`. The order by itself gets 422 and "no lin
 | `POST /logout` | everyone | |
 | `POST /password` | everyone | `old_password`, `new_password`. Returns a new `token` |
 | `GET`, `POST /people` | admins | `name`, `password`, and a `role` up to the caller's: `editor`, `admin` or `owner` |
-| `DELETE /people/:id` | admins | Removes someone of a lower role |
+| `DELETE /people/:id` | admins | An owner removes anyone else, and an administrator only editors. Nobody removes themselves |
 | `GET /types`, `/types/:name` | everyone | |
 | `PUT`, `DELETE /types/:name` | admins | `fields`, each with a `kind` (`text`, `number` or `bool`) and optionally `required` and a `default` (see Defaults). 409 if a record wouldn't fit, or if a script stands in the way (see Changing a type) |
 | `GET /scripts`, `/scripts/:name` | admins | |

@@ -6,8 +6,7 @@ import server/members
 import server/verbs { Verbs }
 import ./state { database }
 
-// A role includes those of lower rank. The owner is the first administrator, who outranks the
-// others so that somebody can remove one.
+// A role includes those of lower rank. An owner is an administrator who may remove anyone else.
 pub table Role | rank: Int {
   editor       | 0
   admin        | 1
@@ -73,10 +72,21 @@ fn add_person(caller: Staff<Text>, request: Request, new: NewPerson) -> Response
   })
 }
 
-// `as_staff` only covers those whom the caller outranks.
+// `as_staff` only covers those whom the caller outranks, so it would never let an owner be removed.
 fn remove_person(caller: Staff<Text>, request: Request, id: Str) -> Response {
   database.write(request, caller, (_, tx) => {
-    members.remove_account(edit tx, id, members.as_staff(caller), database)
+    permission = if are_two_owners(tx.members, tx.user_id, id) {
+      members.allowed_by_app()
+    } else {
+      members.as_staff(caller)
+    }
+
+    members.remove_account(edit tx, id, permission, database)
     http.empty(204)
   })
+}
+
+// Ask this inside the change, so that of two owners who remove each other, one is already gone.
+fn are_two_owners(people: members.Members, first_id: Str, second_id: Str) -> Bool {
+  first_id != second_id and [first_id, second_id].all(id => people.get(id)?.role == Role.owner.rank)
 }

@@ -69,7 +69,8 @@ test "an editor can't define a type or add a person" with scenarios {
   })
 }
 
-test "nobody gives a role above their own, or removes someone of their rank" with scenarios {
+test "nobody gives a role above their own, and an administrator can't remove another"
+    with scenarios {
   with_server(() => {
     (ada, al_id) = (join("ada", :admin), add_person("al", :admin))
     expect ada.post("/people", new_person("eve", :owner)).status() == 403
