@@ -1621,6 +1621,16 @@ fn id_seen_by(admin: TestClient, name: Str) -> Text {
   people_seen_by(admin).first_where(seen => seen.name == name)?.id else panic("they aren't listed")
 }
 
+// Returns each person's name and `added_by`, as in `bea "ann"`, in the order of their names.
+fn adders_seen_by(admin: TestClient) -> List<Text> {
+  reply = admin.get("/people")
+  List
+    .filled_by(reply.int_at("people.size"), i => {
+      "{reply.text_at("people.{i}.name")} {reply.json_at("people.{i}.added_by")}"
+    })
+    .sorted()
+}
+
 test "an owner removes another owner, who stays out after a restart" with scenarios {
   with_server(() => {
     (olga, otto, ann) = (log_in("olga"), join("otto", :owner), join("ann", :admin))
@@ -1641,6 +1651,7 @@ test "a new OWNER_NAME replaces a lost owner, whom the old settings don't bring 
   with_server(() => {
     start(["OWNER_NAME=nora", "OWNER_PASSWORD=nora password"])
     nora = log_in("nora")
+    expect adders_seen_by(nora) == [`nora null`, `olga null`]
     expect nora.delete("/people/{id_seen_by(nora, "olga")}").status() == 204
     start(["OWNER_NAME=olga", "OWNER_PASSWORD=olga password"])
     expect login_status("olga") == 401
@@ -1700,5 +1711,17 @@ test "whatever fails, two owners who remove each other aren't both removed" with
     for i, reply in replies {
       if reply.end is :status(204) { expect owners[1 - i].0.get("/people").status() == 401 }
     }
+  })
+}
+
+test "those whom a removed administrator added can be picked out" with scenarios {
+  with_server(() => {
+    (olga, ann) = (log_in("olga"), join("ann", :admin))
+    expect ann.post("/people", new_person("bea", :admin)).status() == 201
+    expect ann.post("/people", new_person("ed", :editor)).status() == 201
+    expect olga.delete("/people/{id_seen_by(olga, "ann")}").status() == 204
+    kill()
+    start([])
+    expect adders_seen_by(olga) == [`bea "ann"`, `ed "ann"`, `olga null`]
   })
 }
