@@ -1725,3 +1725,41 @@ test "those whom a removed administrator added can be picked out" with scenarios
     expect adders_seen_by(olga) == [`bea "ann"`, `ed "ann"`, `olga null`]
   })
 }
+
+// With so few names, one is often removed and then given to someone new.
+type Colleague = olga | ann | bea
+type StaffChange = add(by: Size, Colleague, Role) | remove(by: Size, Size) | restart
+type StaffChanges = List<StaffChange> where it.size <= 12
+
+data Known { client: TestClient, id: Text, name: Text, added_by: Text }
+
+test "each person is listed with whoever added them, whatever happens later" (changes: StaffChanges)
+    with scenarios {
+  set_time_limit(120s)
+  with_server(() => {
+    olga = log_in("olga")
+    var known: List<Known> = [
+      Known { client: olga, id: id_seen_by(olga, "olga"), name: "olga", added_by: "null" },
+    ]
+    for change in changes {
+      match change {
+        :add(by, colleague, role) => {
+          (adder, name) = (known[by % known.size], colleague.name)
+          reply = adder.client.post("/people", new_person(name, role))
+          if reply.status() != 201 { continue }
+          added_by = json.quote(adder.name)
+          known.push(Known { client: log_in(name), id: reply.text_at("id"), name, added_by })
+        }
+        :remove(by, whom) => {
+          reply = known[by % known.size].client.delete("/people/{known[whom % known.size].id}")
+          if reply.status() == 204 { _ = known.remove(whom % known.size) }
+        }
+        :restart => start([])
+      }
+    }
+
+    admin = known.first_where(each => each.client.get("/people").status() == 200)
+      else panic("an owner always stays")
+    expect adders_seen_by(admin.client) == known.map(each => "{each.name} {each.added_by}").sorted()
+  })
+}
