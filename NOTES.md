@@ -37,8 +37,9 @@ A batch is one save, so each rule about a save or a trial is about a whole batch
 - There is one team. Everyone who is signed in may read, save and try records of every type. Only
   administrators define types, see or change scripts, and add people.
 - An administrator chooses a new person's first password, and can log in as them until they change it.
-- Removing an administrator ends only their own account. To shut them out for good, also remove the
-  people that they added.
+- Removing an administrator or an owner ends only their own account. To shut them out for good, also
+  remove the people that they added, and any that those added.
+- `added_by` is only a name, which may since have been given to someone else. Only `GET /people` has it.
 - One person's use isn't limited. An editor can fill the server's memory with records, and saves take
   turns, so a dozen of the largest at once hold up the others for seconds.
 - A change to a type never rewrites its records. If both a record and a script stand in its way, the

@@ -18,6 +18,10 @@ nothing, so change a password with `POST /password`. **To replace a lost owner,*
 `OWNER_NAME` that nobody has had and a new `OWNER_PASSWORD`, log in as that new owner, and remove the
 old one. Going back to the old settings doesn't bring them back.
 
+**To shut someone out,** remove them, and look in `GET /people` for those whom they added. `added_by` is
+the name of whoever added a person, even after that one is removed. It's null for an owner from
+`OWNER_NAME`, and for people who were added before it was recorded.
+
 This has each order lower the stock:
 
 ```sh
@@ -69,7 +73,7 @@ The batch gets 200 and `"ids":[2,1,2]`. The order by itself gets 422 and "no lin
 | `POST /login` | anyone | `name`, `password`. Returns a bearer `token` |
 | `POST /logout` | everyone | |
 | `POST /password` | everyone | `old_password`, `new_password`. Returns a new `token` |
-| `GET`, `POST /people` | admins | `name`, `password`, and a `role` up to the caller's: `editor`, `admin` or `owner` |
+| `GET`, `POST /people` | admins | `name`, `password`, and a `role` up to the caller's: `editor`, `admin` or `owner`. The list gives each person's `added_by` |
 | `DELETE /people/:id` | admins | An owner removes anyone else, and an administrator only editors. Nobody removes themselves |
 | `GET /types`, `/types/:name` | everyone | |
 | `PUT`, `DELETE /types/:name` | admins | `fields`, each with a `kind` (`text`, `number` or `bool`) and optionally `required` and a `default` (see Defaults). 409 if a record wouldn't fit, or if a script stands in the way (see Changing a type) |

@@ -1,4 +1,5 @@
 // Roles, logging in and out, and the people whom administrators add.
+import format
 import json { Json }
 import server/account
 import server/http { Anyone, NoLimit, Request, Response, SignedIn, Staff }
@@ -49,15 +50,27 @@ fn change_password(caller: SignedIn<Text>, request: Request, sent: NewPassword) 
 }
 
 data Person is Json { id: Text, name: Text, role: Role }
-data People is Json { people: List<Person> }
 
 fn person(member: members.Member) -> Person {
   role = Role.all.first_where(each => each.rank == member.role) else panic("every rank is a Role's")
   Person { id: member.id, name: member.name, role }
 }
 
+data Listed { person: format.Flat<Person>, added_by: Text? }
+Listed is Json { writes_null = true }
+
+data People is Json { people: List<Listed> }
+
+// The members are read first, so the State is late enough to say who added each of them.
 fn list_people(_: Staff<Text>) -> People {
-  People { people: database.members().list().items.map(member => person(member)) }
+  everyone = database.members().list().items
+  state = database.state()
+  People {
+    people: everyone.map(member => Listed {
+      person: format.Flat(person(member)),
+      added_by: state.added_by.get(member.id),
+    }),
+  }
 }
 
 data NewPerson is Json { name: Text, password: Text, role: Role }
@@ -65,8 +78,10 @@ data NewPerson is Json { name: Text, password: Text, role: Role }
 // `as_staff` refuses a role that's above the caller's.
 fn add_person(caller: Staff<Text>, request: Request, new: NewPerson) -> Response {
   hash = members.hash_password(new.password, database)
-  database.write(request, caller, (_, tx) => {
+  database.write(request, caller, (state, tx) => {
+    adder = tx.members.get(tx.user_id) else panic("a change's caller is a member")
     member = members.add_account(edit tx, new.name, hash, database)
+    state.added_by.insert(member.id, adder.name)
     members.set_role(edit tx, member.id, new.role.rank, members.as_staff(caller), database)
     http.json_of(201, Person { id: member.id, name: member.name, role: new.role })
   })

@@ -75,6 +75,9 @@ pub type State {
   pub scripts: store.Table<Text, Frozen<Script>, store.InMemory, ScriptIndexes> = store.Table(),
   pub records: RecordTable = store.Table(),
   pub last_ids: store.Table<Text, Int> = store.Table(),  // The highest id that each type has given.
+
+  // The name of whoever added a person, by that person's id. A row outlasts both of their accounts.
+  pub added_by: store.Table<Text, Text> = store.Table(),
 }
 
 pub State is store.Tables
@@ -158,7 +161,7 @@ pub State is saved_state.Stored {
   // This runs after every change, whichever route made it. If a rule is broken, nothing is saved.
   fn rules(before: State, after: State, edit tx: Tx) {
     // A new table won't compile until it's listed here.
-    State { types, scripts, records, last_ids } = after
+    State { types, scripts, records, last_ids, added_by: _ } = after
 
     is_admin = tx.role >= Role.admin.rank
     tx.guard_rule(
