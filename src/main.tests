@@ -1763,3 +1763,43 @@ test "each person is listed with whoever added them, whatever happens later" (ch
     expect adders_seen_by(admin.client) == known.map(each => "{each.name} {each.added_by}").sorted()
   })
 }
+
+// Scripts that look right, and aren't
+
+// Defines orders and products with no required field, and returns the owner.
+fn open_plain_shop() -> TestClient {
+  olga = log_in("olga")
+  order_fields = `"total":{"kind":"number"},"quantity":{"kind":"number"}`
+  expect put_type(olga, "order", [order_fields]).status() == 201
+  expect put_type(olga, "product", [`"name":{"kind":"text"}`]).status() == 201
+  olga
+}
+
+// Attaches a script that must get 400, and returns its message. Checks that it isn't stored.
+fn refusal_of(admin: TestClient, how: Str, source: Str) -> Text {
+  reply = put_script(admin, "s", how, source)
+  expect reply.status() == 400 and reply.text_at("error") == "invalid"
+  expect admin.get("/scripts/s").status() == 404
+  reply.text_at("message")
+}
+
+const swallowed = "# no sales\rrefuse \"closed\""
+const not_swallowed = "# no sales\r\nrefuse \"closed\""
+
+test "a comment that only seems to end is refused, with its line" with scenarios {
+  with_server(() => {
+    (olga, how) = (open_plain_shop(), "before create order")
+    expect refusal_of(olga, how, swallowed).starts_with("line 1: ")
+    expect refusal_of(olga, how, "log 1\nlog 2 # no sales\u{2028}refuse \"closed\"")
+      .starts_with("line 2: ")
+
+    // The comment is named even if the rest doesn't parse without what it swallowed.
+    expect refusal_of(olga, how, "# count\rlet x = 1\nlog x").starts_with("line 1: ")
+
+    expect put_script(olga, "s", how, "log \"# a\u{2028}b\"").status() == 201
+    expect put_script(olga, "s", how, not_swallowed).status() == 200
+    reply = olga.post("/records/order", `{"fields":{}}`)
+    expect reply.status() == 422
+    expect reply.body == `{"error":"refused","message":"closed","script":"s","line":2}`
+  })
+}
