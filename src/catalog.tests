@@ -215,6 +215,76 @@ test "a script is refused just if a statement follows a return or a break in its
   expect state.scripts.has("s") == (dead_line is none)
 }
 
+// Comments
+
+// Returns the line that attaching this script is refused for, or none if it's attached.
+fn refused_line(how: Str, source: Str) -> Int? {
+  var state = shop()
+  attach(edit state, "s", how, source) catch Problem(found) {
+    expect found.reason is :invalid and not state.scripts.has("s")
+    line = found.message.cut(':').0.trim_prefix("line ").to_int()
+    return line else panic("no line in: {found.message}")
+  }
+
+  none
+}
+
+// What a comment or a quoted text may hold. A text spells some of them with a backslash.
+table Mark            | in_comment: Str | in_text: Str | seems_to_end_line: Bool {
+  letter              | "n"             | "n"          | false
+  hash                | "#"             | "#"          | false
+  quote               | `"`             | `\"`         | false
+  backslash           | `\`             | `\\`         | false
+  tab                 | "\t"            | "\t"         | false
+  ellipsis            | "\u{2026}"      | "\u{2026}"   | false
+  ring                | "\u{c5}"        | "\u{c5}"     | false
+  carriage_return     | "\r"            | "\r"         | true
+  vertical_tab        | "\u{b}"         | "\u{b}"      | true
+  form_feed           | "\u{c}"         | "\u{c}"      | true
+  next_line           | "\u{85}"        | "\u{85}"     | true
+  line_separator      | "\u{2028}"      | "\u{2028}"   | true
+  paragraph_separator | "\u{2029}"      | "\u{2029}"   | true
+}
+
+type Marks = List<Mark> where it.size <= 4
+data SourceLine { texts: [Marks?; 2], comment: Marks?, ends_in_cr_lf: Bool }
+type SourceLines = List<SourceLine> where it.size <= 6
+
+test "a script is refused just if a comment seems to end before it does" (
+  lines: SourceLines,
+  ends_last_line: Bool,
+) {
+  var source = "", expected: Int? = none
+  for i, line in lines {
+    // Between statements, a carriage return is just a space.
+    for marks in line.texts.filter_map(text => text) {
+      source.add("log \"{marks.map(mark => mark.in_text).join("")}\"\r ")
+    }
+
+    is_ended = ends_last_line or i < lines.size - 1
+    ending = if not is_ended { "" } else if line.ends_in_cr_lf { "\r\n" } else { "\n" }
+    if line.comment is some(marks) {
+      source.add("#" + marks.map(mark => mark.in_comment).join(""))
+      makes_cr_lf = marks.last() is some(:carriage_return) and ending == "\n"
+      inside = if makes_cr_lf { marks[..marks.size - 1] } else { marks[..] }
+      if expected is none and inside.any(mark => mark.seems_to_end_line) { expected = i + 1 }
+    }
+
+    source.add(ending)
+  }
+
+  expect refused_line("before create order", source) == expected
+}
+
+test "of all the characters up to U+20FF, a comment can't hold just six" {
+  refused = List.filled_by(0x2100, code => code).filter(code => {
+    character = Char.of(u32(code)) else panic("none of these is a surrogate")
+    refused_line("before create order", "# {character} log 1") is not none
+  })
+
+  expect refused == [0xb, 0xc, 0xd, 0x85, 0x2028, 0x2029]
+}
+
 // Changes to the type `crate`, under scripts
 
 // Every type whose fields are some of the labels.
