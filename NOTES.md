@@ -28,6 +28,7 @@ A batch is one save, so each rule about a save or a trial is about a whole batch
     in the same steps.
 13. **A default never replaces a value or a null that someone gave.**
 14. **No removal leaves the service without an owner,** even if two owners remove each other at once.
+15. **No script is accepted with a comment that seems to end before it does.**
 
 ## Other rules
 - Attaching a script to a type doesn't grant it that type. The script is handed the one record that
@@ -57,6 +58,7 @@ A batch is one save, so each rule about a save or a trial is about a whole batch
   doesn't exist. A field that it reads through a variable or a call is only checked when it runs.
 - A script that's already stored with a statement after a `return` or a `break` still loads and runs,
   and never reaches that statement.
+- Of a script's several faults, its 400 names one. A bad comment comes first, even if the rest doesn't parse.
 - Attaching a script doesn't run it on the records that are already there.
 - A batch's 400 for a bad `as` or `ref` has the `write` of the first one at fault. Its 400 for a
   malformed write, including an `as` on an update or a delete, is that of any bad body, with no `write`.

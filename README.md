@@ -158,6 +158,11 @@ Nothing is converted for you. Mixing kinds, overflowing 64 bits or dividing by z
 A `return` or a `break` takes no value, and must be the last statement of its block. Attaching a
 script with a statement after one gets 400, with that statement's line.
 
+A comment runs from `#` to the next line feed, which may be that of a CR LF. Attaching a script gets 400,
+with the comment's line, if a comment holds something else that can look like the end of a line: a
+carriage return that no line feed follows, U+000B, U+000C, U+0085, U+2028 or U+2029. A quoted text may
+hold those.
+
 **The order is fixed.** A write runs its before scripts at once, is checked against its type, and is
 made. Its after scripts then wait in a queue, behind the running script and those of earlier writes.
 A write's scripts run by their `order`, and then by name. A write that changes nothing runs no after

@@ -1,5 +1,6 @@
 // Changes to the types and scripts. Nothing that's stored is rewritten, so a change is refused if a
 // record wouldn't fit it, or if it might break a script.
+import ./language/comments
 import ./language/syntax { Need }
 import ./problem
 import ./record { Action, RecordKey }
@@ -38,6 +39,7 @@ pub fn remove_type(edit state: State, name: Str) {
 // A missing grant or field is refused now, and not when an editor's save runs into it. A value's
 // kind, and a field that's read through a variable or a call, are only checked as the script runs.
 pub fn attach_script(edit state: State, name: Str, script: Script) {
+  comments.check(script.program.source)
   for type_name in script.type_names() {
     if not state.types.has(type_name) {
       fail problem.invalid("there is no type called {type_name}")

@@ -1789,7 +1789,8 @@ const not_swallowed = "# no sales\r\nrefuse \"closed\""
 test "a comment that only seems to end is refused, with its line" with scenarios {
   with_server(() => {
     (olga, how) = (open_plain_shop(), "before create order")
-    expect refusal_of(olga, how, swallowed).starts_with("line 1: ")
+    expect refusal_of(olga, how, swallowed)
+      == "line 1: this comment seems to end at U+000D, but goes on"
     expect refusal_of(olga, how, "log 1\nlog 2 # no sales\u{2028}refuse \"closed\"")
       .starts_with("line 2: ")
 

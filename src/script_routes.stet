@@ -4,6 +4,7 @@ import json { Json }
 import server/http { Request, Response, Staff }
 import server/verbs { Verbs }
 import ./catalog
+import ./language/comments
 import ./language/parser
 import ./record { Action }
 import ./schema { Name }
@@ -42,13 +43,18 @@ pub data NewScript {
 pub NewScript is Json { type_name as "type" }
 
 pub fn NewScript.compile(self) -> Script {
+  program = parser.parse(@source) catch e {
+    comments.check(@source)  // If a comment has swallowed some code, that's the fault to name.
+    fail e
+  }
+
   Script {
     type_name: @type_name,
     when: @when,
     on: Action.all.filter(action => @on.has(action)),
     order: @order,
     grants: Map.of_pairs(@grants.map((name, access) => (name, access))),
-    program: parser.parse(@source),
+    program,
   }
 }
 
