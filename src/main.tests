@@ -1804,3 +1804,29 @@ test "a comment that only seems to end is refused, with its line" with scenarios
     expect reply.body == `{"error":"refused","message":"closed","script":"s","line":2}`
   })
 }
+
+test "a script isn't accepted for an action where it can only fail" with scenarios {
+  with_server(() => {
+    olga = open_plain_shop()
+    for (how, source, line) in [
+      ("before create,update,delete order", "record.total = 1", 1),
+      ("after delete order", "log 1\nif false \{ log record.id }", 2),
+      ("check create order", "log old.total", 1),
+    ] {
+      expect refusal_of(olga, how, source).starts_with("line {line}: ")
+    }
+
+    for i, (how, source) in [
+      ("before create,update order", "record.total = 1"),
+      ("after create order", "log old"),
+      ("after delete order", "log old.total"),
+      ("after create,update order", `if old != null { log old.total }`),
+    ] {
+      expect put_script(olga, "s{i}", how, source).status() == 201
+    }
+
+    expect olga.post("/records/order", `{"fields":{}}`).status() == 201
+    expect olga.patch("/records/order/1", `{"fields":{"quantity":2}}`).status() == 200
+    expect olga.delete("/records/order/1").status() == 200
+  })
+}
