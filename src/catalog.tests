@@ -285,6 +285,67 @@ test "of all the characters up to U+20FF, a comment can't hold just six" {
   expect refused == [0xb, 0xc, 0xd, 0x85, 0x2028, 0x2029]
 }
 
+// Actions
+
+// Each place that an expression can stand in.
+const places: List<Text> = [
+  "log …",
+  "let x = …",
+  "let x = 1 x = 0 + -…",
+  "log false or not len(text(…)) == 0",
+  `if false {} else if … == 0 {}`,
+  `while … == 0 {}`,
+  `for each in find(order, quantity: …) {}`,
+  "log get(order, …)",
+]
+
+// Whether a save of this action gets past the script. It's stored without being judged.
+fn gets_past(when: Phase, action: Action, source: Str) -> Bool {
+  var state = shop()
+  expect send(edit state, create("order", `{"quantity":1}`)) == "saved"
+  script = fixtures.compile("{when.name} {action.name} order read:order", source)
+  state.scripts.put("s", Frozen.of(script))
+  write = match action {
+    :create => create("order", `{"quantity":1}`)
+    :update => fixtures.update("order", 1, `{"quantity":2}`)
+    :delete => delete("order", 1)
+  }
+
+  send(edit state, write) == "saved"
+}
+
+// Any actions, so long as there is one.
+fn actions_in(bits: Int) -> List<Action> {
+  Action.all.filter(action => bits >> Int(action) & 1 == 1)
+}
+
+// Expects a line to be refused or not, whether or not it would ever run.
+fn expect_judged(when: Phase, on: [Action], line: Str, is_refused: Bool) {
+  how = "{when.name} {on.map(action => action.name).join(",")} order read:order"
+  for source in ["\n{line}", "if false \{\n{line}\n}"] {
+    expect refused_line(how, source) == if is_refused { some(2) } else { none }
+  }
+}
+
+test "a read is refused just if it would fail on all of the script's actions" {
+  (when, on) = (each(Phase.all), actions_in(each(1..8)))
+  for read in [
+    "record.quantity", "record.id", "(record).id", "old.quantity", "old . id", "(old).id",
+  ] {
+    for place in places {
+      line = place.replace("…", read)
+      expect_judged(when, on, line, not on.any(action => gets_past(when, action, line)))
+    }
+  }
+
+  expect_judged(when, on, "log record log old log record == null", false)
+}
+
+test "an adjustment is refused just if it would fail on any of the script's actions" {
+  (on, line) = (actions_in(each(1..8)), each("record.quantity = 3", "record.note = null"))
+  expect_judged(:before, on, line, not on.all(action => gets_past(:before, action, line)))
+}
+
 // Changes to the type `crate`, under scripts
 
 // Every type whose fields are some of the labels.
