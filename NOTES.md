@@ -29,6 +29,8 @@ A batch is one save, so each rule about a save or a trial is about a whole batch
 13. **A default never replaces a value or a null that someone gave.**
 14. **No removal leaves the service without an owner,** even if two owners remove each other at once.
 15. **No script is accepted with a comment that seems to end before it does.**
+16. **No script is accepted that adjusts on deletes,** or that reads from `record` or `old` when all of
+    its actions leave that null.
 
 ## Other rules
 - Attaching a script to a type doesn't grant it that type. The script is handed the one record that
@@ -59,6 +61,7 @@ A batch is one save, so each rule about a save or a trial is about a whole batch
 - A script that's already stored with a statement after a `return` or a `break` still loads and runs,
   and never reaches that statement.
 - Of a script's several faults, its 400 names one. A bad comment comes first, even if the rest doesn't parse.
+- The 400 for a read from `record` or `old` gives the line of the field's name. `(old).total` counts too.
 - Attaching a script doesn't run it on the records that are already there.
 - A batch's 400 for a bad `as` or `ref` has the `write` of the first one at fault. Its 400 for a
   malformed write, including an `as` on an update or a delete, is that of any bad body, with no `write`.

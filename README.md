@@ -163,6 +163,15 @@ with the comment's line, if a comment holds something else that can look like th
 carriage return that no line feed follows, U+000B, U+000C, U+0085, U+2028 or U+2029. A quoted text may
 hold those.
 
+**A script must suit its actions.** Attaching one gets 400, with the line, even if that line never runs:
+- if it's on deletes and adjusts its record, whatever other actions it's on;
+- if it's only on deletes and reads `record.` anything;
+- if it's only on creates and reads `old.` anything.
+
+That rule has a limit: a script on several actions can still read from a null when it runs, which fails
+the save. So guard such a read, as in `if old != null { log old.total }`. A read through a variable, after
+`let was = old`, is also only checked when it runs.
+
 **The order is fixed.** A write runs its before scripts at once, is checked against its type, and is
 made. Its after scripts then wait in a queue, behind the running script and those of earlier writes.
 A write's scripts run by their `order`, and then by name. A write that changes nothing runs no after

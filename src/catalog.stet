@@ -71,6 +71,18 @@ fn why_unmet(state: State, script: Script, need: Need) -> Text? {
     return "only a script that runs before can adjust its record"
   }
 
+  if need is :to_adjust(_) and script.on.has(:delete) {
+    return "a script on deletes can't adjust its record"
+  }
+
+  if need is :to_read_record and script.on is [:delete] {
+    return "record is always null in a script that's only on deletes"
+  }
+
+  if need is :to_read_old and script.on is [:create] {
+    return "old is always null in a script that's only on creates"
+  }
+
   if need is :grant(access, type_name) and not script.may(access, type_name) {
     return "the script may not {access.name} {type_name}"
   }

@@ -96,7 +96,7 @@ const expressions: List<Text> = [
 fn is_accepted(body: Str) -> Bool {
   var state = shop()
   source = "let x = 1 let created = 0\nwhile true \{ {body}\n}"
-  attach(edit state, "s", "after create order write:audit", source) catch _ { return false }
+  attach(edit state, "s", "after create,update order write:audit", source) catch _ { return false }
   true
 }
 
@@ -303,8 +303,7 @@ const places: List<Text> = [
 fn gets_past(when: Phase, action: Action, source: Str) -> Bool {
   var state = shop()
   expect send(edit state, create("order", `{"quantity":1}`)) == "saved"
-  script = fixtures.compile("{when.name} {action.name} order read:order", source)
-  state.scripts.put("s", Frozen.of(script))
+  fixtures.store(edit state, "s", "{when.name} {action.name} order read:order", source)
   write = match action {
     :create => create("order", `{"quantity":1}`)
     :update => fixtures.update("order", 1, `{"quantity":2}`)

@@ -704,13 +704,15 @@ fn open_worn_shop() -> TestClient {
     ("gone", "after", 1, "refuse 1"),
     ("a_b", "after", 2, "log action"),
     ("a", "before", 2, "log 2"),
-    ("fill", "before", 0, `if record != null { record.product = null record.product = 1 }`),
+    ("peek", "before", 0, `if record != null { log record.product }`),
     ("z", "after", -300, "log old"),
     ("a", "after", 2, "log record"),
   ] {
     expect olga.put("/scripts/{name}", order_script(when, order, source)).status() is 200 | 201
   }
 
+  fill = "record.product = null record.product = 1"
+  expect put_script(olga, "fill", "before create,update order", fill).status() == 201
   expect olga.delete("/scripts/gone").status() == 204
   long_name = "\{\"fields\":\{\"name\":\"{"long ".repeat(20)}\"}}"
   for _ in 2..=13 {

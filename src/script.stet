@@ -43,7 +43,8 @@ pub fn Script.field_needed(self, need: Need) -> (Str, Str)? {
   match need {
     :own_field(field) => (@type_name, field)
     :field(type_name, field) => (type_name, field)
-    :field_of_any(_) | :to_adjust(_) | :to_create(_, _) | :grant(_, _) => none
+    :field_of_any(_) | :to_read_record | :to_read_old => none
+    :to_adjust(_) | :to_create(_, _) | :grant(_, _) => none
   }
 }
 
@@ -53,7 +54,7 @@ pub spec fn Script.uses_field(self, type_name: Str, field: Str) -> Bool {
       :own_field(name) => name == field and type_name == @type_name
       :field(owner, name) => name == field and type_name == owner
       :field_of_any(name) => name == field and (type_name == @type_name or @grants.has(type_name))
-      :to_adjust(_) | :to_create(_, _) | :grant(_, _) => false
+      :to_read_record | :to_read_old | :to_adjust(_) | :to_create(_, _) | :grant(_, _) => false
     }
   }
 }

@@ -52,7 +52,7 @@ fn attach(api: web.Client, name: Str, when: Str, type_name: Str, source: Str) {
   script = json.object()
     .put("type", type_name)
     .put("when", when)
-    .put("on", ["create"])
+    .put("on", ["create", "update"])
     .object("grants", json.object().put("wide", access).put("tiny", access))
     .put("source", source)
   _ = call(api, "PUT", "/scripts/{name}", script.finish(), 201)

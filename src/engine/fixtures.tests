@@ -49,6 +49,11 @@ pub fn attach(edit state: State, name: Str, how: Str, source: Str, order: Int = 
   catalog.attach_script(edit state, name, compile(how, source, order))
 }
 
+// Stores a script without judging it, as an earlier release might have.
+pub fn store(edit state: State, name: Str, how: Str, source: Str, order: Int = 0) {
+  state.scripts.put(name, Frozen.of(compile(how, source, order)))
+}
+
 pub fn create(type_name: Str, fields: Str = `{}`) -> Write {
   Write { type_name, operation: :create(json.decode<Edits>(fields)) }
 }

@@ -3,7 +3,7 @@ import ./fixtures { attach, create, send, shop }
 // Runs a script before an order of 3 is created. It reports a result by refusing with it.
 fn outcome(source: Str) -> Text {
   var state = shop()
-  attach(edit state, "s", "before create order", source)
+  attach(edit state, "s", "before create,update order", source)
   send(edit state, create("order", `{"quantity":3}`))
 }
 

@@ -150,7 +150,7 @@ fn shop_with(sketches: [Sketch], is_reversed: Bool = false) -> State {
     }
 
     source = sketch.deeds.filter_map(deed => deed?.source()).join("\n")
-    state.scripts.put("{i}", Frozen.of(compile(how, source, Int(sketch.order))))
+    fixtures.store(edit state, "{i}", how, source, Int(sketch.order))
   }
 
   state
@@ -356,7 +356,7 @@ test "each changed record has all of its checks, on the records as they're then 
   for n, each in checks {
     how = "check {each.on.name} {each.shelf.name} read:order read:audit"
     source = "{survey} if id == {json.encode(each.refused_id)} \{ refuse 1 }"
-    attach(edit checked, "c{n}", how, source, Int(each.is_late))
+    fixtures.store(edit checked, "c{n}", how, source, Int(each.is_late))
   }
 
   var kept = Sent {}

@@ -85,7 +85,7 @@ test "a script runs only for its type and actions, and sees both versions of the
 
 test "a before script can't turn a delete into an update" {
   var state = shop()
-  attach(edit state, "s", "before delete audit", `record.note = "kept"`)
+  fixtures.store(edit state, "s", "before delete audit", `record.note = "kept"`)
   expect send(edit state, create("audit")) == "saved"
   expect send(edit state, delete("audit", 1))
     == "script_failed: a record that's being deleted can't be adjusted"

@@ -238,6 +238,8 @@ fn Parser.term(edit self) -> Expression {
     @need(if is_own { :own_field(field) } else { :field_of_any(field) })
   }
 
+  if value is :new_record { @need(:to_read_record) }
+  if value is :old_record { @need(:to_read_old) }
   :field(value, field)
 }
 

@@ -48,9 +48,11 @@ test "deep nesting is refused, and a long sum isn't deep" {
 
 test "a program lists what it needs of its record" {
   expect parse("log record.id\nrecord.a = old.b").needs == [
+    NeedAt { line: 1, need: :to_read_record },
     NeedAt { line: 2, need: :to_adjust("a") },
     NeedAt { line: 2, need: :own_field("a") },
     NeedAt { line: 2, need: :own_field("b") },
+    NeedAt { line: 2, need: :to_read_old },
   ]
 }
 

@@ -88,6 +88,8 @@ pub fn first_dead_line(body: [Statement]) -> Int? {
 pub type Need =
   | own_field(Text)
   | field_of_any(Text)  // It's read through a variable or a call, so its type isn't worked out.
+  | to_read_record      // It reads a field or the id of `record`, which mustn't be null.
+  | to_read_old
   | to_adjust(Text)
   | to_create(type_name: Text, given: List<Text>)
   | grant(Access, Text)
