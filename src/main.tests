@@ -1832,3 +1832,59 @@ test "a script isn't accepted for an action where it can only fail" with scenari
     expect olga.delete("/records/order/1").status() == 200
   })
 }
+
+// Stored scripts that couldn't be attached today
+
+// Earlier builds wrote these. Each has the owner olga and the types of `open_plain_shop`.
+const first_release: [u8] = embed "old_data/first_release.journal"
+const before_warnings: [u8] = embed "old_data/before_warnings.journal"
+
+// No stored password works in a scene, so the scene is given a new owner.
+fn with_old_data(journal: [u8], scenario: fn(TestClient)) {
+  scenarios.run(
+    main,
+    settings: ["OWNER_NAME=nora", "OWNER_PASSWORD=nora password"],
+    files: [("data/state.1", journal)],
+    () => scenario(log_in("nora")),
+  )
+}
+
+data Warned is json.Json { warning: Text?? }
+
+// Returns a script's `warning`, which both routes must agree on. It's never null.
+fn warning_of(admin: TestClient, name: Str) -> Text? {
+  shown = admin.get("/scripts/{name}")
+  expect shown.status() == 200 and admin.get("/scripts").json_at("scripts.{name}") == shown.body
+  json.decode<Warned>(shown.body).warning.map(given => given else panic("the warning is null"))
+}
+
+test "a stored script whose comment swallows code has a warning, and runs as it did"
+    with scenarios {
+  with_old_data(before_warnings, nora => {
+    how = "before create order"
+    expect warning_of(nora, "closed") == refusal_of(nora, how, swallowed)
+    expect warning_of(nora, "fine") is none
+    reply = nora.post("/records/order", `{"fields":{"total":1}}`)
+    expect reply.status() == 201 and reply.int_at("steps") == 15
+
+    expect put_script(nora, "closed", how, not_swallowed).status() == 200
+    expect warning_of(nora, "closed") is none
+  })
+}
+
+test "the first release's dropped refusal has a warning, and can be removed" with scenarios {
+  with_old_data(first_release, nora => {
+    expect nora.get("/scripts/few").text_at("source")
+      == `if record.quantity < 1 { return refuse "too few" }`
+    expect warning_of(nora, "few")
+      == "line 1: this would never run, since a return or a break ends its block"
+    expect nora.post("/records/order", `{"fields":{"quantity":-5}}`).status() == 201
+    expect nora.delete("/scripts/few").status() == 204
+  })
+}
+
+test "nobody is said to have added the people in earlier data" with scenarios {
+  with_old_data(before_warnings, nora => {
+    expect adders_seen_by(nora) == [`ann null`, `nora null`, `olga null`]
+  })
+}
