@@ -7,6 +7,7 @@ import server/scenarios { Reply, TestClient, anonymous, as_user, kill, power_los
 import server/two_worlds
 import ./engine/fixtures
 import ./record { Action }
+import ./script { Phase }
 
 fn with_server(scenario: fn()) {
   scenarios.run(main, settings: ["OWNER_NAME=olga", "OWNER_PASSWORD=olga password"], scenario)
@@ -1886,5 +1887,80 @@ test "the first release's dropped refusal has a warning, and can be removed" wit
 test "nobody is said to have added the people in earlier data" with scenarios {
   with_old_data(before_warnings, nora => {
     expect adders_seen_by(nora) == [`ann null`, `nora null`, `olga null`]
+  })
+}
+
+// Between them, these give every reason that attaching has for refusing a script that parses.
+table StoredLine | source: Str {
+  harmless       | "log 1"
+  leave          | "return"
+  comment        | "# log 1\u{85}log 2"
+  adjust         | "record.total = 1"
+  read_record    | "log record.id"
+  read_old       | "log old.total"
+  read_extra     | "log find(order, extra: 1)"
+  write          | "create(product)"
+}
+
+table StoredGrant | source: Str {
+  nothing         | ""
+  read_order      | "read:order"
+  write_product   | "read:order write:product"
+  read_van        | "read:order read:van"
+}
+
+data Stored { when: Phase, on: (Action, Action), grant: StoredGrant, lines: [StoredLine?; 2] }
+
+fn Stored.how(self) -> Text {
+  "{@when.name} {@on.0.name},{@on.1.name} order {@grant.source}"
+}
+
+fn Stored.source(self) -> Text { @lines.map(line => line?.source else "").join("\n") }
+
+// Stores these scripts without judging them, and then runs the server.
+fn main_after_storing(scripts: [Stored]) -> u8 {
+  with saved_state.Store = database.open() {
+    members.add_admin_from_env_with(
+      "OWNER_NAME",
+      "OWNER_PASSWORD",
+      database,
+      Role.owner.rank,
+      (draft, _) => for i, each in scripts {
+        fixtures.store(edit draft.state, "s{i}", each.how(), each.source()) catch _ {
+          panic("each of these parses")
+        }
+      },
+    )
+    database.close()
+  }
+
+  main()
+}
+
+test "a stored script's warning is just what attaching it again gets" (scripts: [Stored; 6])
+    with scenarios {
+  set_time_limit(120s)
+  settings = ["OWNER_NAME=olga", "OWNER_PASSWORD=olga password"]
+  scenarios.run(() => main_after_storing(scripts), settings: settings, () => {
+    olga = open_plain_shop()
+    for has_more_types in [false, true] {
+      if has_more_types {
+        order_fields = `"total":{"kind":"number"},"extra":{"kind":"number"}`
+        expect put_type(olga, "order", [order_fields]).status() == 200
+        expect put_type(olga, "van", []).status() == 201
+      }
+
+      for i, each in scripts {
+        warning = warning_of(olga, "s{i}")
+        reply = put_script(olga, "s{i}", each.how(), each.source())
+        if warning is some(message) {
+          expect reply.status() == 400 and reply.text_at("message") == message
+        } else {
+          expect reply.status() == 200
+        }
+
+        expect warning_of(olga, "s{i}") == warning
+      }
+    }
   })
 }
