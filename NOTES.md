@@ -31,6 +31,8 @@ A batch is one save, so each rule about a save or a trial is about a whole batch
 15. **No script is accepted with a comment that seems to end before it does.**
 16. **No script is accepted that adjusts on deletes,** or that reads from `record` or `old` when all of
     its actions leave that null.
+17. **A stored script has a `warning` just when attaching it again would be refused,** and runs as it did
+    before.
 
 ## Other rules
 - Attaching a script to a type doesn't grant it that type. The script is handed the one record that
@@ -58,8 +60,7 @@ A batch is one save, so each rule about a save or a trial is about a whole batch
   unless a script does.
 - A script is refused when it's attached if it names a type that it isn't granted, or a field that
   doesn't exist. A field that it reads through a variable or a call is only checked when it runs.
-- A script that's already stored with a statement after a `return` or a `break` still loads and runs,
-  and never reaches that statement.
+- A `warning` is only for reading. A `PUT` that sends it back gets 400, as for any unknown member.
 - Of a script's several faults, its 400 names one. A bad comment comes first, even if the rest doesn't parse.
 - The 400 for a read from `record` or `old` gives the line of the field's name. `(old).total` counts too.
 - Attaching a script doesn't run it on the records that are already there.

@@ -77,7 +77,7 @@ The batch gets 200 and `"ids":[2,1,2]`. The order by itself gets 422 and "no lin
 | `DELETE /people/:id` | admins | An owner removes anyone else, and an administrator only editors. Nobody removes themselves |
 | `GET /types`, `/types/:name` | everyone | |
 | `PUT`, `DELETE /types/:name` | admins | `fields`, each with a `kind` (`text`, `number` or `bool`) and optionally `required` and a `default` (see Defaults). 409 if a record wouldn't fit, or if a script stands in the way (see Changing a type) |
-| `GET /scripts`, `/scripts/:name` | admins | |
+| `GET /scripts`, `/scripts/:name` | admins | A script that couldn't be attached now has a `warning` (see Scripts) |
 | `PUT`, `DELETE /scripts/:name` | admins | `type`, `when` (`before`, `after` or `check`), `on` (any of `create`, `update`, `delete`), `source`, and optionally `order` and `grants` |
 | `GET /records/:type`, `/records/:type/:id` | everyone | A list takes `?limit=`, and `?from=` with the last page's `next` |
 | `POST /records/:type` | everyone | `fields` |
@@ -171,6 +171,10 @@ hold those.
 That rule has a limit: a script on several actions can still read from a null when it runs, which fails
 the save. So guard such a read, as in `if old != null { log old.total }`. A read through a variable, after
 `let was = old`, is also only checked when it runs.
+
+**After an upgrade, look for warnings.** A script that an earlier release accepted still loads, and runs
+as it did. If attaching it now would be refused, for any reason, both `GET` routes give it a `warning`,
+which is that refusal's `message`. Other scripts have none. Replace the script or remove it.
 
 **The order is fixed.** A write runs its before scripts at once, is checked against its type, and is
 made. Its after scripts then wait in a queue, behind the running script and those of earlier writes.

@@ -36,9 +36,22 @@ pub fn remove_type(edit state: State, name: Str) {
   state.types.remove(name)
 }
 
+pub fn attach_script(edit state: State, name: Str, script: Script) {
+  claim succeeds == (warning_for(old state, script) is none)
+
+  check_attachable(state, script)
+  state.scripts.put(name, Frozen.of(script))
+}
+
+// Returns why a script that an earlier release stored couldn't be attached now.
+pub fn warning_for(state: State, script: Script) -> Text? {
+  check_attachable(state, script) catch refusal { return refusal.message }
+  none
+}
+
 // A missing grant or field is refused now, and not when an editor's save runs into it. A value's
 // kind, and a field that's read through a variable or a call, are only checked as the script runs.
-pub fn attach_script(edit state: State, name: Str, script: Script) {
+fn check_attachable(state: State, script: Script) {
   comments.check(script.program.source)
   for type_name in script.type_names() {
     if not state.types.has(type_name) {
@@ -62,8 +75,6 @@ pub fn attach_script(edit state: State, name: Str, script: Script) {
       "line {line}: this would never run, since a return or a break ends its block"
     )
   }
-
-  state.scripts.put(name, Frozen.of(script))
 }
 
 fn why_unmet(state: State, script: Script, need: Need) -> Text? {

@@ -9,23 +9,50 @@ import ./language/parser
 import ./record { Action }
 import ./schema { Name }
 import ./script { Access, Phase, Script }
-import ./state { database }
+import ./state { State, database }
+
+// A list judges every script again, which takes 0.2 s for the most and largest.
+const list_limits = http.Options { cpu: 5s }
 
 pub fn add_routes(edit router: http.Router<Text>) {
-  router.read("GET /scripts", list)
+  router.with(list_limits, group => group.read("GET /scripts", list))
   router.read("GET /scripts/:name", show)
   router.write("PUT /scripts/:name", attach)
   router.write("DELETE /scripts/:name", remove)
 }
 
-data Scripts is Json { scripts: Map<Text, Frozen<Script>> }
-
-fn list(_: Staff<Text>, request: Request) -> Scripts {
-  database.read(request, state => Scripts { scripts: state.scripts.all().to_map() })
+// A script without its parsed form, which would be costly to copy.
+data Listed {
+  type_name: Text,
+  when: Phase,
+  on: List<Action>,
+  order: Int,
+  grants: Map<Text, Access>,
+  source: Text,
+  warning: Text?,
 }
 
-fn show(_: Staff<Text>, name: Name) -> Script {
-  error.found(database.state().scripts.get(name)).value
+Listed is Json { type_name as "type" }
+
+// A warning isn't stored, since it depends on this release's rules and on the current types.
+fn listed(state: State, script: Script) -> Listed {
+  Script { type_name, when, on, order, grants, program } = script
+  warning = catalog.warning_for(state, script)
+  Listed { type_name, when, on, order, grants, source: program.source, warning }
+}
+
+data Scripts is Json { scripts: Map<Text, Listed> }
+
+fn list(_: Staff<Text>, request: Request) -> Scripts {
+  database.read(request, state => {
+    rows = state.scripts.all().to_list()
+    Scripts { scripts: Map.of(rows, ((name, script)) => (name, listed(state, script.value))) }
+  })
+}
+
+fn show(_: Staff<Text>, name: Name) -> Listed {
+  state = database.state()
+  listed(state.value, error.found(state.scripts.get(name)).value)
 }
 
 type Source = Text where it.size <= 16_000, "must have at most 16,000 bytes"
