@@ -1964,3 +1964,48 @@ test "a stored script's warning is just what attaching it again gets" (scripts: 
     }
   })
 }
+
+// Cursors
+
+// Creates five orders and five products, and returns the owner.
+fn open_with_five_each() -> TestClient {
+  olga = open_plain_shop()
+  for type_name in ["order", "product"] {
+    for _ in 0..5 {
+      expect olga.post("/records/{type_name}", `{"fields":{}}`).status() == 201
+    }
+  }
+
+  olga
+}
+
+fn orders_from(client: TestClient, from: Str, limit: Int = 50) -> Reply {
+  client.get("/records/order?limit={limit}&from={from.percent_encode()}")
+}
+
+fn ids_in(page: Reply) -> List<Int> {
+  List.filled_by(page.int_at("records.size"), i => page.int_at("records.{i}.id"))
+}
+
+fn expect_bad_from(reply: Reply) {
+  expect reply.status() == 400
+  expect reply.text_at("error") == "bad_request" and reply.text_at("field") == "from"
+}
+
+test "a bad from is refused, and a next outlasts deletes and a restart" with scenarios {
+  with_server(() => {
+    olga = open_with_five_each()
+    next = olga.get("/records/order?limit=2").text_at("next")
+    products_next = olga.get("/records/product?limit=2").text_at("next")
+    for from in ["101", "null", next[..next.size - 1], products_next[..]] {
+      expect_bad_from(orders_from(olga, from))
+    }
+
+    expect ids_in(orders_from(olga, "")) == [1, 2, 3, 4, 5]
+    for id in [2, 3] { expect olga.delete("/records/order/{id}").status() == 200 }
+    kill()
+    start([])
+    rest = orders_from(olga, next)
+    expect ids_in(rest) == [4, 5] and rest.json_at("next") == "null"
+  })
+}
