@@ -2009,3 +2009,71 @@ test "a bad from is refused, and a next outlasts deletes and a restart" with sce
     expect ids_in(rest) == [4, 5] and rest.json_at("next") == "null"
   })
 }
+
+test "no small change to a next is accepted" with scenarios {
+  set_time_limit(120s)
+  with_server(() => {
+    olga = open_with_five_each()
+    next = olga.get("/records/order?limit=2").text_at("next")
+    var damaged: List<Text> = [next + next, next.upper_ascii(), next.lower_ascii()]
+    for at in 0..=next.size {
+      (before, after) = (next[..at], next[at..])
+      damaged += [copy before, copy after]
+      for other in ["", "0", "1", "a", "+", "-", " ", "="] {
+        damaged.push(before + other + after)
+        if not after.is_empty() { damaged.push(before + other + after[1..]) }
+      }
+    }
+
+    for from in damaged {
+      if from != next and not from.is_empty() { expect_bad_from(orders_from(olga, from)) }
+    }
+  })
+}
+
+type PageLimit = Int where 1 <= it <= 3
+type Paging = page(from: Size, PageLimit) | make_up(Text) | create | delete(Size) | restart
+type Pagings = List<Paging> where it.size <= 16
+
+test "a from that gets 200 goes on from the page that gave it" (steps: Pagings) with scenarios {
+  set_time_limit(120s)
+  with_server(() => {
+    olga = open_with_five_each()
+    var ids: List<Int> = [1, 2, 3, 4, 5]
+    var given: List<(Text, Int)> = [("", 0)]  // Each `next` so far, and the last id of its page.
+    for step in steps {
+      match step {
+        :page(choice, limit) => {
+          (from, last_id) = given[choice % given.size]
+          (page, later) = (orders_from(olga, from, limit), ids.filter(id => id > last_id))
+          expect ids_in(page) == later.first_items(limit)
+          expect (page.json_at("next") == "null") == (later.size <= limit)
+          if later.size > limit { given.push((page.text_at("next"), later[limit - 1])) }
+        }
+        :make_up(from) => if given.all(((next, _)) => next != from) {
+          expect_bad_from(orders_from(olga, from))
+        }
+        :create => ids.push(olga.post("/records/order", `{"fields":{}}`).int_at("id"))
+        :delete(choice) => if not ids.is_empty() {
+          expect olga.delete("/records/order/{ids.remove(choice % ids.size)}").status() == 200
+        }
+        :restart => start([])
+      }
+    }
+  })
+}
+
+test "a page that its size cuts short goes on from its last record" with scenarios {
+  with_server(() => {
+    olga = log_in("olga")
+    field = json.object().put("kind", "text").put("default", "a".repeat(4_000)).finish()
+    fields = List.filled_by(50, i => "\"f{i}\":{field}").join(",")
+    expect put_type(olga, "order", [fields]).status() == 201
+    for _ in 0..7 {
+      expect olga.post("/records/order", `{"fields":{}}`).status() == 201
+    }
+
+    first = orders_from(olga, "")
+    expect ids_in(first) + ids_in(orders_from(olga, first.text_at("next"))) == [1, 2, 3, 4, 5, 6, 7]
+  })
+}
