@@ -33,6 +33,7 @@ A batch is one save, so each rule about a save or a trial is about a whole batch
     its actions leave that null.
 17. **A stored script has a `warning` just when attaching it again would be refused,** and runs as it did
     before.
+18. **A `from` that gets 200 goes on from the page that gave it,** and never starts again.
 
 ## Other rules
 - Attaching a script to a type doesn't grant it that type. The script is handed the one record that
@@ -55,6 +56,8 @@ A batch is one save, so each rule about a save or a trial is about a whole batch
 - A type that's removed and defined again goes on from its last id.
 - A record's reply leaves out its null fields. A create's defaults follow the fields that it gave, in the
   type's order.
+- A `next` is an id and a checksum of it and its type's name. It's no secret, and isn't tied to one server's
+  data. One in an earlier release's form gets 400. A type that doesn't exist gets 404, whatever the `from`.
 - Numbers are whole, so money is kept in cents. One of over 15 digits may be rounded by a JavaScript client.
 - A field that holds another record's id is just a number. Deleting that record doesn't touch it,
   unless a script does.

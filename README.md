@@ -79,7 +79,7 @@ The batch gets 200 and `"ids":[2,1,2]`. The order by itself gets 422 and "no lin
 | `PUT`, `DELETE /types/:name` | admins | `fields`, each with a `kind` (`text`, `number` or `bool`) and optionally `required` and a `default` (see Defaults). 409 if a record wouldn't fit, or if a script stands in the way (see Changing a type) |
 | `GET /scripts`, `/scripts/:name` | admins | A script that couldn't be attached now has a `warning` (see Scripts) |
 | `PUT`, `DELETE /scripts/:name` | admins | `type`, `when` (`before`, `after` or `check`), `on` (any of `create`, `update`, `delete`), `source`, and optionally `order` and `grants` |
-| `GET /records/:type`, `/records/:type/:id` | everyone | A list takes `?limit=`, and `?from=` with the last page's `next` |
+| `GET /records/:type`, `/records/:type/:id` | everyone | A list takes `?limit=`, and `?from=` with the last page's `next`, or empty for the first page |
 | `POST /records/:type` | everyone | `fields` |
 | `PATCH`, `DELETE /records/:type/:id` | everyone | `fields` to change. A null empties one |
 | `POST /trial` | everyone | `action` and `type`, and `id` and `fields` as the action needs them |
@@ -90,6 +90,9 @@ The batch gets 200 and `"ids":[2,1,2]`. The order by itself gets 422 and "no lin
 `steps` that it took, and its `changes`: each record that ended up different, `before` and `after`.
 One that a script stops gets 422, with the `error` `refused`, `script_failed` or `out_of_steps`, and
 a `message`, `script` and `line`. To retry a save safely within a day, send an `Idempotency-Key` header.
+
+A `next` still works after a restart, and after records are deleted. A `from` that's made up, damaged or
+another type's gets 400 `bad_request`, with the `field` "from".
 
 A trial returns 200 with that same `problem` or null, `steps`, `changes` and the `trace`. That lists
 each script's `start` and `end`, and every `set` of a variable, `test` of a condition, `adjust`,
