@@ -1,10 +1,7 @@
 # Notes
 
 ## Open questions
-- **Should a field with a default become required while stored records lack it?** The ticket on defaults
-  says that it can "without a 409". But only a create gets a default, so those records would break
-  rule 6. That change still gets 409, and a default only answers for a script's `create`. To get there
-  today, add the field as optional with its default, fill in the old records, and then require it.
+None.
 
 ## Rules that must always hold
 A batch is one save, so each rule about a save or a trial is about a whole batch too.
@@ -25,7 +22,7 @@ A batch is one save, so each rule about a save or a trial is about a whole batch
 11. **No save is kept unless each changed record has passed all of its checks,** on the records just as
     they're then stored.
 12. **A create that leaves out a field with a default does just what it would do with that value given,**
-    in the same steps.
+    in the same steps, except that a script that spells out a default pays for that expression.
 13. **A default never replaces a value or a null that someone gave.**
 14. **No removal leaves the service without an owner,** even if two owners remove each other at once.
 15. **No script is accepted with a comment that seems to end before it does.**
