@@ -281,6 +281,8 @@ the same places, so these are only tested:
   that was given, and the defaults of the other fields. So it starts the same whether a default is given
   or left out. An update starts with what was given, and the other fields as they were. If there are no
   before scripts, that's just what is written.
+- **A warning matches attaching.** Of the scripts that parse, just those that can't be attached are found
+  to need a `warning`. Its words, and that the routes show it, are only tested.
 - **Arithmetic is exact.** `+ - * / %` give the exact answer if there is one that fits in 64 bits, and
   otherwise fail.
 
@@ -299,8 +301,12 @@ twice, so a create never replaces a record, and only an administrator changes a 
 - That a whole save has the same outcome, steps and trace whether a person's create gives a default or
   leaves it out. That's compared on generated types and scripts.
 - Each cost in the table above, the trace, and who is blamed for a missing required field.
-- The checks on a script when it's attached, such as that nothing follows a `return` or a `break`, and
-  that a field can't become required, or lose the default that it needs, while a `create` leaves it out.
+- The checks on a script when it's attached, such as that nothing follows a `return` or a `break`, that
+  its comments end where they seem to, and that it suits its actions.
+- That a field can't become required, or lose the default that it needs, while a `create` leaves it out.
+- That data from the first release, and from the one before warnings, opens and runs its scripts.
+- Who may remove whom, `added_by`, and that an owner stays when owners remove each other at once.
+- That a `from` goes on from the page that gave it, or else gets 400.
 - That with no checks, a batch leaves the same records and next ids, and takes the same steps, as its
   writes saved one at a time. That's compared on generated batches and scripts.
 - The order of `changes`, the `write` of a problem or an entry, and the 400s for a bad batch.

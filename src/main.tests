@@ -1525,6 +1525,17 @@ test "a script's create and a batch's get the defaults" with scenarios {
   })
 }
 
+test "a script that spells out a default pays for that expression" with scenarios {
+  with_server(() => {
+    olga = open_with_defaults()
+    for (status, steps) in [("", 44), (`, status: "new"`, 45)] {
+      source = "create(order, customer: \"depot\"{status})"
+      _ = put_script(olga, "reorder", "after create product write:order", source)
+      expect olga.post("/records/product", `{"fields":{"name":"tea"}}`).int_at("steps") == steps
+    }
+  })
+}
+
 test "a record keeps the default that it got, when that changes or is removed" with scenarios {
   with_server(() => {
     olga = open_with_defaults()
