@@ -281,8 +281,8 @@ the same places, so these are only tested:
   that was given, and the defaults of the other fields. So it starts the same whether a default is given
   or left out. An update starts with what was given, and the other fields as they were. If there are no
   before scripts, that's just what is written.
-- **A warning matches attaching.** Of the scripts that parse, just those that can't be attached are found
-  to need a `warning`. Its words, and that the routes show it, are only tested.
+- **A warning matches attaching.** A stored script is found to need a `warning` just if the checks for
+  attaching would refuse it. What they refuse, the warning's words and that the routes show it are only tested.
 - **Arithmetic is exact.** `+ - * / %` give the exact answer if there is one that fits in 64 bits, and
   otherwise fail.
 
