@@ -906,6 +906,9 @@ fn set_up_people(name: Str) -> Customer {
   _ = editor.patch("/records/task/{editor.post("/records/task", task).int_at("id")}", task)
   _ = editor.post("/trial", "\{\"action\":\"delete\",\"type\":\"product\",\"id\":{id}}")
   for path in batch_paths { expect editor.post(path, task_batch).status() == 200 }
+  next = editor.get("/records/product?limit=1").text_at("next")
+  expect editor.get("/records/product?limit=1&from={next}").status() == 200
+  expect put_script(admin, "{name}_gone", "after delete task", "log action").status() == 201
   Customer {
     people: [admin, editor],
     refused: [
