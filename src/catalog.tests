@@ -1,7 +1,7 @@
 import json
 import server/saved_state
 import ./accounts { Role }
-import ./engine/fixtures { attach, create, delete, send, shop }
+import ./fixtures { attach, create, delete, send, shop }
 import ./problem { Problem }
 import ./record { Action, Fields, Scalar }
 import ./schema { Field, Kind }

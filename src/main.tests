@@ -5,7 +5,7 @@ import server/access_test { Customer }
 import server/request_search
 import server/scenarios { Reply, TestClient, anonymous, as_user, kill, power_loss, start, wait }
 import server/two_worlds
-import ./engine/fixtures
+import ./fixtures
 import ./record { Action }
 import ./script { Phase }
 

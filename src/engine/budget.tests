@@ -3,7 +3,7 @@
 import json
 import /src/schema { RecordType }
 import /src/state { State }
-import ./fixtures { attach, create, delete, send, shop, update }
+import ../fixtures { attach, create, delete, send, shop, update }
 import ./run { Write }
 import ./save
 

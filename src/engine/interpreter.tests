@@ -1,4 +1,4 @@
-import ./fixtures { attach, create, send, shop }
+import ../fixtures { attach, create, send, shop }
 
 // Runs a script before an order of 3 is created. It reports a result by refusing with it.
 fn outcome(source: Str) -> Text {

@@ -5,7 +5,7 @@ import /src/schema { Field, Name }
 import /src/script { Access, Phase }
 import /src/state { State }
 import ./batch { Batch, Items }
-import ./fixtures { attach, compile, create, delete, send, shop, stored, update }
+import ../fixtures { attach, compile, create, delete, send, shop, stored, update }
 import ./save
 
 // A shop whose scripts keep the stock in step with the orders

@@ -3,7 +3,7 @@ import /src/catalog
 import /src/problem { Problem }
 import /src/schema { RecordType }
 import /src/state { State }
-import ./fixtures { attach, compile, create, send, shop }
+import ../fixtures { attach, compile, create, send, shop }
 import ./save
 
 fn stocked_shop() -> State {

@@ -1,7 +1,7 @@
 import json
 import sim
 import tasks
-import ./fixtures { attach, create, delete, send, shop, stored, update }
+import ../fixtures { attach, create, delete, send, shop, stored, update }
 
 test "a record is created, updated and deleted" {
   var state = shop()

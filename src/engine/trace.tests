@@ -1,4 +1,4 @@
-import ./fixtures { attach, create, send, shop }
+import ../fixtures { attach, create, send, shop }
 import ./save
 
 // Returns the trace of a script that may read and write two products, without its start and end.

@@ -1,13 +1,13 @@
-// A small shop, and short ways to write to it, for the engine's tests.
+// A small shop, and short ways to spell a type, a script or a write. Any test may use these.
 import json
-import /src/catalog
-import /src/record { Edits }
-import /src/schema { RecordType }
-import /src/script { Script }
-import /src/script_routes { NewScript }
-import /src/state { State }
-import ./run { Write }
-import ./save
+import ./catalog
+import ./record { Edits }
+import ./schema { RecordType }
+import ./script { Script }
+import ./script_routes { NewScript }
+import ./state { State }
+import ./engine/run { Write }
+import ./engine/save
 
 pub fn shop() -> State {
   var state = State {}
