@@ -32,9 +32,9 @@ pub fn script_json(how: Str, source: Str, order: Int = 0) -> Text {
   }
 
   json.object()
+    .put("type", words[2])
     .put("when", words[0])
     .put("on", words[1].split(',').list())
-    .put("type", words[2])
     .put("order", order)
     .put("grants", grants)
     .put("source", source)

@@ -171,26 +171,16 @@ test "a type can't lose a field or be removed while records need it" with scenar
   })
 }
 
-fn product_script(when: Str, source: Str) -> Text {
-  json.object()
-    .put("type", "product")
-    .put("when", when)
-    .put("on", ["create", "update"])
-    .put("order", 0)
-    .object("grants", json.object())
-    .put("source", source)
-    .finish()
-}
-
 test "an administrator attaches and removes a script, which survives a crash" with scenarios {
   with_server(() => {
     (ed, olga) = (open_shop(), log_in("olga"))
-    script = product_script("before", "record.stock = 0  # to begin with")
-    expect ed.put("/scripts/start", script).status() == 403
-    expect olga.put("/scripts/start", product_script("after", "")).status() == 201
-    expect olga.put("/scripts/start", script).status() == 200
+    (how, source) = ("before create,update product", "record.stock = 0  # to begin with")
+    expect put_script(ed, "start", how, source).status() == 403
+    expect put_script(olga, "start", "after create,update product", "").status() == 201
+    expect put_script(olga, "start", how, source).status() == 200
     kill()
     start([])
+    script = fixtures.script_json(how, source)
     expect olga.get("/scripts/start").body == script
     expect olga.get("/scripts").json_at("scripts.start") == script
     expect ed.get("/scripts/start").status() == 403
@@ -199,10 +189,20 @@ test "an administrator attaches and removes a script, which survives a crash" wi
   })
 }
 
+test "a script's order and grants may be left out" with scenarios {
+  with_server(() => {
+    _ = open_shop()
+    sent = `{"type":"product","when":"after","on":["create"],"source":""}`
+    reply = log_in("olga").put("/scripts/s", sent)
+    expect reply.status() == 201
+    expect reply.body == sent.replace(`"source"`, `"order":0,"grants":{},"source"`)
+  })
+}
+
 test "a script that can't work is refused, with its line" with scenarios {
   with_server(() => {
     olga = log_in("olga")
-    expect olga.put("/scripts/s", product_script("after", "")).text_at("message")
+    expect put_script(olga, "s", "after create,update product", "").text_at("message")
       == "there is no type called product"
     _ = open_shop()
     for (when, source, message) in [
@@ -210,7 +210,7 @@ test "a script that can't work is refused, with its line" with scenarios {
       ("before", "\nlog old.stok", "line 2: product has no field called stok"),
       ("after", "record.stock = 1", "line 1: only a script that runs before can adjust its record"),
     ] {
-      reply = olga.put("/scripts/s", product_script(when, source))
+      reply = put_script(olga, "s", "{when} create,update product", source)
       expect reply.status() == 400 and reply.text_at("message") == message
     }
 
@@ -222,7 +222,8 @@ test "a script that returns a write is refused, since it would never be made" wi
   with_server(() => {
     _ = open_for_orders()
     source = "log 1\nreturn update(product, record.product, stock: 0)"
-    reply = log_in("olga").put("/scripts/s", order_script("after", 0, source))
+    reply =
+      put_script(log_in("olga"), "s", "after create,update,delete order write:product", source)
     expect reply.status() == 400
     expect reply.text_at("message")
       == "line 2: this would never run, since a return or a break ends its block"
@@ -239,8 +240,8 @@ fn put_type(admin: TestClient, name: Str, fields: [Str]) -> Reply {
 }
 
 // `how` is a trigger and then any grants, as in "before create,update order read:product".
-fn put_script(admin: TestClient, name: Str, how: Str, source: Str) -> Reply {
-  admin.put("/scripts/{name}", fixtures.script_json(how, source))
+fn put_script(admin: TestClient, name: Str, how: Str, source: Str, order: Int = 0) -> Reply {
+  admin.put("/scripts/{name}", fixtures.script_json(how, source, order))
 }
 
 // Defines products, orders and audit records, and returns the owner.
@@ -289,7 +290,7 @@ test "a script, a type and a text may be as large as README.md says, and no larg
     (ed, olga) = (open_shop(), log_in("olga"))
     for (extra, status) in [(1, 400), (0, 201)] {
       source = "#".repeat(16_000 + extra)
-      expect olga.put("/scripts/s", product_script("after", source)).status() == status
+      expect put_script(olga, "s", "after create,update product", source).status() == status
       fields = List.filled_by(50 + extra, i => "\"f{i}\":" + `{"kind":"text"}`).join(",")
       expect olga.put("/types/wide", "\{\"fields\":\{{fields}}}").status() == status
       name = "a".repeat(4_000 + extra)
@@ -302,7 +303,7 @@ test "a type can't lose a field or be removed while a script needs it" with scen
   with_server(() => {
     _ = open_shop()
     olga = log_in("olga")
-    expect olga.put("/scripts/s", product_script("after", "log record.stock")).status() == 201
+    expect put_script(olga, "s", "after create,update product", "log record.stock").status() == 201
     expect olga.put("/types/product", `{"fields":{}}`).text_at("message")
       == "the script s uses stock, on line 1"
     expect olga.delete("/types/product").text_at("message") == "the script s uses product"
@@ -378,7 +379,8 @@ test "a change that would break a script is refused, and its saves go on" with s
     _ = olga.put("/types/order", order_type)
     _ = olga.put("/types/product", `{"fields":{"a":{"kind":"number"},"b":{"kind":"text"}}}`)
     source = "let item = create(product, a: 1) log item.b"
-    expect olga.put("/scripts/s", order_script("after", 0, source)).status() == 201
+    expect put_script(olga, "s", "after create,update,delete order write:product", source).status()
+      == 201
     expect conflict(olga, "product", [fields]) == message
     expect olga.post("/records/order", `{"fields":{}}`).status() == 201
   })
@@ -400,8 +402,9 @@ test "an allowed change can still break a script, whose saves then keep nothing"
 test "a script and the removal of a field that it sets aren't both kept" with scenarios {
   with_server(() => {
     olga = open_empty_shop()
+    script = fixtures.script_json("before create,update product", "record.minimum = 1")
     calls = [
-      olga.new_request("PUT", "/scripts/s", product_script("before", "record.minimum = 1")),
+      olga.new_request("PUT", "/scripts/s", script),
       olga.new_request("PUT", "/types/product", product_type),
     ]
     statuses = simulate(only: [], () => tasks.map_index(2, i => calls[i].send().status()))
@@ -413,7 +416,8 @@ test "a refusal names its script and line, and saves nothing" with scenarios {
   with_server(() => {
     ed = open_shop()
     source = "record.stock = record.stock - 1\nif record.stock < 0 \{ refuse \"none left\" }"
-    expect log_in("olga").put("/scripts/sample", product_script("before", source)).status() == 201
+    expect put_script(log_in("olga"), "sample", "before create,update product", source).status()
+      == 201
     expect ed.post("/records/product", `{"fields":{"name":"tea","stock":2}}`).int_at("fields.stock")
       == 1
 
@@ -485,14 +489,8 @@ const lower_stock = `
 // Opens a shop that has 3 of its one product, and whose orders lower the stock. Returns an editor.
 fn open_for_orders() -> TestClient {
   (ed, olga) = (open_shop(), log_in("olga"))
-  script = json.object()
-    .put("type", "order")
-    .put("when", "after")
-    .put("on", ["create"])
-    .object("grants", json.object().put("product", "write"))
-    .put("source", lower_stock)
   expect olga.put("/types/order", order_type).status() == 201
-  expect olga.put("/scripts/lower", script.finish()).status() == 201
+  expect put_script(olga, "lower", "after create order write:product", lower_stock).status() == 201
   expect ed.post("/records/product", `{"fields":{"name":"tea","stock":3}}`).status() == 201
   ed
 }
@@ -591,10 +589,8 @@ test "a trial shows what its save then does, to any record" (attempts: Attempts)
 test "a trial traces each thing that happens" with scenarios {
   with_server(() => {
     ed = open_for_orders()
-    expect log_in("olga")
-        .put("/scripts/tag", product_script("before", `record.name = "Tea"`))
-        .status()
-      == 201
+    how = "before create,update product"
+    expect put_script(log_in("olga"), "tag", how, `record.name = "Tea"`).status() == 201
     tried =
       ed.post("/trial", `{"action":"create","type":"order","fields":{"product":1,"quantity":2}}`)
     expected = `
@@ -645,12 +641,8 @@ test "a save of 100,000 steps is kept and one of 100,001 isn't, as its trial say
       ("delete", `"id":1`, "DELETE", "/records/product/1", "", 14, 200),
     ] {
       for steps in [100_001, 100_000] {
-        script = json.object()
-          .put("type", "product")
-          .put("when", "after")
-          .put("on", [action])
-          .put("source", source_taking(steps - write_steps))
-        expect olga.put("/scripts/slow", script.finish()).status() is 200 | 201
+        source = source_taking(steps - write_steps)
+        expect put_script(olga, "slow", "after {action} product", source).status() is 200 | 201
         before = ed.get("/records/product").body
         tried = ed.post("/trial", "\{\"action\":\"{action}\",\"type\":\"product\",{trial}}")
         saved = ed.call(method, path, body)
@@ -667,18 +659,6 @@ test "a save of 100,000 steps is kept and one of 100,001 isn't, as its trial say
       }
     }
   })
-}
-
-fn order_script(when: Str, order: Int, source: Str) -> Text {
-  access = if when == "after" { "write" } else { "read" }
-  json.object()
-    .put("type", "order")
-    .put("when", when)
-    .put("on", ["delete", "update", "create"])
-    .put("order", order)
-    .object("grants", json.object().put("product", access))
-    .put("source", source)
-    .finish()
 }
 
 // Its comment, blank lines, escapes and spaces all show in a trace's lines, values or steps.
@@ -709,7 +689,9 @@ fn open_worn_shop() -> TestClient {
     ("z", "after", -300, "log old"),
     ("a", "after", 2, "log record"),
   ] {
-    expect olga.put("/scripts/{name}", order_script(when, order, source)).status() is 200 | 201
+    access = if when == "after" { "write" } else { "read" }
+    how = "{when} delete,update,create order {access}:product"
+    expect put_script(olga, name, how, source, order).status() is 200 | 201
   }
 
   fill = "record.product = null record.product = 1"
@@ -842,17 +824,12 @@ test "an editor can't tell what's in the part of a script that doesn't run" with
   set_time_limit(120s)
   two_worlds.run(with_server, worlds => {
     (ed, olga) = (open_shop(), log_in("olga"))
+    how = "before create,update product"
     _ = worlds.secretly_either(
       owner: olga,
       outsiders: [ed],
-      () => olga.put(
-        "/scripts/s",
-        product_script("before", `log 1 / record.stock if true { return } log "red"`),
-      ),
-      () => olga.put(
-        "/scripts/s",
-        product_script("before", `log 1 / record.stock if true { return } # blue`),
-      ),
+      () => put_script(olga, "s", how, `log 1 / record.stock if true { return } log "red"`),
+      () => put_script(olga, "s", how, `log 1 / record.stock if true { return } # blue`),
     )
     _ = ed.post("/trial", `{"action":"create","type":"product","fields":{"stock":0}}`)
     _ = ed.post("/trial", `{"action":"create","type":"product","fields":{"stock":1}}`)
@@ -862,12 +839,6 @@ test "an editor can't tell what's in the part of a script that doesn't run" with
     worlds.also_get(["/scripts/s"])
   })
 }
-
-const counting_script = `
-  {"type": "order", "when": "after", "on": ["update", "delete", "create"],
-   "grants": {"product": "write", "order": "read"},
-   "source": "if old == null { update(product, record.product, stock: len(all(order))) }"}
-  `
 
 const task_batch = `
   {"writes": [
@@ -897,8 +868,15 @@ fn set_up_people(name: Str) -> Customer {
   _ = admin.put("/types/{name}", product_type)
   _ = admin.put("/types/task", `{"fields":{"done":{"kind":"bool"},"note":{"kind":"text"}}}`)
   _ = admin.put("/types/order", order_type)
-  _ = admin.put("/scripts/{name}", product_script("before", `if record.stock == 0 { refuse 1 }`))
-  _ = admin.put("/scripts/{name}_count", counting_script)
+  _ = put_script(
+    admin,
+    "{name}",
+    "before create,update product",
+    `if record.stock == 0 { refuse 1 }`,
+  )
+  how = "after update,delete,create order write:product read:order"
+  source = `if old == null { update(product, record.product, stock: len(all(order))) }`
+  _ = put_script(admin, "{name}_count", how, source)
   id = editor.post("/records/product", "\{\"fields\":\{\"name\":\"{name}\"}}").int_at("id")
   _ = editor.patch("/records/product/{id}", `{"fields":{"stock":2}}`)
   _ = editor.post("/records/order", "\{\"fields\":\{\"product\":{id},\"quantity\":1}}")
