@@ -9,6 +9,9 @@ import ./state { State }
 import ./engine/run { Write }
 import ./engine/save
 
+// Each of the fields is a member, such as `"note":{"kind":"text"}`.
+pub fn type_json(fields: [Str]) -> Text { "\{\"fields\":\{{fields.join(",")}}}" }
+
 pub fn shop() -> State {
   var state = State {}
   for (name, fields) in [

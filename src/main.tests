@@ -7,29 +7,14 @@ import server/scenarios { Reply, TestClient, anonymous, as_user, kill, power_los
 import server/two_worlds
 import ./fixtures
 import ./record { Action }
+import ./scenes/requests {
+  add_person, batch_of, batch_paths, conflict, join, log_in, logs_in, new_person, put_script,
+  put_type, refusal_of, source_taking, trace_in,
+}
 import ./script { Phase }
 
 fn with_server(scenario: fn()) {
   scenarios.run(main, settings: ["OWNER_NAME=olga", "OWNER_PASSWORD=olga password"], scenario)
-}
-
-fn log_in(name: Str) -> TestClient {
-  as_user(name)
-    .with_login(anonymous().post("/login", "name={name}&password={name}+password", :form))
-}
-
-// Has the owner add someone, and returns their id.
-fn add_person(name: Str, role: Role) -> Text {
-  log_in("olga").post("/people", new_person(name, role)).text_at("id")
-}
-
-fn new_person(name: Str, role: Role) -> Text {
-  json.object().put("name", name).put("password", "{name} password").put("role", role.name).finish()
-}
-
-fn join(name: Str, role: Role) -> TestClient {
-  _ = add_person(name, role)
-  log_in(name)
 }
 
 const product_type =
@@ -235,15 +220,6 @@ const number_stock = `"stock":{"kind":"number"}`
 const number_minimum = `"minimum":{"kind":"number"}`
 const text_note = `"note":{"kind":"text"}`
 
-fn put_type(admin: TestClient, name: Str, fields: [Str]) -> Reply {
-  admin.put("/types/{name}", "\{\"fields\":\{{fields.join(",")}}}")
-}
-
-// `how` is a trigger and then any grants, as in "before create,update order read:product".
-fn put_script(admin: TestClient, name: Str, how: Str, source: Str, order: Int = 0) -> Reply {
-  admin.put("/scripts/{name}", fixtures.script_json(how, source, order))
-}
-
 // Defines products, orders and audit records, and returns the owner.
 fn open_empty_shop() -> TestClient {
   olga = log_in("olga")
@@ -309,15 +285,6 @@ test "a type can't lose a field or be removed while a script needs it" with scen
     expect olga.delete("/types/product").text_at("message") == "the script s uses product"
     expect olga.put("/types/product", `{"fields":{"stock":{"kind":"number"}}}`).status() == 200
   })
-}
-
-// Returns the message of the 409 that this change gets, and checks that the type is as it was.
-fn conflict(admin: TestClient, name: Str, fields: [Str]) -> Text {
-  before = admin.get("/types/{name}").body
-  reply = put_type(admin, name, fields)
-  expect reply.status() == 409 and reply.text_at("error") == "conflict"
-  expect admin.get("/types/{name}").body == before
-  reply.text_at("message")
 }
 
 test "a field that's read through a variable can't be removed or change its kind" with scenarios {
@@ -621,13 +588,6 @@ test "a trial that fails has no changes, and shows how far it got" with scenario
     expect tried.text_at("problem.message") == "only 3 left" and tried.int_at("trace.size") == 5
     expect anonymous().post("/trial", trial).status() == 401
   })
-}
-
-// A script that takes just this many steps: 7 to start and to leave its loop, 7 for each turn, and
-// 2 for each `log`.
-fn source_taking(steps: Int) -> Text {
-  logs = (4 * steps) % 7
-  "let i = 0 while i < {(steps - 2 * logs) / 7 - 1} \{ i = i + 1 }" + " log 0".repeat(logs)
 }
 
 test "a save of 100,000 steps is kept and one of 100,001 isn't, as its trial says" with scenarios {
@@ -936,10 +896,6 @@ fn open_for_lines() -> TestClient {
   olga
 }
 
-const batch_paths: List<Text> = ["/batch/trial", "/batch"]
-
-fn batch_of(writes: List<Text>) -> Text { "\{\"writes\":[{writes.join(",")}]}" }
-
 const cafe_order = `{"action":"create","type":"order","fields":{"customer":"cafe"}}`
 
 fn line_for(product: Int, quantity: Int) -> Text {
@@ -1172,10 +1128,6 @@ test "only a batch takes names and refs" with scenarios {
   })
 }
 
-data Traced is json.Json { write: Int?, script: Text?, message: Text? }
-
-fn trace_in(reply: Reply) -> List<Traced> { json.decode<List<Traced>>(reply.json_at("trace")) }
-
 test "a batch's trial keeps nothing, and shows just what the batch then does" with scenarios {
   with_server(() => {
     olga = open_for_lines()
@@ -1257,8 +1209,6 @@ fn open_with_floor() -> TestClient {
   expect put_script(olga, "floor", "check create,update product", source).status() == 201
   olga
 }
-
-fn logs_in(reply: Reply) -> List<Text> { trace_in(reply).filter_map(entry => entry.message) }
 
 test "a record that a script changed is checked, and no write is blamed" with scenarios {
   with_server(() => {
@@ -1768,14 +1718,6 @@ fn open_plain_shop() -> TestClient {
   expect put_type(olga, "order", [order_fields]).status() == 201
   expect put_type(olga, "product", [`"name":{"kind":"text"}`]).status() == 201
   olga
-}
-
-// Attaches a script that must get 400, and returns its message. Checks that it isn't stored.
-fn refusal_of(admin: TestClient, how: Str, source: Str) -> Text {
-  reply = put_script(admin, "s", how, source)
-  expect reply.status() == 400 and reply.text_at("error") == "invalid"
-  expect admin.get("/scripts/s").status() == 404
-  reply.text_at("message")
 }
 
 const swallowed = "# no sales\rrefuse \"closed\""
