@@ -8,21 +8,27 @@ import server/two_worlds
 import ./fixtures
 import ./record { Action }
 import ./scenes/requests {
-  add_person, batch_of, batch_paths, conflict, join, log_in, logs_in, new_person, put_script,
-  put_type, refusal_of, source_taking, trace_in,
+  add_person, add_record, batch_of, batch_paths, conflict, join, log_in, logs_in, new_person,
+  put_script, put_type, refusal_of, source_taking, trace_in,
+}
+import ./scenes/shops {
+  define_orders_with_quantity, define_orders_with_total, define_products, holdings, number_stock,
+  product_and_quantity, required_name, sell_by_line, sell_by_order, stock_and_orders, text_note,
 }
 import ./script { Phase }
 
-fn with_server(scenario: fn()) {
-  scenarios.run(main, settings: ["OWNER_NAME=olga", "OWNER_PASSWORD=olga password"], scenario)
+fn start_server(scene: fn()) {
+  scenarios.run(main, settings: ["OWNER_NAME=olga", "OWNER_PASSWORD=olga password"], scene)
 }
+
+// Starts the server with no data, and gives the scene its owner, olga, who has logged in.
+fn with_server(scene: fn(TestClient)) { start_server(() => scene(log_in("olga"))) }
 
 const product_type =
   `{"fields":{"name":{"kind":"text","required":true},"stock":{"kind":"number","required":false}}}`
 
 test "a type is defined, and survives a crash" with scenarios {
-  with_server(() => {
-    olga = log_in("olga")
+  with_server(olga => {
     expect anonymous().put("/types/product", product_type).status() == 401
     expect olga.put("/types/product", product_type).status() == 201
     kill()
@@ -35,8 +41,7 @@ test "a type is defined, and survives a crash" with scenarios {
 }
 
 test "a type's fields need a good name and a known kind" with scenarios {
-  with_server(() => {
-    olga = log_in("olga")
+  with_server(olga => {
     for fields in [`"id":{"kind":"text"}`, `"A b":{"kind":"text"}`, `"a":{"kind":"date"}`] {
       expect olga.put("/types/product", "\{\"fields\":\{{fields}}}").status() == 400
     }
@@ -44,7 +49,7 @@ test "a type's fields need a good name and a known kind" with scenarios {
 }
 
 test "an editor can't define a type or add a person" with scenarios {
-  with_server(() => {
+  with_server(_ => {
     (ada, ed) = (join("ada", :admin), join("ed", :editor))
     expect ed.put("/types/product", product_type).status() == 403
     expect ed.post("/people", new_person("eve", :editor)).status() == 403
@@ -57,21 +62,21 @@ test "an editor can't define a type or add a person" with scenarios {
 
 test "nobody gives a role above their own, and an administrator can't remove another"
     with scenarios {
-  with_server(() => {
+  with_server(olga => {
     (ada, al_id) = (join("ada", :admin), add_person("al", :admin))
     expect ada.post("/people", new_person("eve", :owner)).status() == 403
     expect ada.get("/people").int_at("people.size") == 3
     expect ada.delete("/people/{al_id}").status() == 403
 
     al = log_in("al")
-    expect log_in("olga").delete("/people/{al_id}").status() == 204
+    expect olga.delete("/people/{al_id}").status() == 204
     expect al.get("/people").status() == 401
-    expect log_in("olga").post("/people", new_person("eve", :owner)).status() == 201
+    expect olga.post("/people", new_person("eve", :owner)).status() == 201
   })
 }
 
 test "a new password ends the old one and its sessions" with scenarios {
-  with_server(() => {
+  with_server(_ => {
     ed = join("ed", :editor)
     body = `{"old_password":"ed password","new_password":"only I know this"}`
     expect ed.post("/password", body).status() == 200
@@ -81,15 +86,10 @@ test "a new password ends the old one and its sessions" with scenarios {
   })
 }
 
-// Defines products, and returns an editor.
-fn open_shop() -> TestClient {
-  expect log_in("olga").put("/types/product", product_type).status() == 201
-  join("ed", :editor)
-}
-
 test "an editor creates, updates and deletes a record, and each survives a crash" with scenarios {
-  with_server(() => {
-    ed = open_shop()
+  with_server(olga => {
+    define_products(olga)
+    ed = join("ed", :editor)
     created = ed.post("/records/product", `{"fields":{"name":"tea","stock":3}}`)
     expect created.status() == 201 and created.int_at("id") == 1
     expect ed.post("/records/product", `{"fields":{"name":"jam"}}`).status() == 201
@@ -109,8 +109,9 @@ test "an editor creates, updates and deletes a record, and each survives a crash
 }
 
 test "a bad write says what's wrong" with scenarios {
-  with_server(() => {
-    ed = open_shop()
+  with_server(olga => {
+    define_products(olga)
+    ed = join("ed", :editor)
     reply = ed.post("/records/product", `{"fields":{"name":7}}`)
     expect reply.status() == 400 and reply.text_at("error") == "invalid"
     expect reply.text_at("message") == "name must be a text, not a number"
@@ -123,8 +124,9 @@ test "a bad write says what's wrong" with scenarios {
 }
 
 test "a type's records come in pages, in the order of their ids" with scenarios {
-  with_server(() => {
-    ed = open_shop()
+  with_server(olga => {
+    define_products(olga)
+    ed = join("ed", :editor)
     for _ in 0..11 { _ = ed.post("/records/product", `{"fields":{"name":"tea"}}`) }
     first = ed.get("/records/product?limit=10")
     expect first.int_at("records.size") == 10 and first.int_at("records.9.id") == 10
@@ -134,8 +136,9 @@ test "a type's records come in pages, in the order of their ids" with scenarios 
 }
 
 test "a type can't lose a field or be removed while records need it" with scenarios {
-  with_server(() => {
-    (ed, olga) = (open_shop(), log_in("olga"))
+  with_server(olga => {
+    define_products(olga)
+    ed = join("ed", :editor)
     only_name = `{"fields":{"name":{"kind":"text"}}}`
     expect ed.post("/records/product", `{"fields":{"name":"tea","stock":3}}`).status() == 201
     kill()
@@ -157,8 +160,9 @@ test "a type can't lose a field or be removed while records need it" with scenar
 }
 
 test "an administrator attaches and removes a script, which survives a crash" with scenarios {
-  with_server(() => {
-    (ed, olga) = (open_shop(), log_in("olga"))
+  with_server(olga => {
+    define_products(olga)
+    ed = join("ed", :editor)
     (how, source) = ("before create,update product", "record.stock = 0  # to begin with")
     expect put_script(ed, "start", how, source).status() == 403
     expect put_script(olga, "start", "after create,update product", "").status() == 201
@@ -175,21 +179,20 @@ test "an administrator attaches and removes a script, which survives a crash" wi
 }
 
 test "a script's order and grants may be left out" with scenarios {
-  with_server(() => {
-    _ = open_shop()
+  with_server(olga => {
+    define_products(olga)
     sent = `{"type":"product","when":"after","on":["create"],"source":""}`
-    reply = log_in("olga").put("/scripts/s", sent)
+    reply = olga.put("/scripts/s", sent)
     expect reply.status() == 201
     expect reply.body == sent.replace(`"source"`, `"order":0,"grants":{},"source"`)
   })
 }
 
 test "a script that can't work is refused, with its line" with scenarios {
-  with_server(() => {
-    olga = log_in("olga")
+  with_server(olga => {
     expect put_script(olga, "s", "after create,update product", "").text_at("message")
       == "there is no type called product"
-    _ = open_shop()
+    define_products(olga)
     for (when, source, message) in [
       ("before", "\nlog", "line 2, column 4: expected a value"),
       ("before", "\nlog old.stok", "line 2: product has no field called stok"),
@@ -204,34 +207,21 @@ test "a script that can't work is refused, with its line" with scenarios {
 }
 
 test "a script that returns a write is refused, since it would never be made" with scenarios {
-  with_server(() => {
-    _ = open_for_orders()
+  with_server(olga => {
+    sell_by_order(olga)
     source = "log 1\nreturn update(product, record.product, stock: 0)"
-    reply =
-      put_script(log_in("olga"), "s", "after create,update,delete order write:product", source)
+    reply = put_script(olga, "s", "after create,update,delete order write:product", source)
     expect reply.status() == 400
     expect reply.text_at("message")
       == "line 2: this would never run, since a return or a break ends its block"
   })
 }
 
-const required_name = `"name":{"kind":"text","required":true}`
-const number_stock = `"stock":{"kind":"number"}`
 const number_minimum = `"minimum":{"kind":"number"}`
-const text_note = `"note":{"kind":"text"}`
-
-// Defines products, orders and audit records, and returns the owner.
-fn open_empty_shop() -> TestClient {
-  olga = log_in("olga")
-  expect put_type(olga, "product", [required_name, number_stock, number_minimum]).status() == 201
-  expect olga.put("/types/order", order_type).status() == 201
-  expect put_type(olga, "audit", [text_note]).status() == 201
-  olga
-}
 
 test "a statement after a return or a break is refused, with its line" with scenarios {
-  with_server(() => {
-    olga = open_empty_shop()
+  with_server(olga => {
+    define_orders_with_quantity(olga)
     for (source, line) in [
       (`if record.quantity < 1 { return refuse "too few" }`, 1),
       ("return record.quantity = 1", 1),
@@ -247,8 +237,8 @@ test "a statement after a return or a break is refused, with its line" with scen
 }
 
 test "a script may return from one block and refuse in the next" with scenarios {
-  with_server(() => {
-    olga = open_empty_shop()
+  with_server(olga => {
+    define_orders_with_quantity(olga)
     source = `
       if record.quantity == null { return } # nothing to check
       if record.quantity < 1 { refuse "too few" }
@@ -262,8 +252,9 @@ test "a script may return from one block and refuse in the next" with scenarios 
 }
 
 test "a script, a type and a text may be as large as README.md says, and no larger" with scenarios {
-  with_server(() => {
-    (ed, olga) = (open_shop(), log_in("olga"))
+  with_server(olga => {
+    define_products(olga)
+    ed = join("ed", :editor)
     for (extra, status) in [(1, 400), (0, 201)] {
       source = "#".repeat(16_000 + extra)
       expect put_script(olga, "s", "after create,update product", source).status() == status
@@ -276,9 +267,8 @@ test "a script, a type and a text may be as large as README.md says, and no larg
 }
 
 test "a type can't lose a field or be removed while a script needs it" with scenarios {
-  with_server(() => {
-    _ = open_shop()
-    olga = log_in("olga")
+  with_server(olga => {
+    define_products(olga)
     expect put_script(olga, "s", "after create,update product", "log record.stock").status() == 201
     expect olga.put("/types/product", `{"fields":{}}`).text_at("message")
       == "the script s uses stock, on line 1"
@@ -288,8 +278,9 @@ test "a type can't lose a field or be removed while a script needs it" with scen
 }
 
 test "a field that's read through a variable can't be removed or change its kind" with scenarios {
-  with_server(() => {
-    olga = open_empty_shop()
+  with_server(olga => {
+    define_orders_with_quantity(olga)
+    expect put_type(olga, "product", [required_name, number_stock, number_minimum]).status() == 200
     source = "let item = get(product, record.product)\nlog item.minimum"
     expect put_script(olga, "low", "after create order read:product", source).status() == 201
     kill()
@@ -304,15 +295,14 @@ test "a field that's read through a variable can't be removed or change its kind
     // It counts in the script's own type too, but not in one that the script isn't granted.
     expect put_type(olga, "audit", [text_note, number_minimum]).status() == 200
     expect put_type(olga, "audit", [text_note]).status() == 200
-    order_fields = `"product":{"kind":"number"},"quantity":{"kind":"number"}`
-    expect put_type(olga, "order", [order_fields, number_minimum]).status() == 200
-    expect conflict(olga, "order", [order_fields]) == in_use
+    expect put_type(olga, "order", [product_and_quantity, number_minimum]).status() == 200
+    expect conflict(olga, "order", [product_and_quantity]) == in_use
   })
 }
 
 test "a field that a create leaves out can't be required until a script fills it" with scenarios {
-  with_server(() => {
-    olga = open_empty_shop()
+  with_server(olga => {
+    define_orders_with_quantity(olga)
     source = `create(audit, note: "saved")`
     expect put_script(olga, "log_order", "after create order write:audit", source).status() == 201
     expect conflict(olga, "audit", [`"note":{"kind":"number"}`])
@@ -341,9 +331,8 @@ test "a change that would break a script is refused, and its saves go on" with s
     ),
   )
 
-  with_server(() => {
-    olga = log_in("olga")
-    _ = olga.put("/types/order", order_type)
+  with_server(olga => {
+    _ = put_type(olga, "order", [product_and_quantity])
     _ = olga.put("/types/product", `{"fields":{"a":{"kind":"number"},"b":{"kind":"text"}}}`)
     source = "let item = create(product, a: 1) log item.b"
     expect put_script(olga, "s", "after create,update,delete order write:product", source).status()
@@ -354,8 +343,8 @@ test "a change that would break a script is refused, and its saves go on" with s
 }
 
 test "an allowed change can still break a script, whose saves then keep nothing" with scenarios {
-  with_server(() => {
-    olga = open_empty_shop()
+  with_server(olga => {
+    define_orders_with_quantity(olga)
     _ = put_script(olga, "s", "after create order write:audit", "create(audit)")
     _ = put_script(olga, "fill", "before create audit", `if false { record.note = "never" }`)
     expect put_type(olga, "audit", [`"note":{"kind":"text","required":true}`]).status() == 200
@@ -367,12 +356,12 @@ test "an allowed change can still break a script, whose saves then keep nothing"
 }
 
 test "a script and the removal of a field that it sets aren't both kept" with scenarios {
-  with_server(() => {
-    olga = open_empty_shop()
+  with_server(olga => {
+    expect put_type(olga, "product", [required_name, number_stock, number_minimum]).status() == 201
     script = fixtures.script_json("before create,update product", "record.minimum = 1")
     calls = [
       olga.new_request("PUT", "/scripts/s", script),
-      olga.new_request("PUT", "/types/product", product_type),
+      olga.new_request("PUT", "/types/product", fixtures.type_json([required_name, number_stock])),
     ]
     statuses = simulate(only: [], () => tasks.map_index(2, i => calls[i].send().status()))
     expect statuses is [201, 409] | [400, 200]
@@ -380,11 +369,11 @@ test "a script and the removal of a field that it sets aren't both kept" with sc
 }
 
 test "a refusal names its script and line, and saves nothing" with scenarios {
-  with_server(() => {
-    ed = open_shop()
+  with_server(olga => {
+    define_products(olga)
+    ed = join("ed", :editor)
     source = "record.stock = record.stock - 1\nif record.stock < 0 \{ refuse \"none left\" }"
-    expect put_script(log_in("olga"), "sample", "before create,update product", source).status()
-      == 201
+    expect put_script(olga, "sample", "before create,update product", source).status() == 201
     expect ed.post("/records/product", `{"fields":{"name":"tea","stock":2}}`).int_at("fields.stock")
       == 1
 
@@ -395,20 +384,19 @@ test "a refusal names its script and line, and saves nothing" with scenarios {
   })
 }
 
-// Its products lose their name when their stock is 0.
-fn open_clearing_shop() -> TestClient {
-  olga = open_empty_shop()
+// A product loses its name when its stock is 0.
+fn attach_clear(admin: TestClient) {
   source = "log 1\nif record.stock == 0 \{ record.name = null }"
-  expect put_script(olga, "clear", "before create,update product", source).status() == 201
-  olga
+  expect put_script(admin, "clear", "before create,update product", source).status() == 201
 }
 
 const cleared = `{"error":"script_failed","message":"name is required","script":"clear","line":2}`
 const no_jam = `{"fields":{"name":"jam","stock":0}}`
 
 test "a script that empties a required field is blamed, and not the editor" with scenarios {
-  with_server(() => {
-    olga = open_clearing_shop()
+  with_server(olga => {
+    define_orders_with_quantity(olga)
+    attach_clear(olga)
     reply = olga.post("/records/product", no_jam)
     expect reply.status() == 422 and reply.body == cleared
     expect olga.get("/records/product").int_at("records.size") == 0
@@ -424,8 +412,9 @@ test "a script that empties a required field is blamed, and not the editor" with
 }
 
 test "a script that empties a required field is blamed, and not the one that wrote" with scenarios {
-  with_server(() => {
-    olga = open_clearing_shop()
+  with_server(olga => {
+    define_orders_with_quantity(olga)
+    attach_clear(olga)
     expect olga.post("/records/product", `{"fields":{"name":"tea","stock":3}}`).status() == 201
     _ = put_script(olga, "zero", "after create order write:product", "update(product, 1, stock: 0)")
     reply = olga.post("/records/order", `{"fields":{}}`)
@@ -435,8 +424,9 @@ test "a script that empties a required field is blamed, and not the one that wro
 }
 
 test "if one script empties a required field, a later one may fill it in" with scenarios {
-  with_server(() => {
-    olga = open_clearing_shop()
+  with_server(olga => {
+    define_orders_with_quantity(olga)
+    attach_clear(olga)
     source = `if record.name == null { record.name = "unnamed" }`
     expect put_script(olga, "fill", "before create product", source).status() == 201
     reply = olga.post("/records/product", no_jam)
@@ -444,27 +434,10 @@ test "if one script empties a required field, a later one may fill it in" with s
   })
 }
 
-const order_type = `{"fields":{"product":{"kind":"number"},"quantity":{"kind":"number"}}}`
-
-const lower_stock = `
-  let item = get(product, record.product)
-  if item.stock < record.quantity { refuse "only " + text(item.stock) + " left" }
-  update(product, item.id, stock: item.stock - record.quantity)
-  log "sold"
-  `
-
-// Opens a shop that has 3 of its one product, and whose orders lower the stock. Returns an editor.
-fn open_for_orders() -> TestClient {
-  (ed, olga) = (open_shop(), log_in("olga"))
-  expect olga.put("/types/order", order_type).status() == 201
-  expect put_script(olga, "lower", "after create order write:product", lower_stock).status() == 201
-  expect ed.post("/records/product", `{"fields":{"name":"tea","stock":3}}`).status() == 201
-  ed
-}
-
 test "a trial keeps nothing, and shows just what the save then does" with scenarios {
-  with_server(() => {
-    ed = open_for_orders()
+  with_server(olga => {
+    sell_by_order(olga)
+    ed = join("ed", :editor)
     for (trial, method, path, body) in [
       (
         `{"action":"create","type":"order","fields":{"product":1,"quantity":2}}`,
@@ -495,18 +468,15 @@ test "a trial keeps nothing, and shows just what the save then does" with scenar
   })
 }
 
-fn open_with_tea_and_jam() -> TestClient {
-  olga = open_empty_shop()
-  for body in [`{"fields":{"name":"tea","stock":3}}`, `{"fields":{"name":"jam","stock":7}}`] {
-    expect olga.post("/records/product", body).status() == 201
-  }
-
-  olga
+fn add_tea_and_jam(client: TestClient) {
+  add_record(client, "product", `{"name":"tea","stock":3}`)
+  add_record(client, "product", `{"name":"jam","stock":7}`)
 }
 
 test "a trial is of the record that it names" with scenarios {
-  with_server(() => {
-    olga = open_with_tea_and_jam()
+  with_server(olga => {
+    define_orders_with_quantity(olga)
+    add_tea_and_jam(olga)
     jam = `"type":"product","id":2,"before":{"name":"jam","stock":7}`
     for (action, after) in [
       (`"action":"update","fields":{"stock":6}`, `{"name":"jam","stock":6}`),
@@ -526,8 +496,9 @@ data Attempt { action: Action, target: Target, id: NearId, is_named: Bool, stock
 type Attempts = List<Attempt> where it.size <= 12
 
 test "a trial shows what its save then does, to any record" (attempts: Attempts) with scenarios {
-  with_server(() => {
-    olga = open_with_tea_and_jam()
+  with_server(olga => {
+    define_orders_with_quantity(olga)
+    add_tea_and_jam(olga)
     for Attempt { action, target, id, is_named, stock } in attempts {
       var fields = json.object()
       if is_named { fields = fields.put("name", "oil") }
@@ -554,10 +525,11 @@ test "a trial shows what its save then does, to any record" (attempts: Attempts)
 }
 
 test "a trial traces each thing that happens" with scenarios {
-  with_server(() => {
-    ed = open_for_orders()
+  with_server(olga => {
+    sell_by_order(olga)
+    ed = join("ed", :editor)
     how = "before create,update product"
-    expect put_script(log_in("olga"), "tag", how, `record.name = "Tea"`).status() == 201
+    expect put_script(olga, "tag", how, `record.name = "Tea"`).status() == 201
     tried =
       ed.post("/trial", `{"action":"create","type":"order","fields":{"product":1,"quantity":2}}`)
     expected = `
@@ -578,8 +550,9 @@ test "a trial traces each thing that happens" with scenarios {
 }
 
 test "a trial that fails has no changes, and shows how far it got" with scenarios {
-  with_server(() => {
-    ed = open_for_orders()
+  with_server(olga => {
+    sell_by_order(olga)
+    ed = join("ed", :editor)
     trial = `{"action":"create","type":"order","fields":{"product":1,"quantity":4}}`
     tried = ed.post("/trial", trial)
     expect tried.status() == 200 and tried.json_at("changes") == "[]"
@@ -592,8 +565,9 @@ test "a trial that fails has no changes, and shows how far it got" with scenario
 
 test "a save of 100,000 steps is kept and one of 100,001 isn't, as its trial says" with scenarios {
   set_time_limit(120s)
-  with_server(() => {
-    (ed, olga) = (open_shop(), log_in("olga"))
+  with_server(olga => {
+    define_products(olga)
+    ed = join("ed", :editor)
     (tea, jam) = (`"fields":{"name":"tea"}`, `"fields":{"name":"jam"}`)
     for (action, trial, method, path, body, write_steps, status) in [
       ("create", tea, "POST", "/records/product", "\{{tea}}", 14, 201),
@@ -635,10 +609,9 @@ const tally = `
   while not extra.stock >= len(all(product)) { delete(product, extra.id) }
   `
 
-// Its records and scripts were added out of order, and some were then changed or removed. So
-// indexes that are built afresh have had another history than the running server's.
-fn open_worn_shop() -> TestClient {
-  (ed, olga) = (open_for_orders(), log_in("olga"))
+// Adds records and scripts out of order, and then changes or removes some. So indexes that are
+// built afresh have had another history than the running server's.
+fn wear_in(admin: TestClient) {
   for (name, when, order, source) in [
     ("z", "after", 300, "log 1"),
     ("b", "after", 2, tally),
@@ -651,34 +624,35 @@ fn open_worn_shop() -> TestClient {
   ] {
     access = if when == "after" { "write" } else { "read" }
     how = "{when} delete,update,create order {access}:product"
-    expect put_script(olga, name, how, source, order).status() is 200 | 201
+    expect put_script(admin, name, how, source, order).status() is 200 | 201
   }
 
   fill = "record.product = null record.product = 1"
-  expect put_script(olga, "fill", "before create,update order", fill).status() == 201
-  expect olga.delete("/scripts/gone").status() == 204
+  expect put_script(admin, "fill", "before create,update order", fill).status() == 201
+  expect admin.delete("/scripts/gone").status() == 204
   long_name = "\{\"fields\":\{\"name\":\"{"long ".repeat(20)}\"}}"
   for _ in 2..=13 {
-    _ = ed.post("/records/product", `{"fields":{"stock":0,"name":"jam"}}`)
+    _ = admin.post("/records/product", `{"fields":{"stock":0,"name":"jam"}}`)
   }
 
   for id in [11, 2, 10, 5, 3, 7] {
-    _ = ed.patch("/records/product/{id}", `{"fields":{"stock":-1}}`)
+    _ = admin.patch("/records/product/{id}", `{"fields":{"stock":-1}}`)
   }
 
-  for id in [12, 1, 4] { _ = ed.patch("/records/product/{id}", long_name) }
-  expect ed.post("/records/order", `{"fields":{"quantity":1}}`).status() == 201
+  for id in [12, 1, 4] { _ = admin.patch("/records/product/{id}", long_name) }
+  expect admin.post("/records/order", `{"fields":{"quantity":1}}`).status() == 201
   for id in [9, 6] {
-    _ = ed.patch("/records/product/{id}", `{"fields":{"stock":-1}}`)
+    _ = admin.patch("/records/product/{id}", `{"fields":{"stock":-1}}`)
   }
 
-  for id in [13, 10] { expect ed.delete("/records/product/{id}").status() == 200 }
-  ed
+  for id in [13, 10] { expect admin.delete("/records/product/{id}").status() == 200 }
 }
 
 test "the same request gives the same writes, steps and trace after a restart" with scenarios {
-  with_server(() => {
-    ed = open_worn_shop()
+  with_server(olga => {
+    sell_by_order(olga)
+    wear_in(olga)
+    ed = join("ed", :editor)
     trials = [
       `{"action":"create","type":"order","fields":{"product":2,"quantity":1}}`,
       `{"action":"create","type":"order","fields":{"quantity":9}}`,
@@ -708,18 +682,11 @@ fn order_one(client: TestClient, key: Int) -> Reply {
     .post("/records/order", `{"fields":{"product":1,"quantity":1}}`)
 }
 
-// Returns the stock, and how many orders there are.
-fn stock_and_orders(client: TestClient) -> (Int, Int) {
-  (
-    client.get("/records/product/1").int_at("fields.stock"),
-    client.get("/records/order").int_at("records.size"),
-  )
-}
-
 // With `only: []` there are no faults, and just the order of the server's tasks changes.
 test "five orders at once take the three in stock, and no more" with scenarios {
-  with_server(() => {
-    ed = open_for_orders()
+  with_server(olga => {
+    sell_by_order(olga)
+    ed = join("ed", :editor)
     statuses = simulate(only: [], () => tasks.map_index(5, i => order_one(ed, i).status()))
     expect statuses.sorted() == [201, 201, 201, 422, 422]
     expect stock_and_orders(ed) == (0, 3)
@@ -730,8 +697,9 @@ test "five orders at once take the three in stock, and no more" with scenarios {
 // full disk or a failed sync, at each write and sync in turn.
 test "whatever fails, an order and its stock are saved together, and once" with scenarios {
   set_time_limit(120s)
-  with_server(() => {
-    ed = open_for_orders()
+  with_server(olga => {
+    sell_by_order(olga)
+    ed = join("ed", :editor)
     replies = simulate(() => tasks.map_index(2, i => order_one(ed, i)))
     (stock, orders) = stock_and_orders(ed)
     expect stock + orders == 3
@@ -748,22 +716,24 @@ test "whatever fails, an order and its stock are saved together, and once" with 
 }
 
 test "a retry is recognized for a day, and only from the same person" with scenarios {
-  with_server(() => {
-    ed = open_for_orders()
+  with_server(olga => {
+    sell_by_order(olga)
+    ed = join("ed", :editor)
     first = order_one(ed, 0)
     wait(23h)
     kill()
     start([])
     expect order_one(ed, 0).body == first.body and stock_and_orders(ed) == (2, 1)
-    expect order_one(log_in("olga"), 0).int_at("id") == 2
+    expect order_one(olga, 0).int_at("id") == 2
     wait(2h)
     expect order_one(ed, 0).int_at("id") == 3 and stock_and_orders(ed) == (0, 3)
   })
 }
 
 test "a record and a change to its type that it wouldn't fit aren't both kept" with scenarios {
-  with_server(() => {
-    (ed, olga) = (open_shop(), log_in("olga"))
+  with_server(olga => {
+    define_products(olga)
+    ed = join("ed", :editor)
     calls = [
       ed.new_request("POST", "/records/product", `{"fields":{"name":"tea","stock":3}}`),
       olga.new_request("PUT", "/types/product", `{"fields":{"name":{"kind":"text"}}}`),
@@ -782,8 +752,10 @@ test "a record and a change to its type that it wouldn't fit aren't both kept" w
 // A trace shows the values that a script works with, but not the rest of its source.
 test "an editor can't tell what's in the part of a script that doesn't run" with scenarios {
   set_time_limit(120s)
-  two_worlds.run(with_server, worlds => {
-    (ed, olga) = (open_shop(), log_in("olga"))
+  two_worlds.run(start_server, worlds => {
+    olga = log_in("olga")
+    define_products(olga)
+    ed = join("ed", :editor)
     how = "before create,update product"
     _ = worlds.secretly_either(
       owner: olga,
@@ -827,7 +799,7 @@ fn set_up_people(name: Str) -> Customer {
   _ = admin.put("/types/product", product_type)
   _ = admin.put("/types/{name}", product_type)
   _ = admin.put("/types/task", `{"fields":{"done":{"kind":"bool"},"note":{"kind":"text"}}}`)
-  _ = admin.put("/types/order", order_type)
+  _ = put_type(admin, "order", [product_and_quantity])
   _ = put_script(
     admin,
     "{name}",
@@ -862,39 +834,17 @@ fn set_up_people(name: Str) -> Customer {
 // This finds each route by itself, including any that's added later.
 test "each route turns away those who may not use it" with scenarios {
   set_time_limit(5m)
-  access_test.run(with_server, set_up_people, [:shared("/*")])
+  access_test.run(start_server, set_up_people, [:shared("/*")])
 }
 
 // This sends thousands of generated requests, and fails if one breaks a rule in state.stet, causes
 // a panic or gets a 500.
 test "no sequence of requests breaks a rule" (seed: request_search.Seed) with scenarios {
   set_time_limit(120s)
-  request_search.run(with_server, seed, set_up_people)
+  request_search.run(start_server, seed, set_up_people)
 }
 
 // Batches
-
-const take_stock = `
-  let item = get(product, record.product)
-  if item.stock < record.quantity { refuse "too few" }
-  update(product, item.id, stock: item.stock - record.quantity)
-  `
-
-// Opens a shop with 10 of tea and 1 of jam, where an order's lines lower the stock. Returns the
-// owner.
-fn open_for_lines() -> TestClient {
-  olga = log_in("olga")
-  line_fields = `"order":{"kind":"number"},"product":{"kind":"number"},"quantity":{"kind":"number"}`
-  expect put_type(olga, "product", [required_name, number_stock]).status() == 201
-  expect put_type(olga, "order", [`"customer":{"kind":"text"}`]).status() == 201
-  expect put_type(olga, "line", [line_fields]).status() == 201
-  for body in [`{"fields":{"name":"tea","stock":10}}`, `{"fields":{"name":"jam","stock":1}}`] {
-    expect olga.post("/records/product", body).status() == 201
-  }
-
-  expect put_script(olga, "stock", "after create line write:product", take_stock).status() == 201
-  olga
-}
 
 const cafe_order = `{"action":"create","type":"order","fields":{"customer":"cafe"}}`
 
@@ -917,15 +867,9 @@ fn changed(reply: Reply) -> Text {
     .join(", ")
 }
 
-fn holdings(client: TestClient) -> Text {
-  stocks = [1, 2].map(id => client.get("/records/product/{id}").int_at("fields.stock"))
-  counts = ["order", "line"].map(name => client.get("/records/{name}").int_at("records.size"))
-  "stocks {stocks}, orders {counts[0]}, lines {counts[1]}"
-}
-
 test "a write's scripts end before the next write, and a record is one change" with scenarios {
-  with_server(() => {
-    _ = open_for_lines()
+  with_server(olga => {
+    sell_by_line(olga)
     batch = batch_of([line_for(1, 2), set_stock(1, 20), line_for(1, 15)])
     for path in batch_paths { expect anonymous().post(path, batch).status() == 401 }
 
@@ -939,8 +883,8 @@ test "a write's scripts end before the next write, and a record is one change" w
 }
 
 test "a batch that fails says which write did, and keeps none of them" with scenarios {
-  with_server(() => {
-    olga = open_for_lines()
+  with_server(olga => {
+    sell_by_line(olga)
     for (write, status, problem) in [
       (line_for(2, 2), 422, `"refused","message":"too few","script":"stock","line":2`),
       (set_stock(3, 1), 404, `"not_found","message":"there is no product with id 3"`),
@@ -963,8 +907,8 @@ test "a batch that fails says which write did, and keeps none of them" with scen
 }
 
 test "a batch has 1 to 500 writes" with scenarios {
-  with_server(() => {
-    olga = open_for_lines()
+  with_server(olga => {
+    sell_by_line(olga)
     for path in batch_paths {
       for count in [0, 501] {
         expect olga.post(path, batch_of(List.filled(count, cafe_order))).status() == 400
@@ -977,8 +921,8 @@ test "a batch has 1 to 500 writes" with scenarios {
 }
 
 test "a batch's writes share one budget" with scenarios {
-  with_server(() => {
-    olga = open_for_lines()
+  with_server(olga => {
+    sell_by_line(olga)
     source = `let i = 0 while i < 6000 { i = i + 1 }`
     expect put_script(olga, "spin", "after create order", source).status() == 201
     expect olga.post("/batch", batch_of([cafe_order, cafe_order])).int_at("steps") == 84_042
@@ -1004,8 +948,9 @@ fn order_with_lines(jam: Int = 1) -> Text {
 }
 
 test "an order is saved with its lines, and a retry saves nothing more" with scenarios {
-  with_server(() => {
-    expect open_for_lines().post("/records/order", `{"fields":{}}`).status() == 201
+  with_server(olga => {
+    sell_by_line(olga)
+    expect olga.post("/records/order", `{"fields":{}}`).status() == 201
     ed = join("ed", :editor).with_header("idempotency-key", "key-1")
     reply = ed.post("/batch", order_with_lines())
     expect reply.status() == 200 and reply.json_at("ids") == "[2,1,2]"
@@ -1028,8 +973,8 @@ test "an order is saved with its lines, and a retry saves nothing more" with sce
 const too_few = `{"error":"refused","message":"too few","script":"stock","line":2,"write":3}`
 
 test "an order whose last line is short of stock leaves nothing, and uses no id" with scenarios {
-  with_server(() => {
-    olga = open_for_lines()
+  with_server(olga => {
+    sell_by_line(olga)
     reply = olga.post("/batch", order_with_lines(jam: 2))
     expect reply.status() == 422 and reply.body == too_few
     expect holdings(olga) == "stocks [10, 1], orders 0, lines 0"
@@ -1038,8 +983,8 @@ test "an order whose last line is short of stock leaves nothing, and uses no id"
 }
 
 test "a record that a batch creates and deletes is no change, but uses its id" with scenarios {
-  with_server(() => {
-    olga = open_for_lines()
+  with_server(olga => {
+    sell_by_line(olga)
     expect olga.post("/batch", batch_of([order_as_o, delete_o])).body
       == `{"ids":[1,1],"steps":28,"changes":[]}`
     power_loss()
@@ -1055,8 +1000,9 @@ test "a record that a batch creates and deletes is no change, but uses its id" w
 const order_for_o = `{"action":"create","type":"order","fields":{"customer":{"ref":"o"}}}`
 
 test "a ref is a number" with scenarios {
-  with_server(() => {
-    (olga, batch) = (open_for_lines(), batch_of([order_as_o, order_for_o]))
+  with_server(olga => {
+    sell_by_line(olga)
+    batch = batch_of([order_as_o, order_for_o])
     reply = olga.post("/batch", batch)
     expect reply.status() == 400
     expect reply.body
@@ -1067,8 +1013,8 @@ test "a ref is a number" with scenarios {
 }
 
 test "a bad name or ref is refused before anything runs" with scenarios {
-  with_server(() => {
-    olga = open_for_lines()
+  with_server(olga => {
+    sell_by_line(olga)
     update_o = `{"action":"update","type":"order","id":{"ref":"o"},"fields":{}}`
     stock_o = `{"action":"update","type":"product","id":1,"fields":{"stock":{"ref":"o"}}}`
     unknown = "there is no earlier create called o"
@@ -1094,8 +1040,8 @@ test "a bad name or ref is refused before anything runs" with scenarios {
 }
 
 test "a malformed write is refused before anything runs" with scenarios {
-  with_server(() => {
-    olga = open_for_lines()
+  with_server(olga => {
+    sell_by_line(olga)
     for write in [
       `{"action":"update","type":"order","id":1,"as":"p","fields":{}}`,
       `{"action":"delete","type":"order","id":1,"as":"p"}`,
@@ -1120,8 +1066,8 @@ test "a malformed write is refused before anything runs" with scenarios {
 }
 
 test "only a batch takes names and refs" with scenarios {
-  with_server(() => {
-    olga = open_for_lines()
+  with_server(olga => {
+    sell_by_line(olga)
     for write in [order_as_o, order_for_o, delete_o] {
       expect olga.post("/trial", write).status() == 400
     }
@@ -1129,8 +1075,8 @@ test "only a batch takes names and refs" with scenarios {
 }
 
 test "a batch's trial keeps nothing, and shows just what the batch then does" with scenarios {
-  with_server(() => {
-    olga = open_for_lines()
+  with_server(olga => {
+    sell_by_line(olga)
     tried = olga.post("/batch/trial", order_with_lines())
     expect tried.status() == 200 and tried.json_at("problem") == "null"
     expect holdings(olga) == "stocks [10, 1], orders 0, lines 0"
@@ -1142,8 +1088,9 @@ test "a batch's trial keeps nothing, and shows just what the batch then does" wi
 }
 
 test "a batch's trace says which write led to each entry" with scenarios {
-  with_server(() => {
-    tried = open_for_lines().post("/batch/trial", order_with_lines(jam: 2))
+  with_server(olga => {
+    sell_by_line(olga)
+    tried = olga.post("/batch/trial", order_with_lines(jam: 2))
     expect tried.status() == 200 and tried.json_at("problem") == too_few
     expect tried.int_at("steps") == 127 and tried.json_at("changes") == "[]"
     expect json.encode(trace_in(tried).map(entry => entry.write)) == "[1,2,2,2,2,2,2,2,3,3,3,3,3]"
@@ -1153,8 +1100,8 @@ test "a batch's trace says which write led to each entry" with scenarios {
 // Checks
 
 test "a check can say that an order needs a line, and survives a crash" with scenarios {
-  with_server(() => {
-    olga = open_for_lines()
+  with_server(olga => {
+    sell_by_line(olga)
     source = `if len(find(line, order: record.id)) == 0 { refuse "no lines" }`
     expect put_script(olga, "has_lines", "check create order read:line", source).status() == 201
     kill()
@@ -1175,8 +1122,8 @@ test "a check can say that an order needs a line, and survives a crash" with sce
 }
 
 test "a check can't adjust, write, have a write grant or read without a grant" with scenarios {
-  with_server(() => {
-    olga = open_for_lines()
+  with_server(olga => {
+    sell_by_line(olga)
     for (grant, source, message) in [
       ("", `record.customer = "x"`, "line 1: only a script that runs before can adjust its record"),
       ("read:line", "create(line)", "line 1: the script may not write line"),
@@ -1190,8 +1137,8 @@ test "a check can't adjust, write, have a write grant or read without a grant" w
 }
 
 test "a check's types and fields can't be taken from it" with scenarios {
-  with_server(() => {
-    olga = open_empty_shop()
+  with_server(olga => {
+    define_orders_with_quantity(olga)
     source = `log find(audit, note: "a") log record.quantity`
     expect put_script(olga, "s", "check create order read:audit", source).status() == 201
     expect conflict(olga, "audit", []) == "the script s uses note, on line 1"
@@ -1200,19 +1147,19 @@ test "a check's types and fields can't be taken from it" with scenarios {
   })
 }
 
-fn open_with_floor() -> TestClient {
-  olga = open_for_lines()
+// A check keeps one of each product in stock, and logs its action.
+fn attach_floor(admin: TestClient) {
   source = `
     log action
     if record.stock < 1 { refuse "keep one" }
     `
-  expect put_script(olga, "floor", "check create,update product", source).status() == 201
-  olga
+  expect put_script(admin, "floor", "check create,update product", source).status() == 201
 }
 
 test "a record that a script changed is checked, and no write is blamed" with scenarios {
-  with_server(() => {
-    olga = open_with_floor()
+  with_server(olga => {
+    sell_by_line(olga)
+    attach_floor(olga)
     reply = olga.post("/batch", order_with_lines())
     expect reply.status() == 422
     expect reply.body == `{"error":"refused","message":"keep one","script":"floor","line":2}`
@@ -1226,8 +1173,9 @@ test "a record that a script changed is checked, and no write is blamed" with sc
 }
 
 test "a check sees only how a record began and ended" with scenarios {
-  with_server(() => {
-    olga = open_with_floor()
+  with_server(olga => {
+    sell_by_line(olga)
+    attach_floor(olga)
     oats = batch_of([
       `{"action":"create","type":"product","as":"p","fields":{"name":"oats","stock":0}}`,
       `{"action":"update","type":"product","id":{"ref":"p"},"fields":{"stock":5}}`,
@@ -1244,8 +1192,9 @@ test "a check sees only how a record began and ended" with scenarios {
 }
 
 test "a check spends from the save's budget, to its last step" with scenarios {
-  with_server(() => {
-    (olga, batch) = (open_for_lines(), batch_of([cafe_order]))
+  with_server(olga => {
+    sell_by_line(olga)
+    batch = batch_of([cafe_order])
     _ = put_script(olga, "slow", "check create order", source_taking(100_001 - 14))
     reply = olga.post("/batch", batch)
     expect reply.status() == 422 and reply.text_at("error") == "out_of_steps"
@@ -1271,8 +1220,8 @@ test "of four batches at once, just those that the stock and its check allow are
     (3, [200, 422, 422, 422], "stocks [6, 1], orders 1, lines 2"),
   )
 
-  with_server(() => {
-    olga = open_for_lines()
+  with_server(olga => {
+    sell_by_line(olga)
     source = "if record.stock < {floor} \{ refuse 1 }"
     expect put_script(olga, "floor", "check update product", source).status() == 201
     statuses = simulate(only: [], () => tasks.map_index(4, i => order_tea(olga, i).status()))
@@ -1282,8 +1231,8 @@ test "of four batches at once, just those that the stock and its check allow are
 
 test "whatever fails, a batch is saved whole, and once" with scenarios {
   set_time_limit(120s)
-  with_server(() => {
-    olga = open_for_lines()
+  with_server(olga => {
+    sell_by_line(olga)
     replies = simulate(() => tasks.map_index(2, i => order_tea(olga, i)))
     orders = olga.get("/records/order").int_at("records.size")
     expect holdings(olga) == "stocks [{10 - 4 * orders}, 1], orders {orders}, lines {2 * orders}"
@@ -1306,17 +1255,16 @@ const order_with_defaults = `
     "rush": {"kind": "bool", "default": false}}}
   `
 
-// Defines products, and orders that have defaults. Returns the owner.
-fn open_with_defaults() -> TestClient {
-  olga = log_in("olga")
-  expect put_type(olga, "product", [`"name":{"kind":"text"}`]).status() == 201
-  expect olga.put("/types/order", order_with_defaults).status() == 201
-  olga
+// A product has only a name, which isn't required.
+fn define_orders_with_defaults(admin: TestClient) {
+  expect put_type(admin, "product", [`"name":{"kind":"text"}`]).status() == 201
+  expect admin.put("/types/order", order_with_defaults).status() == 201
 }
 
 test "an editor sees a type's defaults, which survive a crash" with scenarios {
-  with_server(() => {
-    (olga, ed) = (open_with_defaults(), join("ed", :editor))
+  with_server(olga => {
+    define_orders_with_defaults(olga)
+    ed = join("ed", :editor)
     fields = `
       "customer":{"kind":"text","required":false}
       "status":{"kind":"text","required":true,"default":"new"}
@@ -1333,8 +1281,8 @@ test "an editor sees a type's defaults, which survive a crash" with scenarios {
 }
 
 test "a default is a value that its field could hold, and a null is none" with scenarios {
-  with_server(() => {
-    olga = open_with_defaults()
+  with_server(olga => {
+    define_orders_with_defaults(olga)
     before = olga.get("/types/order").body
     for (good, bad) in [
       ("0", `"0"`),
@@ -1364,8 +1312,8 @@ const all_defaults = `{"status":"new","discount":0,"rush":false}`
 const cafe_with_defaults = `{"customer":"cafe","status":"new","discount":0,"rush":false}`
 
 test "a create gets the defaults that it leaves out, as its trial says" with scenarios {
-  with_server(() => {
-    _ = open_with_defaults()
+  with_server(olga => {
+    define_orders_with_defaults(olga)
     ed = join("ed", :editor)
     tried = ed.post("/trial", cafe_order)
     kill()
@@ -1382,8 +1330,8 @@ test "a create gets the defaults that it leaves out, as its trial says" with sce
 }
 
 test "a null wins over a default, and an update applies none" with scenarios {
-  with_server(() => {
-    olga = open_with_defaults()
+  with_server(olga => {
+    define_orders_with_defaults(olga)
     reply = olga.post("/records/order", `{"fields":{"customer":"cafe","discount":null}}`)
     expect reply.json_at("fields") == `{"customer":"cafe","status":"new","rush":false}`
     expect reply.int_at("steps") == 22
@@ -1400,8 +1348,8 @@ test "a null wins over a default, and an update applies none" with scenarios {
 }
 
 test "a null wins over a default in a batch, a script and a trial too" with scenarios {
-  with_server(() => {
-    olga = open_with_defaults()
+  with_server(olga => {
+    define_orders_with_defaults(olga)
     _ = put_script(olga, "s", "after create product write:order", "create(order, discount: null)")
     order = `{"action":"create","type":"order","fields":{"discount":null}}`
     expected = `{"status":"new","rush":false}`
@@ -1414,8 +1362,8 @@ test "a null wins over a default in a batch, a script and a trial too" with scen
 }
 
 test "a before script sees a default, and is blamed for emptying it" with scenarios {
-  with_server(() => {
-    olga = open_with_defaults()
+  with_server(olga => {
+    define_orders_with_defaults(olga)
     expect put_script(olga, "seen", "before create order", "log record.status").status() == 201
     tried = olga.post("/trial", cafe_order)
     expect logs_in(tried) == ["new"] and tried.int_at("steps") == 30
@@ -1431,17 +1379,16 @@ test "a before script sees a default, and is blamed for emptying it" with scenar
 
 const create_tea = `{"action":"create","type":"product","fields":{"name":"tea"}}`
 
-// Each new product makes an order. Returns the owner.
-fn open_with_reorder() -> TestClient {
-  olga = open_with_defaults()
+// Each new product makes an order.
+fn attach_reorder(admin: TestClient) {
   source = `create(order, customer: "depot")`
-  expect put_script(olga, "reorder", "after create product write:order", source).status() == 201
-  olga
+  expect put_script(admin, "reorder", "after create product write:order", source).status() == 201
 }
 
 test "a script's create and a batch's get the defaults" with scenarios {
-  with_server(() => {
-    olga = open_with_reorder()
+  with_server(olga => {
+    define_orders_with_defaults(olga)
+    attach_reorder(olga)
     expect olga.post("/records/product", `{"fields":{"name":"tea"}}`).int_at("steps") == 44
 
     batch = batch_of([`{"action":"create","type":"order","fields":{}}`, create_tea])
@@ -1457,8 +1404,8 @@ test "a script's create and a batch's get the defaults" with scenarios {
 }
 
 test "a script that spells out a default pays for that expression" with scenarios {
-  with_server(() => {
-    olga = open_with_defaults()
+  with_server(olga => {
+    define_orders_with_defaults(olga)
     for (status, steps) in [("", 44), (`, status: "new"`, 45)] {
       source = "create(order, customer: \"depot\"{status})"
       _ = put_script(olga, "reorder", "after create product write:order", source)
@@ -1468,8 +1415,8 @@ test "a script that spells out a default pays for that expression" with scenario
 }
 
 test "a record keeps the default that it got, when that changes or is removed" with scenarios {
-  with_server(() => {
-    olga = open_with_defaults()
+  with_server(olga => {
+    define_orders_with_defaults(olga)
     expect olga.post("/records/order", for_cafe).status() == 201
     changed_type = order_with_defaults.replace("new", "draft").replace("0", "null")
     expect olga.put("/types/order", changed_type).status() == 200
@@ -1491,8 +1438,9 @@ fn with_region(members: Str) -> List<Text> {
 const no_region = "region can't be required, since the script reorder leaves it out, on line 1"
 
 test "a field that a create leaves out can be required just while it has a default" with scenarios {
-  with_server(() => {
-    olga = open_with_reorder()
+  with_server(olga => {
+    define_orders_with_defaults(olga)
+    attach_reorder(olga)
     (required, north) = (`,"required":true`, `,"required":true,"default":"north"`)
     expect conflict(olga, "order", with_region(required)) == no_region
     expect put_type(olga, "order", with_region(north)).status() == 200
@@ -1509,8 +1457,8 @@ test "a field that a create leaves out can be required just while it has a defau
 }
 
 test "a default doesn't let a field be required while a stored record lacks it" with scenarios {
-  with_server(() => {
-    olga = open_with_defaults()
+  with_server(olga => {
+    define_orders_with_defaults(olga)
     expect olga.post("/records/order", for_cafe).status() == 201
     north = with_region(`,"required":true,"default":"north"`)
     lacking = "region can't be required, since some records don't have it"
@@ -1525,8 +1473,8 @@ test "a default doesn't let a field be required while a stored record lacks it" 
 }
 
 test "a create that races the removal of a default gets it, or is refused" with scenarios {
-  with_server(() => {
-    olga = open_with_defaults()
+  with_server(olga => {
+    define_orders_with_defaults(olga)
     calls = [
       olga.new_request("POST", "/records/order", for_cafe),
       olga.new_request("PUT", "/types/order", order_with_defaults.replace(`"new"`, "null")),
@@ -1540,8 +1488,8 @@ test "a create that races the removal of a default gets it, or is refused" with 
 }
 
 test "each of a type's 50 fields may have the longest default" with scenarios {
-  with_server(() => {
-    (olga, longest) = (log_in("olga"), "a".repeat(4_000))
+  with_server(olga => {
+    longest = "a".repeat(4_000)
     field = json.object().put("kind", "text").put("default", longest).finish()
     fields = List.filled_by(50, i => "\"f{i}\":{field}").join(",")
     expect put_type(olga, "wide", [fields]).status() == 201
@@ -1577,8 +1525,8 @@ fn adders_seen_by(admin: TestClient) -> List<Text> {
 }
 
 test "an owner removes another owner, who stays out after a restart" with scenarios {
-  with_server(() => {
-    (olga, otto, ann) = (log_in("olga"), join("otto", :owner), join("ann", :admin))
+  with_server(olga => {
+    (otto, ann) = (join("otto", :owner), join("ann", :admin))
     otto_path = "/people/{id_seen_by(olga, "otto")}"
     expect ann.delete(otto_path).status() == 403
     expect olga.delete("/people/{id_seen_by(olga, "olga")}").status() == 403
@@ -1593,7 +1541,7 @@ test "an owner removes another owner, who stays out after a restart" with scenar
 
 test "a new OWNER_NAME replaces a lost owner, whom the old settings don't bring back"
     with scenarios {
-  with_server(() => {
+  with_server(_ => {
     start(["OWNER_NAME=nora", "OWNER_PASSWORD=nora password"])
     nora = log_in("nora")
     expect adders_seen_by(nora) == [`nora null`, `olga null`]
@@ -1607,8 +1555,8 @@ test "a new OWNER_NAME replaces a lost owner, whom the old settings don't bring 
 test "an owner removes anyone else, an administrator only editors, and nobody themselves"
     with scenarios {
   (role, other_role) = (each(Role.all), each(Role.all))
-  with_server(() => {
-    (olga, remover, other) = (log_in("olga"), join("rem", role), join("other", other_role))
+  with_server(olga => {
+    (remover, other) = (join("rem", role), join("other", other_role))
     expect remover.delete("/people/{id_seen_by(olga, "rem")}").status() == 403
 
     is_allowed = (role, other_role) is (:owner, _) | (:admin, :editor)
@@ -1625,8 +1573,8 @@ fn remove_in_a_ring(owners: [(TestClient, Text)]) -> List<Reply> {
   tasks.map_index(owners.size, i => owners[i].0.delete("/people/{owners[(i + 1) % owners.size].1}"))
 }
 
-// Returns a client and the id of each of the service's owners.
-fn open_with_owners(count: Size) -> List<(TestClient, Text)> {
+// Adds owners until there are this many, and returns a client and the id of each.
+fn join_as_owners(count: Size) -> List<(TestClient, Text)> {
   names = ["olga", "otto", "oona"].first_items(count)
   for name in names[1..] { _ = add_person(name, :owner) }
   names.map(name => (log_in(name), id_seen_by(log_in("olga"), name)))
@@ -1638,8 +1586,8 @@ fn count_still_in(owners: [(TestClient, Text)]) -> Int {
 
 test "if owners remove each other at once, one of them stays" with scenarios {
   count = each(2, 3)
-  with_server(() => {
-    owners = open_with_owners(count)
+  with_server(_ => {
+    owners = join_as_owners(count)
     statuses = simulate(only: [], () => remove_in_a_ring(owners)).map(reply => reply.status())
     removed = statuses.count(status => status == 204)
     expect 1 <= removed < count and count_still_in(owners) == count - removed
@@ -1649,8 +1597,8 @@ test "if owners remove each other at once, one of them stays" with scenarios {
 
 test "whatever fails, two owners who remove each other aren't both removed" with scenarios {
   set_time_limit(120s)
-  with_server(() => {
-    owners = open_with_owners(2)
+  with_server(_ => {
+    owners = join_as_owners(2)
     replies = simulate(() => remove_in_a_ring(owners))
     expect count_still_in(owners) >= 1
     for i, reply in replies {
@@ -1660,8 +1608,8 @@ test "whatever fails, two owners who remove each other aren't both removed" with
 }
 
 test "those whom a removed administrator added can be picked out" with scenarios {
-  with_server(() => {
-    (olga, ann) = (log_in("olga"), join("ann", :admin))
+  with_server(olga => {
+    ann = join("ann", :admin)
     expect ann.post("/people", new_person("bea", :admin)).status() == 201
     expect ann.post("/people", new_person("ed", :editor)).status() == 201
     expect olga.delete("/people/{id_seen_by(olga, "ann")}").status() == 204
@@ -1681,8 +1629,7 @@ data Known { client: TestClient, id: Text, name: Text, added_by: Text }
 test "each person is listed with whoever added them, whatever happens later" (changes: StaffChanges)
     with scenarios {
   set_time_limit(120s)
-  with_server(() => {
-    olga = log_in("olga")
+  with_server(olga => {
     var known: List<Known> = [
       Known { client: olga, id: id_seen_by(olga, "olga"), name: "olga", added_by: "null" },
     ]
@@ -1711,21 +1658,13 @@ test "each person is listed with whoever added them, whatever happens later" (ch
 
 // Scripts that look right, and aren't
 
-// Defines orders and products with no required field, and returns the owner.
-fn open_plain_shop() -> TestClient {
-  olga = log_in("olga")
-  order_fields = `"total":{"kind":"number"},"quantity":{"kind":"number"}`
-  expect put_type(olga, "order", [order_fields]).status() == 201
-  expect put_type(olga, "product", [`"name":{"kind":"text"}`]).status() == 201
-  olga
-}
-
 const swallowed = "# no sales\rrefuse \"closed\""
 const not_swallowed = "# no sales\r\nrefuse \"closed\""
 
 test "a comment that only seems to end is refused, with its line" with scenarios {
-  with_server(() => {
-    (olga, how) = (open_plain_shop(), "before create order")
+  with_server(olga => {
+    define_orders_with_total(olga)
+    how = "before create order"
     expect refusal_of(olga, how, swallowed)
       == "line 1: this comment seems to end at U+000D, but goes on"
     expect refusal_of(olga, how, "log 1\nlog 2 # no sales\u{2028}refuse \"closed\"")
@@ -1743,8 +1682,8 @@ test "a comment that only seems to end is refused, with its line" with scenarios
 }
 
 test "a script isn't accepted for an action where it can only fail" with scenarios {
-  with_server(() => {
-    olga = open_plain_shop()
+  with_server(olga => {
+    define_orders_with_total(olga)
     for (how, source, line) in [
       ("before create,update,delete order", "record.total = 1", 1),
       ("after delete order", "log 1\nif false \{ log record.id }", 2),
@@ -1763,14 +1702,14 @@ test "a script isn't accepted for an action where it can only fail" with scenari
     }
 
     expect olga.post("/records/order", `{"fields":{}}`).status() == 201
-    expect olga.patch("/records/order/1", `{"fields":{"quantity":2}}`).status() == 200
+    expect olga.patch("/records/order/1", `{"fields":{"note":"a"}}`).status() == 200
     expect olga.delete("/records/order/1").status() == 200
   })
 }
 
 // Stored scripts that couldn't be attached today
 
-// Earlier builds wrote these. Each has the owner olga and the types of `open_plain_shop`.
+// Earlier builds wrote these. Each has the owner olga, and orders with a total and a quantity.
 const first_release: [u8] = embed "old_data/first_release.journal"
 const before_warnings: [u8] = embed "old_data/before_warnings.journal"
 
@@ -1876,7 +1815,8 @@ test "a stored script's warning is just what attaching it again gets" (scripts: 
   set_time_limit(120s)
   settings = ["OWNER_NAME=olga", "OWNER_PASSWORD=olga password"]
   scenarios.run(() => main_after_storing(scripts), settings: settings, () => {
-    olga = open_plain_shop()
+    olga = log_in("olga")
+    define_orders_with_total(olga)
     for has_more_types in [false, true] {
       if has_more_types {
         order_fields = `"total":{"kind":"number"},"extra":{"kind":"number"}`
@@ -1901,16 +1841,10 @@ test "a stored script's warning is just what attaching it again gets" (scripts: 
 
 // Cursors
 
-// Creates five orders and five products, and returns the owner.
-fn open_with_five_each() -> TestClient {
-  olga = open_plain_shop()
+fn add_five_orders_and_products(client: TestClient) {
   for type_name in ["order", "product"] {
-    for _ in 0..5 {
-      expect olga.post("/records/{type_name}", `{"fields":{}}`).status() == 201
-    }
+    for _ in 0..5 { add_record(client, type_name) }
   }
-
-  olga
 }
 
 fn orders_from(client: TestClient, from: Str, limit: Int = 50) -> Reply {
@@ -1927,8 +1861,9 @@ fn expect_bad_from(reply: Reply) {
 }
 
 test "a bad from is refused, and a next outlasts deletes and a restart" with scenarios {
-  with_server(() => {
-    olga = open_with_five_each()
+  with_server(olga => {
+    define_orders_with_total(olga)
+    add_five_orders_and_products(olga)
     next = olga.get("/records/order?limit=2").text_at("next")
     products_next = olga.get("/records/product?limit=2").text_at("next")
     for from in ["101", "null", next[..next.size - 1], products_next[..]] {
@@ -1946,8 +1881,9 @@ test "a bad from is refused, and a next outlasts deletes and a restart" with sce
 
 test "no small change to a next is accepted" with scenarios {
   set_time_limit(120s)
-  with_server(() => {
-    olga = open_with_five_each()
+  with_server(olga => {
+    define_orders_with_total(olga)
+    add_five_orders_and_products(olga)
     next = olga.get("/records/order?limit=2").text_at("next")
     var damaged: List<Text> = [next + next, next.upper_ascii(), next.lower_ascii()]
     for at in 0..=next.size {
@@ -1971,8 +1907,9 @@ type Pagings = List<Paging> where it.size <= 16
 
 test "a from that gets 200 goes on from the page that gave it" (steps: Pagings) with scenarios {
   set_time_limit(120s)
-  with_server(() => {
-    olga = open_with_five_each()
+  with_server(olga => {
+    define_orders_with_total(olga)
+    add_five_orders_and_products(olga)
     var ids: List<Int> = [1, 2, 3, 4, 5]
     var given: List<(Text, Int)> = [("", 0)]  // Each `next` so far, and the last id of its page.
     for step in steps {
@@ -1998,8 +1935,7 @@ test "a from that gets 200 goes on from the page that gave it" (steps: Pagings) 
 }
 
 test "a page that its size cuts short goes on from its last record" with scenarios {
-  with_server(() => {
-    olga = log_in("olga")
+  with_server(olga => {
     field = json.object().put("kind", "text").put("default", "a".repeat(4_000)).finish()
     fields = List.filled_by(50, i => "\"f{i}\":{field}").join(",")
     expect put_type(olga, "order", [fields]).status() == 201

@@ -60,7 +60,11 @@ pub fn source_taking(steps: Int) -> Text {
   "let i = 0 while i < {(steps - 2 * logs) / 7 - 1} \{ i = i + 1 }" + " log 0".repeat(logs)
 }
 
-// Batches and trials
+// Records, batches and trials
+
+pub fn add_record(client: TestClient, type_name: Str, fields: Str = `{}`) {
+  expect client.post("/records/{type_name}", "\{\"fields\":{fields}}").status() == 201
+}
 
 pub const batch_paths: List<Text> = ["/batch/trial", "/batch"]
 
