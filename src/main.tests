@@ -12,8 +12,9 @@ import ./scenes/requests {
   put_script, put_type, refusal_of, source_taking, trace_in,
 }
 import ./scenes/shops {
-  define_orders_with_quantity, define_orders_with_total, define_products, holdings, number_stock,
-  product_and_quantity, required_name, sell_by_line, sell_by_order, stock_and_orders, text_note,
+  define_largest, define_orders_with_quantity, define_orders_with_total, define_products, holdings,
+  number_stock, product_and_quantity, required_name, sell_by_line, sell_by_order, stock_and_orders,
+  text_note,
 }
 import ./script { Phase }
 
@@ -43,7 +44,7 @@ test "a type is defined, and survives a crash" with scenarios {
 test "a type's fields need a good name and a known kind" with scenarios {
   with_server(olga => {
     for fields in [`"id":{"kind":"text"}`, `"A b":{"kind":"text"}`, `"a":{"kind":"date"}`] {
-      expect olga.put("/types/product", "\{\"fields\":\{{fields}}}").status() == 400
+      expect put_type(olga, "product", [fields]).status() == 400
     }
   })
 }
@@ -51,10 +52,10 @@ test "a type's fields need a good name and a known kind" with scenarios {
 test "an editor can't define a type or add a person" with scenarios {
   with_server(_ => {
     (ada, ed) = (join("ada", :admin), join("ed", :editor))
-    expect ed.put("/types/product", product_type).status() == 403
+    expect put_type(ed, "product", [required_name]).status() == 403
     expect ed.post("/people", new_person("eve", :editor)).status() == 403
     expect ed.get("/people").status() == 403
-    expect ada.put("/types/product", product_type).status() == 201
+    expect put_type(ada, "product", [required_name]).status() == 201
     expect ada.post("/people", new_person("eve", :editor)).status() == 201
     expect ada.get("/people").int_at("people.size") == 4
   })
@@ -139,14 +140,14 @@ test "a type can't lose a field or be removed while records need it" with scenar
   with_server(olga => {
     define_products(olga)
     ed = join("ed", :editor)
-    only_name = `{"fields":{"name":{"kind":"text"}}}`
-    expect ed.post("/records/product", `{"fields":{"name":"tea","stock":3}}`).status() == 201
+    only_name = `"name":{"kind":"text"}`
+    add_record(ed, "product", `{"name":"tea","stock":3}`)
     kill()
     start([])
-    expect olga.put("/types/product", only_name).text_at("message")
+    expect put_type(olga, "product", [only_name]).text_at("message")
       == "some records still have a number in stock"
     expect ed.patch("/records/product/1", `{"fields":{"stock":null}}`).status() == 200
-    expect olga.put("/types/product", only_name).status() == 200
+    expect put_type(olga, "product", [only_name]).status() == 200
 
     expect olga.delete("/types/product").status() == 409
     expect ed.delete("/records/product/1").status() == 200
@@ -154,7 +155,7 @@ test "a type can't lose a field or be removed while records need it" with scenar
     expect olga.delete("/types/product").status() == 204
     expect olga.delete("/types/product").status() == 404
 
-    expect olga.put("/types/product", only_name).status() == 201
+    expect put_type(olga, "product", [only_name]).status() == 201
     expect ed.post("/records/product", `{"fields":{}}`).int_at("id") == 2
   })
 }
@@ -259,7 +260,7 @@ test "a script, a type and a text may be as large as README.md says, and no larg
       source = "#".repeat(16_000 + extra)
       expect put_script(olga, "s", "after create,update product", source).status() == status
       fields = List.filled_by(50 + extra, i => "\"f{i}\":" + `{"kind":"text"}`).join(",")
-      expect olga.put("/types/wide", "\{\"fields\":\{{fields}}}").status() == status
+      expect put_type(olga, "wide", [fields]).status() == status
       name = "a".repeat(4_000 + extra)
       expect ed.post("/records/product", "\{\"fields\":\{\"name\":\"{name}\"}}").status() == status
     }
@@ -270,10 +271,9 @@ test "a type can't lose a field or be removed while a script needs it" with scen
   with_server(olga => {
     define_products(olga)
     expect put_script(olga, "s", "after create,update product", "log record.stock").status() == 201
-    expect olga.put("/types/product", `{"fields":{}}`).text_at("message")
-      == "the script s uses stock, on line 1"
+    expect put_type(olga, "product", []).text_at("message") == "the script s uses stock, on line 1"
     expect olga.delete("/types/product").text_at("message") == "the script s uses product"
-    expect olga.put("/types/product", `{"fields":{"stock":{"kind":"number"}}}`).status() == 200
+    expect put_type(olga, "product", [number_stock]).status() == 200
   })
 }
 
@@ -333,7 +333,7 @@ test "a change that would break a script is refused, and its saves go on" with s
 
   with_server(olga => {
     _ = put_type(olga, "order", [product_and_quantity])
-    _ = olga.put("/types/product", `{"fields":{"a":{"kind":"number"},"b":{"kind":"text"}}}`)
+    _ = put_type(olga, "product", [`"a":{"kind":"number"},"b":{"kind":"text"}`])
     source = "let item = create(product, a: 1) log item.b"
     expect put_script(olga, "s", "after create,update,delete order write:product", source).status()
       == 201
@@ -415,7 +415,7 @@ test "a script that empties a required field is blamed, and not the one that wro
   with_server(olga => {
     define_orders_with_quantity(olga)
     attach_clear(olga)
-    expect olga.post("/records/product", `{"fields":{"name":"tea","stock":3}}`).status() == 201
+    add_record(olga, "product", `{"name":"tea","stock":3}`)
     _ = put_script(olga, "zero", "after create order write:product", "update(product, 1, stock: 0)")
     reply = olga.post("/records/order", `{"fields":{}}`)
     expect reply.status() == 422 and reply.body == cleared
@@ -640,7 +640,7 @@ fn wear_in(admin: TestClient) {
   }
 
   for id in [12, 1, 4] { _ = admin.patch("/records/product/{id}", long_name) }
-  expect admin.post("/records/order", `{"fields":{"quantity":1}}`).status() == 201
+  add_record(admin, "order", `{"quantity":1}`)
   for id in [9, 6] {
     _ = admin.patch("/records/product/{id}", `{"fields":{"stock":-1}}`)
   }
@@ -736,7 +736,7 @@ test "a record and a change to its type that it wouldn't fit aren't both kept" w
     ed = join("ed", :editor)
     calls = [
       ed.new_request("POST", "/records/product", `{"fields":{"name":"tea","stock":3}}`),
-      olga.new_request("PUT", "/types/product", `{"fields":{"name":{"kind":"text"}}}`),
+      olga.new_request("PUT", "/types/product", fixtures.type_json([`"name":{"kind":"text"}`])),
       olga.new_request("DELETE", "/types/product", ""),
     ]
     statuses = simulate(only: [], () => tasks.map_index(3, i => calls[i].send().status()))
@@ -796,9 +796,11 @@ fn set_up_people(name: Str) -> Customer {
     _ = put_type(admin, "usual_{kind}", ["\"a\":\{\"kind\":\"{kind}\",\"default\":{value}}"])
   }
 
-  _ = admin.put("/types/product", product_type)
-  _ = admin.put("/types/{name}", product_type)
-  _ = admin.put("/types/task", `{"fields":{"done":{"kind":"bool"},"note":{"kind":"text"}}}`)
+  for type_name in ["product", name] {
+    _ = put_type(admin, type_name, [required_name, number_stock])
+  }
+
+  _ = put_type(admin, "task", [`"done":{"kind":"bool","required":false}`, text_note])
   _ = put_type(admin, "order", [product_and_quantity])
   _ = put_script(
     admin,
@@ -1489,12 +1491,10 @@ test "a create that races the removal of a default gets it, or is refused" with 
 
 test "each of a type's 50 fields may have the longest default" with scenarios {
   with_server(olga => {
-    longest = "a".repeat(4_000)
-    field = json.object().put("kind", "text").put("default", longest).finish()
-    fields = List.filled_by(50, i => "\"f{i}\":{field}").join(",")
-    expect put_type(olga, "wide", [fields]).status() == 201
+    define_largest(olga, "wide")
     reply = olga.post("/records/wide", `{"fields":{}}`)
-    expect reply.text_at("fields.f49") == longest and reply.int_at("steps") == 10 + 50 * (4 + 62)
+    expect reply.text_at("fields.f49") == "a".repeat(4_000)
+    expect reply.int_at("steps") == 10 + 50 * (4 + 62)
   })
 }
 
@@ -1936,13 +1936,8 @@ test "a from that gets 200 goes on from the page that gave it" (steps: Pagings) 
 
 test "a page that its size cuts short goes on from its last record" with scenarios {
   with_server(olga => {
-    field = json.object().put("kind", "text").put("default", "a".repeat(4_000)).finish()
-    fields = List.filled_by(50, i => "\"f{i}\":{field}").join(",")
-    expect put_type(olga, "order", [fields]).status() == 201
-    for _ in 0..7 {
-      expect olga.post("/records/order", `{"fields":{}}`).status() == 201
-    }
-
+    define_largest(olga, "order")
+    for _ in 0..7 { add_record(olga, "order") }
     first = orders_from(olga, "")
     expect ids_in(first) + ids_in(orders_from(olga, first.text_at("next"))) == [1, 2, 3, 4, 5, 6, 7]
   })

@@ -1,5 +1,6 @@
 // The set-ups that scenes share. Each is done by the administrator that it's given, and returns
 // nothing.
+import json
 import server/scenarios { TestClient }
 import ./requests { add_record, put_script, put_type }
 
@@ -23,6 +24,13 @@ pub fn define_orders_with_quantity(admin: TestClient) {
 pub fn define_orders_with_total(admin: TestClient) {
   expect put_type(admin, "order", [`"total":{"kind":"number"}`, text_note]).status() == 201
   expect put_type(admin, "product", [`"name":{"kind":"text"}`]).status() == 201
+}
+
+// It has 50 texts, from f0 to f49, and each has the longest default.
+pub fn define_largest(admin: TestClient, type_name: Str) {
+  field = json.object().put("kind", "text").put("default", "a".repeat(4_000)).finish()
+  fields = List.filled_by(50, i => "\"f{i}\":{field}").join(",")
+  expect put_type(admin, type_name, [fields]).status() == 201
 }
 
 const lower_stock = `
