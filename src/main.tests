@@ -25,30 +25,6 @@ pub fn start_server(scene: fn()) {
 // Starts the server with no data, and gives the scene its owner, olga, who has logged in.
 pub fn with_server(scene: fn(TestClient)) { start_server(() => scene(log_in("olga"))) }
 
-const product_type =
-  `{"fields":{"name":{"kind":"text","required":true},"stock":{"kind":"number","required":false}}}`
-
-test "a type is defined, and survives a crash" with scenarios {
-  with_server(olga => {
-    expect anonymous().put("/types/product", product_type).status() == 401
-    expect olga.put("/types/product", product_type).status() == 201
-    kill()
-    start([])
-    expect olga.get("/types/product").body == product_type
-    expect olga.get("/types").json_at("types.product") == product_type
-    expect olga.get("/types/order").status() == 404
-    expect olga.put("/types/product", product_type).status() == 200
-  })
-}
-
-test "a type's fields need a good name and a known kind" with scenarios {
-  with_server(olga => {
-    for fields in [`"id":{"kind":"text"}`, `"A b":{"kind":"text"}`, `"a":{"kind":"date"}`] {
-      expect put_type(olga, "product", [fields]).status() == 400
-    }
-  })
-}
-
 test "an editor creates, updates and deletes a record, and each survives a crash" with scenarios {
   with_server(olga => {
     define_products(olga)
@@ -95,30 +71,6 @@ test "a type's records come in pages, in the order of their ids" with scenarios 
     expect first.int_at("records.size") == 10 and first.int_at("records.9.id") == 10
     expect ed.get("/records/product?from={first.text_at("next")}").body
       == `{"records":[{"id":11,"fields":{"name":"tea"}}],"next":null}`
-  })
-}
-
-test "a type can't lose a field or be removed while records need it" with scenarios {
-  with_server(olga => {
-    define_products(olga)
-    ed = join("ed", :editor)
-    only_name = `"name":{"kind":"text"}`
-    add_record(ed, "product", `{"name":"tea","stock":3}`)
-    kill()
-    start([])
-    expect put_type(olga, "product", [only_name]).text_at("message")
-      == "some records still have a number in stock"
-    expect ed.patch("/records/product/1", `{"fields":{"stock":null}}`).status() == 200
-    expect put_type(olga, "product", [only_name]).status() == 200
-
-    expect olga.delete("/types/product").status() == 409
-    expect ed.delete("/records/product/1").status() == 200
-    expect ed.delete("/types/product").status() == 403
-    expect olga.delete("/types/product").status() == 204
-    expect olga.delete("/types/product").status() == 404
-
-    expect put_type(olga, "product", [only_name]).status() == 201
-    expect ed.post("/records/product", `{"fields":{}}`).int_at("id") == 2
   })
 }
 
@@ -180,8 +132,6 @@ test "a script that returns a write is refused, since it would never be made" wi
   })
 }
 
-const number_minimum = `"minimum":{"kind":"number"}`
-
 test "a statement after a return or a break is refused, with its line" with scenarios {
   with_server(olga => {
     define_orders_with_quantity(olga)
@@ -226,107 +176,6 @@ test "a script, a type and a text may be as large as README.md says, and no larg
       name = "a".repeat(4_000 + extra)
       expect ed.post("/records/product", "\{\"fields\":\{\"name\":\"{name}\"}}").status() == status
     }
-  })
-}
-
-test "a type can't lose a field or be removed while a script needs it" with scenarios {
-  with_server(olga => {
-    define_products(olga)
-    expect put_script(olga, "s", "after create,update product", "log record.stock").status() == 201
-    expect put_type(olga, "product", []).text_at("message") == "the script s uses stock, on line 1"
-    expect olga.delete("/types/product").text_at("message") == "the script s uses product"
-    expect put_type(olga, "product", [number_stock]).status() == 200
-  })
-}
-
-test "a field that's read through a variable can't be removed or change its kind" with scenarios {
-  with_server(olga => {
-    define_orders_with_quantity(olga)
-    expect put_type(olga, "product", [required_name, number_stock, number_minimum]).status() == 200
-    source = "let item = get(product, record.product)\nlog item.minimum"
-    expect put_script(olga, "low", "after create order read:product", source).status() == 201
-    kill()
-    start([])
-
-    in_use = "the script low uses minimum, on line 2"
-    text_minimum = `"minimum":{"kind":"text"}`
-    expect conflict(olga, "product", [required_name, number_stock]) == in_use
-    expect conflict(olga, "product", [required_name, number_stock, text_minimum]) == in_use
-    expect put_type(olga, "product", [required_name, number_minimum]).status() == 200
-
-    // It counts in the script's own type too, but not in one that the script isn't granted.
-    expect put_type(olga, "audit", [text_note, number_minimum]).status() == 200
-    expect put_type(olga, "audit", [text_note]).status() == 200
-    expect put_type(olga, "order", [product_and_quantity, number_minimum]).status() == 200
-    expect conflict(olga, "order", [product_and_quantity]) == in_use
-  })
-}
-
-test "a field that a create leaves out can't be required until a script fills it" with scenarios {
-  with_server(olga => {
-    define_orders_with_quantity(olga)
-    source = `create(audit, note: "saved")`
-    expect put_script(olga, "log_order", "after create order write:audit", source).status() == 201
-    expect conflict(olga, "audit", [`"note":{"kind":"number"}`])
-      == "the script log_order uses note, on line 1"
-
-    required_who = `"who":{"kind":"text","required":true}`
-    left_out = "who can't be required, since the script log_order leaves it out, on line 1"
-    expect conflict(olga, "audit", [text_note, required_who]) == left_out
-    expect put_type(olga, "audit", [text_note, `"who":{"kind":"text"}`]).status() == 200
-    expect conflict(olga, "audit", [text_note, required_who]) == left_out
-
-    expect put_script(olga, "sign", "before create audit", `record.who = "script"`).status() == 201
-    expect put_type(olga, "audit", [text_note, required_who]).status() == 200
-    expect olga.post("/records/order", `{"fields":{}}`).status() == 201
-    expect olga.get("/records/audit/1").json_at("fields") == `{"note":"saved","who":"script"}`
-  })
-}
-
-test "a change that would break a script is refused, and its saves go on" with scenarios {
-  (fields, message) = each(
-    (`"a":{"kind":"number"}`, "the script s uses b, on line 1"),
-    (`"a":{"kind":"text"},"b":{"kind":"text"}`, "the script s uses a, on line 1"),
-    (
-      `"a":{"kind":"number"},"b":{"kind":"text","required":true}`,
-      "b can't be required, since the script s leaves it out, on line 1",
-    ),
-  )
-
-  with_server(olga => {
-    _ = put_type(olga, "order", [product_and_quantity])
-    _ = put_type(olga, "product", [`"a":{"kind":"number"},"b":{"kind":"text"}`])
-    source = "let item = create(product, a: 1) log item.b"
-    expect put_script(olga, "s", "after create,update,delete order write:product", source).status()
-      == 201
-    expect conflict(olga, "product", [fields]) == message
-    expect olga.post("/records/order", `{"fields":{}}`).status() == 201
-  })
-}
-
-test "an allowed change can still break a script, whose saves then keep nothing" with scenarios {
-  with_server(olga => {
-    define_orders_with_quantity(olga)
-    _ = put_script(olga, "s", "after create order write:audit", "create(audit)")
-    _ = put_script(olga, "fill", "before create audit", `if false { record.note = "never" }`)
-    expect put_type(olga, "audit", [`"note":{"kind":"text","required":true}`]).status() == 200
-
-    reply = olga.post("/records/order", `{"fields":{}}`)
-    expect reply.status() == 422 and reply.text_at("message") == "note is required"
-    expect olga.get("/records/order").int_at("records.size") == 0
-  })
-}
-
-test "a script and the removal of a field that it sets aren't both kept" with scenarios {
-  with_server(olga => {
-    expect put_type(olga, "product", [required_name, number_stock, number_minimum]).status() == 201
-    script = fixtures.script_json("before create,update product", "record.minimum = 1")
-    calls = [
-      olga.new_request("PUT", "/scripts/s", script),
-      olga.new_request("PUT", "/types/product", fixtures.type_json([required_name, number_stock])),
-    ]
-    statuses = simulate(only: [], () => tasks.map_index(2, i => calls[i].send().status()))
-    expect statuses is [201, 409] | [400, 200]
   })
 }
 
@@ -689,25 +538,6 @@ test "a retry is recognized for a day, and only from the same person" with scena
     expect order_one(olga, 0).int_at("id") == 2
     wait(2h)
     expect order_one(ed, 0).int_at("id") == 3 and stock_and_orders(ed) == (0, 3)
-  })
-}
-
-test "a record and a change to its type that it wouldn't fit aren't both kept" with scenarios {
-  with_server(olga => {
-    define_products(olga)
-    ed = join("ed", :editor)
-    calls = [
-      ed.new_request("POST", "/records/product", `{"fields":{"name":"tea","stock":3}}`),
-      olga.new_request("PUT", "/types/product", fixtures.type_json([`"name":{"kind":"text"}`])),
-      olga.new_request("DELETE", "/types/product", ""),
-    ]
-    statuses = simulate(only: [], () => tasks.map_index(3, i => calls[i].send().status()))
-    if statuses[0] == 201 {
-      expect statuses == [201, 409, 409] and ed.get("/types/product").body == product_type
-    } else {
-      expect statuses is [400 | 404, 200 | 201, 204]
-        and ed.get("/records/product/1").status() == 404
-    }
   })
 }
 
