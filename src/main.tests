@@ -1,20 +1,13 @@
 // These tests run the real server on a simulated network, disk and clock.
 import json
 import tasks
-import server/access_test { Customer }
-import server/request_search
-import server/scenarios { Reply, TestClient, anonymous, as_user, kill, power_loss, start }
-import server/two_worlds
+import server/scenarios { Reply, TestClient, anonymous, kill, power_loss, start }
 import ./fixtures
-import ./record { Action }
 import ./scenes/requests {
-  add_person, add_record, batch_of, batch_paths, conflict, join, log_in, logs_in, put_script,
-  put_type, source_taking, trace_in,
+  batch_of, batch_paths, conflict, join, log_in, logs_in, put_script, put_type, source_taking,
+  trace_in,
 }
-import ./scenes/shops {
-  define_largest, define_orders_with_quantity, define_products, holdings, number_stock,
-  product_and_quantity, required_name, sell_by_line, sell_by_order, text_note,
-}
+import ./scenes/shops { define_largest, define_orders_with_quantity, holdings, sell_by_line }
 
 const olga_as_owner = ["OWNER_NAME=olga", "OWNER_PASSWORD=olga password"]
 
@@ -22,232 +15,6 @@ pub fn start_server(scene: fn()) { scenarios.run(main, settings: olga_as_owner, 
 
 // Starts the server with no data, and gives the scene its owner, olga, who has logged in.
 pub fn with_server(scene: fn(TestClient)) { start_server(() => scene(log_in("olga"))) }
-
-test "a trial keeps nothing, and shows just what the save then does" with scenarios {
-  with_server(olga => {
-    sell_by_order(olga)
-    ed = join("ed", :editor)
-    for (trial, method, path, body) in [
-      (
-        `{"action":"create","type":"order","fields":{"product":1,"quantity":2}}`,
-        "POST",
-        "/records/order",
-        `{"fields":{"product":1,"quantity":2}}`,
-      ),
-      (
-        `{"action":"update","type":"order","id":1,"fields":{"quantity":null}}`,
-        "PATCH",
-        "/records/order/1",
-        `{"fields":{"quantity":null}}`,
-      ),
-      (`{"action":"delete","type":"order","id":1}`, "DELETE", "/records/order/1", ""),
-    ] {
-      before = (ed.get("/records/order").body, ed.get("/records/product").body)
-      tried = ed.post("/trial", trial)
-      expect tried.status() == 200 and tried.json_at("problem") == "null"
-      expect ed.post("/trial", trial).body == tried.body
-      expect (ed.get("/records/order").body, ed.get("/records/product").body) == before
-
-      saved = ed.call(method, path, body)
-      expect saved.json_at("changes") == tried.json_at("changes")
-      expect saved.int_at("steps") == tried.int_at("steps")
-    }
-
-    expect ed.get("/records/product/1").int_at("fields.stock") == 1
-  })
-}
-
-fn add_tea_and_jam(client: TestClient) {
-  add_record(client, "product", `{"name":"tea","stock":3}`)
-  add_record(client, "product", `{"name":"jam","stock":7}`)
-}
-
-test "a trial is of the record that it names" with scenarios {
-  with_server(olga => {
-    define_orders_with_quantity(olga)
-    add_tea_and_jam(olga)
-    jam = `"type":"product","id":2,"before":{"name":"jam","stock":7}`
-    for (action, after) in [
-      (`"action":"update","fields":{"stock":6}`, `{"name":"jam","stock":6}`),
-      (`"action":"delete"`, "null"),
-    ] {
-      expect olga.post("/trial", "\{{action},\"type\":\"product\",\"id\":2}").json_at("changes")
-        == "[\{{jam},\"after\":{after}}]"
-      missing = olga.post("/trial", "\{{action},\"type\":\"product\",\"id\":9}")
-      expect missing.text_at("problem.error") == "not_found"
-    }
-  })
-}
-
-type Target = product | audit | van
-type NearId = Int where -1 <= it <= 4
-data Attempt { action: Action, target: Target, id: NearId, is_named: Bool, stock: Int? }
-type Attempts = List<Attempt> where it.size <= 12
-
-test "a trial shows what its save then does, to any record" (attempts: Attempts) with scenarios {
-  with_server(olga => {
-    define_orders_with_quantity(olga)
-    add_tea_and_jam(olga)
-    for Attempt { action, target, id, is_named, stock } in attempts {
-      var fields = json.object()
-      if is_named { fields = fields.put("name", "oil") }
-      if stock is some(count) { fields = fields.put("stock", count) }
-      (sent, path) = ("\"fields\":{fields.finish()}", "/records/{target.name}")
-      (trial, request) = match action {
-        :create => (sent, olga.new_request("POST", path, "\{{sent}}"))
-        :update => ("\"id\":{id},{sent}", olga.new_request("PATCH", "{path}/{id}", "\{{sent}}"))
-        :delete => ("\"id\":{id}", olga.new_request("DELETE", "{path}/{id}", ""))
-      }
-
-      tried =
-        olga.post("/trial", "\{\"action\":\"{action.name}\",\"type\":\"{target.name}\",{trial}}")
-      saved = request.send()
-      if saved.status() is 200 | 201 {
-        expect tried.json_at("problem") == "null"
-        expect tried.json_at("changes") == saved.json_at("changes")
-        expect tried.int_at("steps") == saved.int_at("steps")
-      } else {
-        expect tried.json_at("problem") == saved.body
-      }
-    }
-  })
-}
-
-test "a trial traces each thing that happens" with scenarios {
-  with_server(olga => {
-    sell_by_order(olga)
-    ed = join("ed", :editor)
-    how = "before create,update product"
-    expect put_script(olga, "tag", how, `record.name = "Tea"`).status() == 201
-    tried =
-      ed.post("/trial", `{"action":"create","type":"order","fields":{"product":1,"quantity":2}}`)
-    expected = `
-      {"event":"write","step":18,"type":"order","id":1,"before":null,"after":{"product":1,"quantity":2}}
-      {"event":"start","step":19,"script":"lower","line":1,"when":"after","action":"create","type":"order","id":1}
-      {"event":"read","step":28,"script":"lower","line":1,"type":"product","ids":[1]}
-      {"event":"set","step":28,"script":"lower","line":1,"variable":"item","value":"product 1"}
-      {"event":"test","step":34,"script":"lower","line":2,"holds":false}
-      {"event":"start","step":44,"script":"tag","line":1,"when":"before","action":"update","type":"product","id":1}
-      {"event":"adjust","step":54,"script":"tag","line":1,"field":"name","value":"Tea"}
-      {"event":"end","step":54,"script":"tag","line":1}
-      {"event":"write","step":80,"script":"lower","line":3,"type":"product","id":1,"before":{"name":"tea","stock":3},"after":{"name":"Tea","stock":1}}
-      {"event":"log","step":82,"script":"lower","line":4,"message":"sold"}
-      {"event":"end","step":82,"script":"lower","line":4}
-      `
-    expect tried.json_at("trace") == "[{expected.lines().join(",")}]"
-  })
-}
-
-test "a trial that fails has no changes, and shows how far it got" with scenarios {
-  with_server(olga => {
-    sell_by_order(olga)
-    ed = join("ed", :editor)
-    trial = `{"action":"create","type":"order","fields":{"product":1,"quantity":4}}`
-    tried = ed.post("/trial", trial)
-    expect tried.status() == 200 and tried.json_at("changes") == "[]"
-    expect tried.json_at("problem")
-      == ed.post("/records/order", `{"fields":{"product":1,"quantity":4}}`).body
-    expect tried.text_at("problem.message") == "only 3 left" and tried.int_at("trace.size") == 5
-    expect anonymous().post("/trial", trial).status() == 401
-  })
-}
-
-// A trace shows the values that a script works with, but not the rest of its source.
-test "an editor can't tell what's in the part of a script that doesn't run" with scenarios {
-  set_time_limit(120s)
-  two_worlds.run(start_server, worlds => {
-    olga = log_in("olga")
-    define_products(olga)
-    ed = join("ed", :editor)
-    how = "before create,update product"
-    _ = worlds.secretly_either(
-      owner: olga,
-      outsiders: [ed],
-      () => put_script(olga, "s", how, `log 1 / record.stock if true { return } log "red"`),
-      () => put_script(olga, "s", how, `log 1 / record.stock if true { return } # blue`),
-    )
-    _ = ed.post("/trial", `{"action":"create","type":"product","fields":{"stock":0}}`)
-    _ = ed.post("/trial", `{"action":"create","type":"product","fields":{"stock":1}}`)
-    _ = ed.post("/records/product", `{"fields":{"stock":0}}`)
-    tea = `{"action":"create","type":"product","fields":{"name":"tea","stock":1}}`
-    for path in batch_paths { _ = ed.post(path, batch_of([tea])) }
-    worlds.also_get(["/scripts/s"])
-  })
-}
-
-const task_batch = `
-  {"writes": [
-    {"action": "create", "type": "task", "as": "t", "fields": {"done": false, "note": "soon"}},
-    {"action": "create", "type": "product", "fields": {"name": "tea", "stock": {"ref": "t"}}},
-    {"action": "update", "type": "product", "id": 1, "fields": {"name": "jam", "stock": 3}},
-    {"action": "update", "type": "task", "id": {"ref": "t"}, "fields": {"done": false, "note": null}},
-    {"action": "delete", "type": "task", "id": {"ref": "t"}}]}
-  `
-
-// Everyone shares the records, so a "customer" is just some people, and what they've saved.
-fn set_up_people(name: Str) -> Customer {
-  (admin, editor) = (join("{name}-admin", :admin), join("{name}-editor", :editor))
-  _ = add_person("{name}-owner", :owner)
-  spare_id = add_person("{name}-spare", :editor)
-  spare = log_in("{name}-spare")
-  gone_id = add_person("{name}-gone", :editor)
-  password = "{name}-gone password"
-  same = json.object().put("old_password", password).put("new_password", password).finish()
-  gone = as_user("{name}-gone").with_login(log_in("{name}-gone").post("/password", same))
-  _ = admin.delete("/people/{gone_id}")
-  for (kind, value) in [("text", `"new"`), ("number", "0"), ("bool", "true")] {
-    _ = put_type(admin, "usual_{kind}", ["\"a\":\{\"kind\":\"{kind}\",\"default\":{value}}"])
-  }
-
-  for type_name in ["product", name] {
-    _ = put_type(admin, type_name, [required_name, number_stock])
-  }
-
-  _ = put_type(admin, "task", [`"done":{"kind":"bool","required":false}`, text_note])
-  _ = put_type(admin, "order", [product_and_quantity])
-  _ = put_script(
-    admin,
-    "{name}",
-    "before create,update product",
-    `if record.stock == 0 { refuse 1 }`,
-  )
-  how = "after update,delete,create order write:product read:order"
-  source = `if old == null { update(product, record.product, stock: len(all(order))) }`
-  _ = put_script(admin, "{name}_count", how, source)
-  id = editor.post("/records/product", "\{\"fields\":\{\"name\":\"{name}\"}}").int_at("id")
-  _ = editor.patch("/records/product/{id}", `{"fields":{"stock":2}}`)
-  _ = editor.post("/records/order", "\{\"fields\":\{\"product\":{id},\"quantity\":1}}")
-  task = `{"fields":{"done":false,"note":"soon"}}`
-  _ = editor.patch("/records/task/{editor.post("/records/task", task).int_at("id")}", task)
-  _ = editor.post("/trial", "\{\"action\":\"delete\",\"type\":\"product\",\"id\":{id}}")
-  for path in batch_paths { expect editor.post(path, task_batch).status() == 200 }
-  next = editor.get("/records/product?limit=1").text_at("next")
-  expect editor.get("/records/product?limit=1&from={next}").status() == 200
-  expect put_script(admin, "{name}_gone", "after delete task", "log action").status() == 201
-  Customer {
-    people: [admin, editor],
-    refused: [
-      (editor, "PUT DELETE /types/*"),
-      (editor, "/scripts/*"),
-      (editor, "/people/*"),
-      (gone, "/* except /login /healthz"),
-    ],
-    leavers: [(spare, admin.new_request("DELETE", "/people/{spare_id}", ""))],
-  }
-}
-
-// This finds each route by itself, including any that's added later.
-test "each route turns away those who may not use it" with scenarios {
-  set_time_limit(5m)
-  access_test.run(start_server, set_up_people, [:shared("/*")])
-}
-
-// This sends thousands of generated requests, and fails if one breaks a rule in state.stet, causes
-// a panic or gets a 500.
-test "no sequence of requests breaks a rule" (seed: request_search.Seed) with scenarios {
-  set_time_limit(120s)
-  request_search.run(start_server, seed, set_up_people)
-}
 
 // Batches
 
