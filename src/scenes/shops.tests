@@ -2,7 +2,7 @@
 // nothing.
 import json
 import server/scenarios { TestClient }
-import ./requests { add_record, put_script, put_type }
+import ./requests { add_record, batch_of, put_script, put_type }
 
 pub const required_name = `"name":{"kind":"text","required":true}`
 pub const number_stock = `"stock":{"kind":"number"}`
@@ -76,4 +76,28 @@ pub fn holdings(client: TestClient) -> Text {
   stocks = [1, 2].map(id => client.get("/records/product/{id}").int_at("fields.stock"))
   counts = ["order", "line"].map(name => client.get("/records/{name}").int_at("records.size"))
   "stocks {stocks}, orders {counts[0]}, lines {counts[1]}"
+}
+
+// Writes for a batch, in the shop of `sell_by_line`
+
+pub const cafe_order = `{"action":"create","type":"order","fields":{"customer":"cafe"}}`
+pub const order_as_o = `{"action":"create","type":"order","as":"o","fields":{"customer":"cafe"}}`
+
+pub fn line_for(product: Int, quantity: Int) -> Text {
+  fields = json.object().put("product", product).put("quantity", quantity)
+  json.object().put("action", "create").put("type", "line").object("fields", fields).finish()
+}
+
+pub fn line_of_o(product: Int, quantity: Int) -> Text {
+  line_for(product, quantity).replace(`"fields":{`, `"fields":{"order":{"ref":"o"},`)
+}
+
+// An order for 2 of tea, and some jam.
+pub fn order_with_lines(jam: Int = 1) -> Text {
+  batch_of([order_as_o, line_of_o(1, 2), line_of_o(2, jam)])
+}
+
+pub fn set_stock(product: Int, stock: Int) -> Text {
+  write = json.object().put("action", "update").put("type", "product").put("id", product)
+  write.object("fields", json.object().put("stock", stock)).finish()
 }
