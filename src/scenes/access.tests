@@ -5,7 +5,6 @@ import server/request_search
 import server/scenarios { as_user }
 import server/two_worlds
 import /src/main { start_server }
-import /src/record
 import ./requests { add_person, batch_of, batch_paths, join, log_in, put_script, put_type }
 import ./shops { define_products, number_stock, product_and_quantity, required_name, text_note }
 

@@ -42,6 +42,20 @@ test "a script's order and grants may be left out" {
   })
 }
 
+test "a script's actions come back in order, and it can be sent back without a warning" {
+  with_server(olga => {
+    define_orders_with_total(olga)
+    reply = put_script(olga, "s", "after update,create,create order", "log 1")
+    expect reply.status() == 201 and reply.json_at("on") == `["create","update"]`
+    expect olga.get("/scripts/s").body == reply.body
+    expect olga.put("/scripts/s", reply.body).status() == 200
+
+    warned = olga.put("/scripts/s", reply.body.replace(`"source"`, `"warning":"w","source"`))
+    expect warned.status() == 400 and warned.text_at("error") == "unknown_name"
+    expect warned.text_at("field") == "warning"
+  })
+}
+
 // Refusals
 
 test "a script that can't work is refused, with its line" {
@@ -151,6 +165,33 @@ test "a script isn't accepted for an action where it can only fail" {
     expect olga.post("/records/order", `{"fields":{}}`).status() == 201
     expect olga.patch("/records/order/1", `{"fields":{"note":"a"}}`).status() == 200
     expect olga.delete("/records/order/1").status() == 200
+  })
+}
+
+test "of a script's several faults, the same one is always named first" {
+  with_server(olga => {
+    define_orders_with_total(olga)
+    source = "return\nlog 1\nlog record.totl"
+    expect refusal_of(olga, "before create van write:product", source + "\n# a\u{c}b")
+      == "line 4: this comment seems to end at U+000C, but goes on"
+    expect refusal_of(olga, "before create van write:product", source)
+      == "there is no type called van"
+    expect refusal_of(olga, "before create order write:product", source)
+      == "only a script that runs after can write other records"
+    expect refusal_of(olga, "before create order", source)
+      == "line 3: order has no field called totl"
+    expect refusal_of(olga, "before create order", source.replace("totl", "total"))
+      == "line 2: this would never run, since a return or a break ends its block"
+  })
+}
+
+test "only a source that doesn't parse is refused ahead of a reused key" {
+  with_server(olga => {
+    define_orders_with_total(olga)
+    (client, how) = (olga.with_header("idempotency-key", "key-1"), "before create order")
+    expect put_script(client, "s", how, "log 1").status() == 201
+    expect put_script(client, "s", how, swallowed).text_at("error") == "key_reused"
+    expect put_script(client, "s", how, swallowed + "\nlog").text_at("error") == "invalid"
   })
 }
 

@@ -3,10 +3,10 @@ import json
 import tasks
 import server/scenarios { Reply, TestClient, anonymous, power_loss, start }
 import /src/main { with_server }
-import /src/record
 import ./requests { batch_of, batch_paths, join, put_script, trace_in }
 import ./shops {
-  cafe_order, holdings, line_for, line_of_o, order_as_o, order_with_lines, sell_by_line, set_stock,
+  cafe_order, define_orders_with_total, holdings, line_for, line_of_o, order_as_o, order_with_lines,
+  sell_by_line, set_stock,
 }
 
 with scenarios
@@ -213,6 +213,29 @@ test "only a batch takes names and refs" {
     sell_by_line(olga)
     for write in [order_as_o, order_for_o, delete_o] {
       expect olga.post("/trial", write).status() == 400
+    }
+  })
+}
+
+test "the 400 for a malformed write offers only what its route takes" {
+  with_server(olga => {
+    define_orders_with_total(olga)
+    named = `{"action":"create","type":"order","as":"o","fields":{}}`
+    listed = `{"action":"create","type":"order","fields":{"total":[]}}`
+    for (path, body, error, message) in [
+      ("/trial", named, "unknown_name", "as: isn't a known field"),
+      ("/trial", delete_o, "bad_request", "id: must be a whole number"),
+      ("/trial", listed, "bad_request", "fields.total: must be a boolean, a number or a string"),
+      (
+        "/batch",
+        batch_of([listed])[..],
+        "bad_request",
+        "writes[0].fields.total: must be a boolean, a number, a string or an object",
+      ),
+    ] {
+      reply = olga.post(path, body)
+      expect reply.status() == 400 and reply.text_at("error") == error
+      expect reply.text_at("message") == message and not reply.body.contains(`"write":`)
     }
   })
 }

@@ -1,7 +1,6 @@
 // Check scripts, which judge how a whole save leaves each record.
 import server/scenarios { TestClient, kill, start }
 import /src/main { with_server }
-import /src/record
 import ./requests { batch_of, conflict, logs_in, put_script, source_taking, trace_in }
 import ./shops {
   cafe_order, define_orders_with_quantity, holdings, order_with_lines, sell_by_line, set_stock,

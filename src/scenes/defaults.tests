@@ -3,7 +3,6 @@ import json
 import tasks
 import server/scenarios { TestClient, kill, start }
 import /src/main { with_server }
-import /src/record
 import ./requests { batch_of, batch_paths, conflict, join, logs_in, put_script, put_type }
 import ./shops { cafe_order, define_largest }
 

@@ -119,6 +119,17 @@ test "a bad from is refused, and a next outlasts deletes and a restart" {
   })
 }
 
+test "a missing type and a bad limit are each named ahead of a bad from" {
+  with_server(olga => {
+    define_orders_with_total(olga)
+    missing = olga.get("/records/van?from=101")
+    expect missing.status() == 404 and missing.text_at("error") == "not_found"
+    reply = olga.get("/records/order?from=101&limit=0")
+    expect reply.status() == 400 and reply.text_at("error") == "bad_request"
+    expect reply.text_at("field") == "limit"
+  })
+}
+
 test "no small change to a next is accepted" {
   set_time_limit(120s)
   with_server(olga => {

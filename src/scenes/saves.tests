@@ -2,9 +2,11 @@
 import tasks
 import server/scenarios { Reply, TestClient, kill, power_loss, start, wait }
 import /src/main { with_server }
-import /src/record
-import ./requests { add_record, join, put_script, source_taking }
-import ./shops { define_orders_with_quantity, define_products, sell_by_order, stock_and_orders }
+import ./requests { add_record, batch_of, join, put_script, source_taking }
+import ./shops {
+  define_orders_with_quantity, define_orders_with_total, define_products, sell_by_order,
+  stock_and_orders,
+}
 
 with scenarios
 
@@ -53,6 +55,52 @@ test "a save of 100,000 steps is kept and one of 100,001 isn't, as its trial say
         }
       }
     }
+  })
+}
+
+// The record in a reply
+
+test "a record that a script deletes has no fields, and its ref still stands for its id" {
+  with_server(olga => {
+    define_orders_with_total(olga)
+    source = "delete(order, record.id)"
+    expect put_script(olga, "s", "after create order write:order", source).status() == 201
+    reply = olga.post("/records/order", `{"fields":{"total":1}}`)
+    expect reply.status() == 201 and reply.body == `{"id":1,"fields":null,"steps":33,"changes":[]}`
+
+    batch = olga.post("/batch", batch_of([
+      `{"action":"create","type":"order","as":"o","fields":{"total":1}}`,
+      `{"action":"create","type":"order","fields":{"total":{"ref":"o"}}}`,
+    ]))
+    expect batch.status() == 200 and batch.body == `{"ids":[2,3],"steps":66,"changes":[]}`
+  })
+}
+
+test "a reply has the record as its last script left it, and `record` doesn't follow writes" {
+  with_server(olga => {
+    define_orders_with_total(olga)
+    source = "update(order, record.id, total: record.total + 5)"
+    for name in ["a", "b"] {
+      expect put_script(olga, name, "after create order write:order", source).status() == 201
+    }
+
+    reply = olga.post("/records/order", `{"fields":{"total":100}}`)
+    expect reply.status() == 201 and reply.int_at("steps") == 68
+    expect reply.json_at("fields") == `{"total":105}`
+    expect reply.json_at("changes")
+      == `[{"type":"order","id":1,"before":null,"after":{"total":105}}]`
+  })
+}
+
+test "a record that ends as it began is in the reply as it was last written" {
+  with_server(olga => {
+    define_orders_with_total(olga)
+    add_record(olga, "order", `{"total":1,"note":"a"}`)
+    source = "update(order, record.id, total: 1)"
+    expect put_script(olga, "s", "after update order write:order", source).status() == 201
+    reply = olga.patch("/records/order/1", `{"fields":{"total":null}}`)
+    expect reply.json_at("changes") == "[]" and reply.json_at("fields") == `{"note":"a","total":1}`
+    expect olga.get("/records/order/1").json_at("fields") == `{"total":1,"note":"a"}`
   })
 }
 

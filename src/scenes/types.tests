@@ -3,11 +3,10 @@ import tasks
 import server/scenarios { anonymous, kill, start }
 import /src/fixtures
 import /src/main { with_server }
-import /src/record
 import ./requests { add_record, conflict, join, put_script, put_type }
 import ./shops {
-  define_orders_with_quantity, define_products, number_stock, product_and_quantity, required_name,
-  text_note,
+  define_orders_with_quantity, define_orders_with_total, define_products, number_stock,
+  product_and_quantity, required_name, text_note,
 }
 
 with scenarios
@@ -92,6 +91,22 @@ test "a type can't lose a field or be removed while a script needs it" {
     expect put_type(olga, "product", []).text_at("message") == "the script s uses stock, on line 1"
     expect olga.delete("/types/product").text_at("message") == "the script s uses product"
     expect put_type(olga, "product", [number_stock]).status() == 200
+  })
+}
+
+test "if both a record and a script stand in the way, the refusal is about the record" {
+  with_server(olga => {
+    define_orders_with_total(olga)
+    expect put_script(olga, "s", "after update order", "log record.total").status() == 201
+    add_record(olga, "order", `{"total":1}`)
+    expect conflict(olga, "order", []) == "some records still have a number in total"
+    reply = olga.delete("/types/order")
+    expect reply.status() == 409 and reply.text_at("message") == "order still has records"
+
+    expect olga.delete("/records/order/1").status() == 200
+    expect conflict(olga, "order", []) == "the script s uses total, on line 1"
+    again = olga.delete("/types/order")
+    expect again.status() == 409 and again.text_at("message") == "the script s uses order"
   })
 }
 
