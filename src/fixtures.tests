@@ -6,8 +6,8 @@ import ./schema { RecordType }
 import ./script { Script }
 import ./script_routes { NewScript }
 import ./state { State }
-import ./engine/run { Write }
 import ./engine/save
+import ./engine/write { Write }
 
 // Each of the fields is a member, such as `"note":{"kind":"text"}`.
 pub fn type_json(fields: [Str]) -> Text { "\{\"fields\":\{{fields.join(",")}}}" }
@@ -58,14 +58,14 @@ pub fn store(edit state: State, name: Str, how: Str, source: Str, order: Int = 0
 }
 
 pub fn create(type_name: Str, fields: Str = `{}`) -> Write {
-  Write { type_name, operation: :create(json.decode<Edits>(fields)) }
+  Write.create(type_name, json.decode<Edits>(fields))
 }
 
 pub fn update(type_name: Str, id: Int, fields: Str) -> Write {
-  Write { type_name, operation: :update(id, json.decode<Edits>(fields)) }
+  Write.update(type_name, id, json.decode<Edits>(fields))
 }
 
-pub fn delete(type_name: Str, id: Int) -> Write { Write { type_name, operation: :delete(id) } }
+pub fn delete(type_name: Str, id: Int) -> Write { Write.delete(type_name, id) }
 
 // Makes a save, and returns "saved" or why it wasn't.
 pub fn send(edit state: State, write: Write) -> Text {

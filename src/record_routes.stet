@@ -5,8 +5,8 @@ import json { Json }
 import sha256
 import server/http { Request, Response, SignedIn }
 import server/verbs { Verbs }
-import ./engine/run { Write }
 import ./engine/save
+import ./engine/write { Write }
 import ./record { Change, Edits, Row }
 import ./schema { Name }
 import ./state { database }
@@ -67,7 +67,7 @@ fn show(_: SignedIn<Text>, type_name: Name, id: Int) -> RecordReply {
 data Sent is Json { fields: Edits }
 
 fn create(caller: SignedIn<Text>, request: Request, type_name: Name, sent: Sent) -> Response {
-  respond(caller, request, Write { type_name, operation: :create(sent.fields) })
+  respond(caller, request, Write.create(type_name, sent.fields))
 }
 
 fn update(
@@ -77,11 +77,11 @@ fn update(
   id: Int,
   sent: Sent,
 ) -> Response {
-  respond(caller, request, Write { type_name, operation: :update(id, sent.fields) })
+  respond(caller, request, Write.update(type_name, id, sent.fields))
 }
 
 fn delete(caller: SignedIn<Text>, request: Request, type_name: Name, id: Int) -> Response {
-  respond(caller, request, Write { type_name, operation: :delete(id) })
+  respond(caller, request, Write.delete(type_name, id))
 }
 
 // `fields` is the record as the save left it, which is null if it was deleted.

@@ -2,37 +2,16 @@
 import json { Json }
 import server/http { Request, Response, SignedIn }
 import server/verbs { Verbs }
-import ./engine/run { Write }
 import ./engine/save { Report, Writes }
 import ./engine/trace { Entry }
+import ./engine/write { Lone, Write }
 import ./problem { Problem }
-import ./record { Change, Edits }
+import ./record { Change }
 import ./record_routes
-import ./schema { Name }
 import ./state { database }
 
 pub fn add_routes(edit router: http.Router<Text>) {
   router.with(record_routes.save_limits, group => group.read("POST /trial", try_save))
-}
-
-type Trial = create(Create) | update(Update) | delete(Delete)
-Trial is Json { tag = :member("action") }
-
-data Create { type_name: Name, fields: Edits }
-Create is Json { type_name as "type" }
-
-data Update { type_name: Name, id: Int, fields: Edits }
-Update is Json { type_name as "type" }
-
-data Delete { type_name: Name, id: Int }
-Delete is Json { type_name as "type" }
-
-fn Trial.write(self) -> Write {
-  match self {
-    :create(it) => Write { type_name: it.type_name, operation: :create(it.fields) }
-    :update(it) => Write { type_name: it.type_name, operation: :update(it.id, it.fields) }
-    :delete(it) => Write { type_name: it.type_name, operation: :delete(it.id) }
-  }
 }
 
 // A save that would fail has a problem and no changes. Its trace shows how far it got.
@@ -52,8 +31,8 @@ fn TrialReply.of_report(take report: Report) -> TrialReply {
   }
 }
 
-fn try_save(_: SignedIn<Text>, request: Request, trial: Trial) -> Response {
-  respond(request, :single(trial.write()))
+fn try_save(_: SignedIn<Text>, request: Request, sent: Lone) -> Response {
+  respond(request, :single(Write.of_lone(sent)))
 }
 
 pub fn respond(request: Request, writes: Writes) -> Response {

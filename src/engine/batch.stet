@@ -4,7 +4,7 @@ import json { Json }
 import /src/problem { Problem }
 import /src/record { Change, Edits, Scalar, ShortText }
 import /src/schema { Name }
-import ./run { Write }
+import ./write { Sent, Write }
 
 pub data Ref { name: Name }
 pub Ref is Json { name as "ref" }
@@ -18,23 +18,16 @@ pub Given is Json { tag = :untagged }
 
 pub type GivenFields = Map<Text, Given?>
 
-// One write, as it's sent.
-pub type Item = create(Create) | update(Update) | delete(Delete)
-pub Item is Json { tag = :member("action") }
+// This repeats `write.LoneCreate`, since sharing its members by a `format.Flat` would change which
+// of a bad write's faults is named.
+pub data NamedCreate { type_name: Name, name: Name? = none, fields: GivenFields }
 
-pub data Create { type_name: Name, name: Name? = none, fields: GivenFields }
-
-pub Create is Json {
+pub NamedCreate is Json {
   type_name as "type"
   name as "as"
 }
 
-pub data Update { type_name: Name, id: Id, fields: GivenFields }
-pub Update is Json { type_name as "type" }
-
-pub data Delete { type_name: Name, id: Id }
-pub Delete is Json { type_name as "type" }
-
+pub type Item = Sent<NamedCreate, Id, GivenFields>
 pub type Items = List<Item> where 1 <= it.size <= 500, "must have 1 to 500 writes"
 
 // The create that has a name, and its index in the batch.
@@ -118,15 +111,12 @@ fn Batch.named(self, ref: Ref) -> Named {
   @names.get(ref.name) else fail problem.invalid("there is no earlier create called {ref.name}")
 }
 
-// `ids` has the id of each write that has been made so far.
+// Turns the next write's refs into ids. `ids` has the id of each write that has been made so far.
 pub fn Batch.next_write(self, ids: [Int]) -> Write {
   match @items[ids.size] {
-    :create(it) => Write { type_name: it.type_name, operation: :create(@edits(it.fields, ids)) }
-    :update(it) => Write {
-      type_name: it.type_name,
-      operation: :update(@number(it.id, ids), @edits(it.fields, ids)),
-    }
-    :delete(it) => Write { type_name: it.type_name, operation: :delete(@number(it.id, ids)) }
+    :create(it) => Write.create(it.type_name, @edits(it.fields, ids))
+    :update(it) => Write.update(it.type_name, @number(it.id, ids), @edits(it.fields, ids))
+    :delete(it) => Write.delete(it.type_name, @number(it.id, ids))
   }
 }
 

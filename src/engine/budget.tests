@@ -4,8 +4,8 @@ import json
 import /src/schema { RecordType }
 import /src/state { State }
 import ../fixtures { attach, create, delete, send, shop, update }
-import ./run { Write }
 import ./save
+import ./write { Write }
 
 fn steps_of(state: State, write: Write) -> Int {
   report = save.plan(state, :single(write))

@@ -7,9 +7,10 @@ import /src/record { Change, Edits, RecordKey }
 import /src/script { Attached, Script }
 import ./budget
 import ./history { Round }
-import ./run { Place, Run, Write, nothing_failed }
+import ./run { Place, Run, nothing_failed }
 import ./sandbox
 import ./trace { Adjustment, Assignment, Message, Start, Test }
+import ./write { Write }
 
 type Frame { script: Frozen<Script>, change: Change, variables: List<Value> = [] }
   claim every held in @variables { may_hold(@script.value, @change.key(), held) }
@@ -255,19 +256,16 @@ fn evaluate(edit run: Run, frame: Frame, expression: Expression) -> Value {
     }
     :create(type_name, settings) => {
       edits = evaluate_settings(edit run, frame, settings)
-      sandbox.write(edit run, frame.script.value, Write { type_name, operation: :create(edits) })
+      sandbox.write(edit run, frame.script.value, Write.create(type_name, edits))
     }
     :update(type_name, id, settings) => {
       number = evaluate(edit run, frame, id).as_number()
       edits = evaluate_settings(edit run, frame, settings)
-      sandbox.write(edit run, frame.script.value, Write {
-        type_name,
-        operation: :update(number, edits),
-      })
+      sandbox.write(edit run, frame.script.value, Write.update(type_name, number, edits))
     }
     :delete(type_name, id) => {
       number = evaluate(edit run, frame, id).as_number()
-      sandbox.write(edit run, frame.script.value, Write { type_name, operation: :delete(number) })
+      sandbox.write(edit run, frame.script.value, Write.delete(type_name, number))
     }
     :chain(first, links) => evaluate_chain(edit run, frame, first, links)
   }

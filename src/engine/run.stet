@@ -1,7 +1,7 @@
 // A save that's under way.
 import format
 import /src/problem { Problem }
-import /src/record { Change, Edits, RecordKey, Row }
+import /src/record { Change, RecordKey, Row }
 import /src/schema { RecordType }
 import /src/script { Phase, Script }
 import ./budget { Budget }
@@ -9,30 +9,7 @@ import ./draft { Commit, Draft, are_scripts_for }
 import ./history { History, Round, are_complete, write_is_accounted_for }
 import ./interpreter
 import ./trace { Entry, Event }
-
-pub type Operation = create(Edits) | update(Int, Edits) | delete(Int)
-
-pub data Write { type_name: Text, operation: Operation }
-
-// The change is to the record that was asked for, and is of the kind that was asked for.
-pub spec fn Write.is_made_by(self, change: Change) -> Bool {
-  change.type_name == @type_name and match @operation {
-    :create(_) => change.action() is :create and change.after is not none
-    :update(id, _) => change.action() is :update and change.id == id and change.after is not none
-    :delete(id) => change.action() is :delete and change.id == id and change.after is none
-  }
-}
-
-// The change has just the fields that were asked for, and a create's defaults.
-spec fn Write.has_fields_of(self, change: Change, record_type: RecordType) -> Bool {
-  match @operation {
-    :create(edits) => change.after is some(row) and record_type.is_created_as(edits, row.value)
-    :update(_, edits) => change.before is some(was)
-      and change.after is some(now)
-      and schema.is_edited_to(was.value, edits, now.value)
-    :delete(_) => change.after is none
-  }
-}
+import ./write { Write }
 
 pub data Place { script: Text, line: Int }
 

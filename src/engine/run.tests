@@ -1,6 +1,6 @@
 // Whole saves, against a plain model and with generated scripts.
 import json
-import /src/record { Action, Scalar }
+import /src/record { Action, Edits, Scalar }
 import /src/schema { Field, Name }
 import /src/script { Access, Phase }
 import /src/state { State }
@@ -517,10 +517,7 @@ fn sent_edits(blanks: [Blank; 3], spells_out_defaults: Bool = false) -> Edits {
 // The same create by itself, and twice in a batch.
 fn ways_to_create(edits: Edits) -> [save.Writes; 2] {
   write = "\{\"action\":\"create\",\"type\":\"order\",\"fields\":{json.encode(edits)}}"
-  [
-    :single(Write { type_name: "order", operation: :create(edits) }),
-    Sent { writes: [write, write] }.batch(),
-  ]
+  [:single(Write.create("order", edits)), Sent { writes: [write, write] }.batch()]
 }
 
 test "whatever the scripts do, leaving out a default is the same as giving it" (
@@ -547,7 +544,7 @@ test "a default only fills in what a create leaves out, whoever writes" (blanks:
     expect save.plan(state, writes) == save.plan(plain, ways_to_create(spelled_out)[i])
   }
 
-  change = save.Writes.single(Write { type_name: "order", operation: :update(1, edits) })
+  change = save.Writes.single(Write.update("order", 1, edits))
   expect save.plan(state, change) == save.plan(plain, change)
 
   // Only the outcomes are compared, since a script pays for each expression that it spells out.

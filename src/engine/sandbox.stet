@@ -7,8 +7,9 @@ import /src/record { Scalar }
 import /src/script { Access, Script }
 import ./budget
 import ./draft { Draft }
-import ./run { Run, Write, nothing_failed }
+import ./run { Run, nothing_failed }
 import ./trace { Reading }
+import ./write { Write }
 
 fn check_grant(script: Script, access: Access, type_name: Str) {
   if not script.may(access, type_name) {

@@ -5,8 +5,9 @@ import /src/state { State }
 import ./batch { Batch }
 import ./budget { Budget, steps_per_save }
 import ./draft { Commit, Draft }
-import ./run { Run, Write, nothing_failed }
+import ./run { Run, nothing_failed }
 import ./trace { Entry }
+import ./write { Write }
 
 pub type Writes = single(Write) | batch(Batch)
 

@@ -232,6 +232,12 @@ test "the 400 for a malformed write offers only what its route takes" {
         "bad_request",
         "writes[0].fields.total: must be a boolean, a number, a string or an object",
       ),
+      (
+        "/batch",
+        batch_of([`{"action":"create","as":1,"type":1,"fields":{}}`])[..],
+        "bad_request",
+        "writes[0].as: must be a string",
+      ),
     ] {
       reply = olga.post(path, body)
       expect reply.status() == 400 and reply.text_at("error") == error
