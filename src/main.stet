@@ -10,12 +10,11 @@ import server/http
 import server/members
 import server/saved_state
 import ./accounts { Role }
-import ./batch_routes
 import ./engine/save
 import ./record_routes
+import ./save_routes
 import ./script_routes
 import ./state { database }
-import ./trial_routes
 import ./type_routes
 
 // Every route that saves or tries a save has the budget that README.md gives. Only tests use less.
@@ -26,8 +25,7 @@ fn add_routes(edit router: http.Router<Text>) {
   type_routes.add_routes(edit router)
   script_routes.add_routes(edit router)
   record_routes.add_routes(edit router)
-  trial_routes.add_routes(edit router)
-  batch_routes.add_routes(edit router)
+  save_routes.add_routes(edit router)
   router.health("/healthz", () => true)
 }
 

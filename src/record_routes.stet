@@ -1,30 +1,17 @@
-// The routes that read and save records.
+// The routes that read records.
 import codec
 import error
 import json { Json }
 import sha256
-import server/http { Request, Response, SignedIn }
+import server/http { Request, SignedIn }
 import server/verbs { Verbs }
-import ./engine/save
-import ./engine/write { Write }
-import ./record { Change, Edits, Row }
+import ./record { Row }
 import ./schema { Name }
 import ./state { database }
-
-// The largest record takes 1.2 MB of JSON, if every byte of it is escaped. The CPU limit is far
-// above what a whole budget takes, so that it's the steps that stop a save, and not the machine's
-// speed.
-pub const save_limits = http.Options { max_body: 2_000_000, cpu: 5s }
 
 pub fn add_routes(edit router: http.Router<Text>) {
   router.read("GET /records/:type_name", list)
   router.read("GET /records/:type_name/:id", show)
-
-  router.with(save_limits, group => {
-    group.write("POST /records/:type_name", create)
-    group.write("PATCH /records/:type_name/:id", update)
-    group.write("DELETE /records/:type_name/:id", delete)
-  })
 }
 
 data RecordReply is Json { id: Int, fields: Row }
@@ -62,47 +49,4 @@ fn id_in(cursor: Str, type_name: Str) -> Int? {
 
 fn show(_: SignedIn<Text>, type_name: Name, id: Int) -> RecordReply {
   RecordReply { id, fields: error.found(database.state().records.get((type_name, id))) }
-}
-
-data Sent is Json { fields: Edits }
-
-fn create(caller: SignedIn<Text>, request: Request, type_name: Name, sent: Sent) -> Response {
-  respond(caller, request, Write.create(type_name, sent.fields))
-}
-
-fn update(
-  caller: SignedIn<Text>,
-  request: Request,
-  type_name: Name,
-  id: Int,
-  sent: Sent,
-) -> Response {
-  respond(caller, request, Write.update(type_name, id, sent.fields))
-}
-
-fn delete(caller: SignedIn<Text>, request: Request, type_name: Name, id: Int) -> Response {
-  respond(caller, request, Write.delete(type_name, id))
-}
-
-// `fields` is the record as the save left it, which is null if it was deleted.
-data SavedReply { id: Int, fields: Row?, steps: Int, changes: List<Change> }
-SavedReply is Json { writes_null = true }
-
-fn respond(caller: SignedIn<Text>, request: Request, write: Write) -> Response {
-  database.write(request, caller, (state, _) => {
-    report = save.save(edit state, :single(write))
-    match report.outcome {
-      :saved(saved) => {
-        reply = SavedReply {
-          id: saved.ids[0],
-          fields: saved.row,
-          steps: report.steps,
-          changes: saved.commit.changes.values(),
-        }
-
-        http.json_of(if write.operation is :create(_) { 201 } else { 200 }, reply)
-      }
-      :stopped(problem) => problem.respond()
-    }
-  })
 }

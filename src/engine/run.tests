@@ -288,8 +288,9 @@ test "with no checks, a batch does what its writes do one at a time" (
         expect contents(together) == contents(first)
       }
       :saved(one) => {
-        sent.ids += one.ids
-        expect report.outcome is :saved(all) and all.ids == sent.ids
+        :single(id, _) = one.own else panic("it was saved alone")
+        sent.ids.push(id)
+        expect report.outcome is :saved(all) and all.own == :batch(sent.ids)
         expect together.records.all().to_list() == singly.records.all().to_list()
         expect together.last_ids.all().to_list() == singly.last_ids.all().to_list()
         kept = sent
@@ -367,7 +368,7 @@ test "each changed record has all of its checks, on the records as they're then 
       var expected = copy unchecked, state = copy checked
       plain = save.save(edit expected, writes, 3 * small_budget)
       :saved(saved) = plain.outcome else continue
-      if writes is :batch(_) { kept = Sent { ..sent, ids: saved.ids } }
+      if saved.own is :batch(ids) { kept = Sent { ..sent, ids } }
 
       var keys = List<RecordKey>()
       for entry in plain.trace {

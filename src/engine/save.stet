@@ -20,8 +20,19 @@ spec fn Writes.are_made_by(self, changes: [Change]) -> Bool {
   }
 }
 
-// There is an id for each of the person's writes. `row` is a single write's record, if it has one.
-pub data Saved { ids: List<Int>, row: Row?, commit: Commit }
+// The records of the person's own writes. A single write's is as the save last wrote it, and has no
+// row if it was deleted. It can't be read from the store later, which may have the same fields in
+// another order.
+pub type Own = single(id: Int, row: Row?) | batch(ids: List<Int>)
+
+spec fn Own.ids(self) -> [Int] {
+  match self {
+    :single(id, _) => [id]
+    :batch(ids) => ids
+  }
+}
+
+pub data Saved { own: Own, commit: Commit }
 
 pub type Outcome = saved(Saved) | stopped(Problem)
 
@@ -38,7 +49,7 @@ pub fn plan(state: State, writes: Writes, max_steps: Size = steps_per_save) -> R
   // Each of the person's writes was made, and the ids are theirs.
   claim if result.outcome is :saved(saved) {
     any finish(ended, _) returned _ {
-      writes.are_made_by(ended.history.asked) and ended.has_given(saved.ids)
+      writes.are_made_by(ended.history.asked) and ended.has_given(saved.own.ids())
     }
   }
 
@@ -67,15 +78,17 @@ pub fn plan(state: State, writes: Writes, max_steps: Size = steps_per_save) -> R
 fn finish(edit run: Run, writes: Writes) -> Outcome {
   proved require run.is_new()
 
-  ids: List<Int> = match writes {
-    :single(write) => [run.perform_all(write)]
-    :batch(batch) => perform_batch(edit run, batch)
+  own: Own = match writes {
+    :single(write) => {
+      id = run.perform_all(write)
+      :single(id, run.draft.get(write.type_name, id))
+    }
+    :batch(batch) => :batch(perform_batch(edit run, batch))
   }
 
   commit = run.draft.commit()
   run.check_all(commit)
-  row = if writes is :single(write) { run.draft.get(write.type_name, ids[0]) } else { none }
-  :saved(Saved { ids, row, commit })
+  :saved(Saved { own, commit })
 }
 
 // Returns the id of each write's record.

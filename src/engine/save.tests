@@ -105,7 +105,7 @@ test "a save reports its own record, and its changes in the order that they were
   expect send(edit state, create("order", `{"product":1,"quantity":1}`)) == "saved"
   :saved(saved) = save(edit state, :single(create("order", `{"product":1,"quantity":2}`))).outcome
     else panic("it's saved")
-  expect saved.ids == [2] and json.encode(saved.row) == `{"product":1,"quantity":2}`
+  expect saved.own is :single(2, row) and json.encode(row) == `{"product":1,"quantity":2}`
   expect saved.commit.changes.values().map(change => "{change.type_name} {change.id}")
     == ["order 2", "audit 3", "product 1", "audit 4"]
 }
@@ -236,7 +236,7 @@ test "a script that updates its own record stops once nothing changes" {
     `update(audit, record.id, note: "seen")`,
   )
   :saved(saved) = save(edit state, :single(create("audit"))).outcome else panic("it's saved")
-  expect json.encode(saved.row) == `{"note":"seen"}`
+  expect saved.own is :single(_, row) and json.encode(row) == `{"note":"seen"}`
   expect json.encode(saved.commit.changes.values())
     == `[{"type":"audit","id":1,"before":null,"after":{"note":"seen"}}]`
 }
