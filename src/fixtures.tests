@@ -1,6 +1,6 @@
 // A small shop, and short ways to spell a type, a script or a write. Any test may use these.
 import json
-import ./catalog
+import ./attaching
 import ./record { Edits }
 import ./schema { RecordType }
 import ./script { Script }
@@ -49,7 +49,7 @@ pub fn compile(how: Str, source: Str, order: Int = 0) -> Script {
 }
 
 pub fn attach(edit state: State, name: Str, how: Str, source: Str, order: Int = 0) {
-  catalog.attach_script(edit state, name, compile(how, source, order))
+  attaching.attach_script(edit state, name, compile(how, source, order))
 }
 
 // Stores a script without judging it, as an earlier release might have.

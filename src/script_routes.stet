@@ -3,7 +3,7 @@ import error
 import json { Json }
 import server/http { Request, Response, Staff }
 import server/verbs { Verbs }
-import ./catalog
+import ./attaching
 import ./language/comments
 import ./language/parser
 import ./record { Action }
@@ -37,7 +37,7 @@ Listed is Json { type_name as "type" }
 // A warning isn't stored, since it depends on this release's rules and on the current types.
 fn listed(state: State, script: Script) -> Listed {
   Script { type_name, when, on, order, grants, program } = script
-  warning = catalog.warning_for(state, script)
+  warning = attaching.warning_for(state, script)
   Listed { type_name, when, on, order, grants, source: program.source, warning }
 }
 
@@ -89,7 +89,7 @@ fn attach(caller: Staff<Text>, request: Request, name: Name, new: NewScript) -> 
   script = new.compile() catch e { return e.respond() }
   database.write(request, caller, (state, _) => {
     is_new = not state.scripts.has(name)
-    catalog.attach_script(edit state, name, script) catch e { return e.respond() }
+    attaching.attach_script(edit state, name, script) catch e { return e.respond() }
     http.json_of(if is_new { 201 } else { 200 }, script)
   })
 }

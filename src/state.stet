@@ -129,8 +129,8 @@ fn State.fits(self, type_name: Str, row: Row) -> Bool {
   true
 }
 
-// Returns whether the records that fit a type as it was also fit it now. The catalog decides this
-// for itself, so that a slip there isn't repeated here.
+// Returns whether the records that fit a type as it was also fit it now. type_changes.stet
+// decides this for itself, so that a slip there isn't repeated here.
 fn State.still_fit(self, type_name: Str, was: Frozen<RecordType>?) -> Bool {
   claim if result and @counts_are_right(type_name) and was is some(earlier) {
     every key: RecordKey {

@@ -127,7 +127,7 @@ fn row_of(values: [(Label, Scalar)]) -> Row {
   Frozen.of(fields)
 }
 
-// Both the catalog and the rules rest on these counts, since neither visits the records.
+// Both type_changes.stet and the rules rest on these counts, since neither visits the records.
 test "the index counts just the records that have a field" (
   writes: List<(Label, Id, List<(Label, Scalar)>?)>,
 ) {

@@ -3,9 +3,9 @@ import error
 import json { Json }
 import server/http { Request, Response, SignedIn, Staff }
 import server/verbs { Verbs }
-import ./catalog
 import ./schema { Name, RecordType }
 import ./state { database }
+import ./type_changes
 
 // The largest type takes 1.2 MB of JSON, if every byte of its defaults is escaped, so a list of 200
 // takes 241 MB.
@@ -34,14 +34,14 @@ fn show(_: SignedIn<Text>, name: Name) -> RecordType {
 fn define(caller: Staff<Text>, request: Request, name: Name, definition: RecordType) -> Response {
   database.write(request, caller, (state, _) => {
     is_new = not state.types.has(name)
-    catalog.define_type(edit state, name, definition) catch e { return e.respond() }
+    type_changes.define_type(edit state, name, definition) catch e { return e.respond() }
     http.json_of(if is_new { 201 } else { 200 }, definition)
   })
 }
 
 fn remove(caller: Staff<Text>, request: Request, name: Name) -> Response {
   database.write(request, caller, (state, _) => {
-    catalog.remove_type(edit state, name) catch e { return e.respond() }
+    type_changes.remove_type(edit state, name) catch e { return e.respond() }
     http.empty(204)
   })
 }

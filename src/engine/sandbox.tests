@@ -1,8 +1,9 @@
 import json
-import /src/catalog
+import /src/attaching
 import /src/problem { Problem }
 import /src/schema { RecordType }
 import /src/state { State }
+import /src/type_changes
 import ../fixtures { attach, compile, create, send, shop }
 import ./save
 
@@ -55,7 +56,7 @@ test "find tells long texts apart by their last byte" {
 
 test "a script writes a bool, reads it back and finds records by it" {
   var state = shop()
-  catalog.define_type(
+  type_changes.define_type(
     edit state,
     "task",
     json.decode<RecordType>(`{"fields":{"done":{"kind":"bool"}}}`),
@@ -109,7 +110,7 @@ test "a read without a grant is refused when it's attached, and again if it runs
   )
 
   script = compile("before create order read:audit", source)
-  expect catalog.attach_script(edit state, "s", script) fails Problem {
+  expect attaching.attach_script(edit state, "s", script) fails Problem {
     message: "line 1: the script may not read {type_name}",
     ..,
   }
@@ -133,8 +134,8 @@ test "a script's grants and searches need their types and fields" {
   ) fails Problem { message: "line 1: audit has no field called a", .. }
 
   attach(edit state, "s", "before create order read:audit", `log find(audit, note: "a")`)
-  expect catalog.remove_type(edit state, "audit") fails Problem { reason: :conflict, .. }
-  expect catalog.define_type(edit state, "audit", RecordType { fields: Map() }) fails Problem {
+  expect type_changes.remove_type(edit state, "audit") fails Problem { reason: :conflict, .. }
+  expect type_changes.define_type(edit state, "audit", RecordType { fields: Map() }) fails Problem {
     reason: :conflict,
     ..,
   }
@@ -160,7 +161,7 @@ test "a write without a grant is refused when it's attached, and again if it run
     source,
   )
 
-  expect catalog.attach_script(edit state, "s", script) fails Problem { reason: :invalid, .. }
+  expect attaching.attach_script(edit state, "s", script) fails Problem { reason: :invalid, .. }
   state.scripts.put("s", Frozen.of(script))
   expect send(edit state, create("order")) == "script_failed: the script may not write product"
 }
