@@ -1,10 +1,9 @@
 // A small shop, and short ways to spell a type, a script or a write. Any test may use these.
 import json
-import ./attaching
+import ./attaching { NewScript }
 import ./record { Edits }
 import ./schema { RecordType }
 import ./script { Script }
-import ./script_routes { NewScript }
 import ./state { State }
 import ./engine/save
 import ./engine/write { Write }

@@ -39,7 +39,7 @@ pub spec fn Script.is_set_off_by(self, change: Change, phase: Phase) -> Bool {
 pub fn Script.type_names(self) -> List<Text> { [@type_name] + @grants.keys() }
 
 // Returns the type and the field, if the need is for a field of a known type.
-pub fn Script.field_needed(self, need: Need) -> (Str, Str)? {
+fn Script.field_needed(self, need: Need) -> (Str, Str)? {
   match need {
     :own_field(field) => (@type_name, field)
     :field(type_name, field) => (type_name, field)

@@ -3,9 +3,7 @@ import error
 import json { Json }
 import server/http { Request, Response, Staff }
 import server/verbs { Verbs }
-import ./attaching
-import ./language/comments
-import ./language/parser
+import ./attaching { NewScript }
 import ./record { Action }
 import ./schema { Name }
 import ./script { Access, Phase, Script }
@@ -53,36 +51,6 @@ fn list(_: Staff<Text>, request: Request) -> Scripts {
 fn show(_: Staff<Text>, name: Name) -> Listed {
   state = database.state()
   listed(state.value, error.found(state.scripts.get(name)).value)
-}
-
-type Source = Text where it.size <= 16_000, "must have at most 16,000 bytes"
-type Actions = List<Action> where not it.is_empty(), "must have an action"
-
-pub data NewScript {
-  type_name: Name,
-  when: Phase,
-  on: Actions,
-  order: Int = 0,
-  grants: Map<Name, Access> = Map(),
-  source: Source,
-}
-
-pub NewScript is Json { type_name as "type" }
-
-pub fn NewScript.compile(self) -> Script {
-  program = parser.parse(@source) catch e {
-    comments.check(@source)  // If a comment has swallowed some code, that's the fault to name.
-    fail e
-  }
-
-  Script {
-    type_name: @type_name,
-    when: @when,
-    on: Action.all.filter(action => @on.has(action)),
-    order: @order,
-    grants: Map.of_pairs(@grants.map((name, access) => (name, access))),
-    program,
-  }
 }
 
 fn attach(caller: Staff<Text>, request: Request, name: Name, new: NewScript) -> Response {

@@ -63,27 +63,6 @@ pub type Command =
 
 pub data Branch { line: Int, condition: Expression, body: List<Statement> }
 
-// Returns the line of the first statement that follows a `return` or a `break` in its block. A line
-// break is just a space, so `return refuse "no"` parses, as two statements.
-pub fn first_dead_line(body: [Statement]) -> Int? {
-  for i, statement in body {
-    found: Int? = match statement.command {
-      :leave_loop | :leave_script => body.get(i + 1)?.line
-      :choose(branches, otherwise) => branches
-          .filter_map(branch => first_dead_line(branch.body))
-          .first()
-        else first_dead_line(otherwise)
-      :repeat(branch) => first_dead_line(branch.body)
-      :for_each(_, _, inner) => first_dead_line(inner)
-      :declare(_, _) | :assign(_, _, _) | :adjust(_, _) | :write(_) | :refuse(_) | :log(_) => none
-    }
-
-    if found is not none { return found }
-  }
-
-  none
-}
-
 // Something that a script takes for granted, which depends on how it's attached.
 pub type Need =
   | own_field(Text)
