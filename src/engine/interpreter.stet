@@ -3,17 +3,18 @@
 import /src/language/syntax { Branch, Expression, Link, Setting, Statement }
 import /src/language/value { Record, Value }
 import /src/problem { Problem }
-import /src/record { Change, Edits, RecordKey }
+import /src/record { Edits, RecordKey }
 import /src/script { Attached, Script }
 import ./budget
 import ./history { Round }
+import ./proposal { Proposal }
 import ./run { Place, Run, nothing_failed }
 import ./sandbox
 import ./trace { Adjustment, Assignment, Message, Start, Test }
 import ./write { Write }
 
-type Frame { script: Frozen<Script>, change: Change, variables: List<Value> = [] }
-  claim every held in @variables { may_hold(@script.value, @change.key(), held) }
+type Frame { script: Frozen<Script>, proposal: Proposal, variables: List<Value> = [] }
+  claim every held in @variables { may_hold(@script.value, @proposal.change.key(), held) }
 
 // Each record in the value is the one that set the script off, or is of a type that it was granted.
 spec fn may_hold(script: Script, own: RecordKey, held: Value) -> Bool {
@@ -27,27 +28,30 @@ spec fn may_hold(script: Script, own: RecordKey, held: Value) -> Bool {
 // Where a statement sends control.
 type Flow = next | leave_loop | leave_script
 
-// Returns the change, as the script has adjusted it.
+// Returns the proposal, as the script has adjusted it. Only a before script's is used.
 pub fn run_script(
   edit run: Run,
   attached: Attached,
-  change: Change,
+  take proposal: Proposal,
   edit round: ProofOnly<Round>,
-) -> Change {
-  proved require identical(round.change, change)
+) -> Proposal {
+  proved require identical(round.change, proposal.change)
   claim terminates
   claim if succeeds { nothing_failed() }
   claim if succeeds { run.work_left() < (old run).work_left() }
   claim run.is_within_grants(old run, attached.script.value)
   claim if succeeds { run.follows(old run) }
-  claim if succeeds { result.is_like(change) }
+  claim if succeeds { result.change.is_like(old proposal.change) }
   claim if succeeds {
     any run_block(_, _, body) returned _ { identical(body, attached.script.program.body) }
   }
 
   claim if succeeds {
     identical(round.scripts, old round.scripts + [attached])
-      and identical(round.change, if attached.script.when is :before { result } else { change })
+      and identical(
+        round.change,
+        if attached.script.when is :before { result.change } else { old proposal.change },
+      )
   }
 
   decreases (run.work_left(), 0)
@@ -57,12 +61,12 @@ pub fn run_script(
   when = attached.script.when
   run.note(:start(Start {
     when,
-    action: change.action(),
-    type_name: change.type_name,
-    id: change.id,
+    action: proposal.change.action(),
+    type_name: proposal.change.type_name,
+    id: proposal.change.id,
   }))
 
-  var frame = Frame { script: attached.script, change }
+  var frame = Frame { script: attached.script, proposal }
 
   // allow(deep-input): the parser limits a script's nesting, and only two scripts run at a time,
   // since after scripts wait in a queue and before scripts can't write.
@@ -71,11 +75,11 @@ pub fn run_script(
   run.place = caller
   round = proof_only(
     Round {
-      change: if when is :before { frame.change } else { change },
+      change: if when is :before { frame.proposal.change } else { round.change },
       scripts: round.scripts + [attached],
     }
   )
-  frame.change
+  frame.proposal
 }
 
 fn run_block(edit run: Run, edit frame: Frame, body: [Statement]) -> Flow {
@@ -92,7 +96,8 @@ fn run_block(edit run: Run, edit frame: Frame, body: [Statement]) -> Flow {
 
   claim if succeeds { nothing_failed() }
   claim if succeeds { run.work_left() <= (old run).work_left() }
-  claim identical(frame.script, old frame.script) and frame.change.is_like(old frame.change)
+  claim identical(frame.script, old frame.script)
+    and frame.proposal.change.is_like(old frame.proposal.change)
   claim run.is_within_grants(old run, frame.script.value)
   claim if succeeds { run.follows(old run) }
   decreases (run.work_left(), 1)
@@ -112,7 +117,8 @@ fn execute(edit run: Run, edit frame: Frame, statement: Statement) -> Flow {
   claim if statement.command is :refuse(_) { fails }
   claim if succeeds { nothing_failed() }
   claim if succeeds { run.work_left() < (old run).work_left() }
-  claim identical(frame.script, old frame.script) and frame.change.is_like(old frame.change)
+  claim identical(frame.script, old frame.script)
+    and frame.proposal.change.is_like(old frame.proposal.change)
   claim run.is_within_grants(old run, frame.script.value)
   claim if succeeds { run.follows(old run) }
   decreases (run.work_left(), 0)
@@ -132,7 +138,7 @@ fn execute(edit run: Run, edit frame: Frame, statement: Statement) -> Flow {
     }
     :adjust(field, expression) => {
       result = evaluate(edit run, frame, expression)
-      adjust(edit run, edit frame.change, field, result)
+      adjust(edit run, edit frame.proposal, field, result)
     }
     :choose(branches, otherwise) => {
       for branch in branches {
@@ -199,24 +205,19 @@ fn note_variable(edit run: Run, variable: Str, new_value: Value) {
   run.note(:set(Assignment { variable, value: new_value.as_words() }))
 }
 
-fn adjust(edit run: Run, edit change: Change, field: Str, new_value: Value) {
-  row = change.after
-    else fail problem.script_failed("a record that's being deleted can't be adjusted")
-  run.budget.spend(budget.row_cost(row))
+fn adjust(edit run: Run, edit proposal: Proposal, field: Str, new_value: Value) {
+  run.budget.spend(budget.row_cost(proposal.row()))
   scalar = new_value.as_field()
-  run.draft.record_type(change.type_name).value.check_value(field, scalar)
-  if scalar is none and row.value.has(field) and run.place is some(place) {
-    run.emptied[field] = place
-  }
-
-  var fields = copy row.value
-  record.set_field(edit fields, field, scalar)
-  change.after = Frozen.of(fields)
+  run.draft.record_type(proposal.change.type_name).value.check_value(field, scalar)
+  proposal.adjust(field, scalar, by: run.place)
   run.note(:adjust(Adjustment { field, value: scalar }))
 }
 
 fn evaluate(edit run: Run, frame: Frame, expression: Expression) -> Value {
-  claim if succeeds { may_hold(frame.script.value, frame.change.key(), result) }
+  claim if succeeds {
+    may_hold(frame.script.value, frame.proposal.change.key(), result)
+  }
+
   claim if succeeds { nothing_failed() }
   claim if succeeds { run.work_left() < (old run).work_left() }
   claim run.is_within_grants(old run, frame.script.value)
@@ -234,12 +235,13 @@ fn evaluate(edit run: Run, frame: Frame, expression: Expression) -> Value {
   decreases (run.work_left(), 0)
 
   run.budget.spend(1)
+  change = frame.proposal.change
   result: Value = match expression {
     :constant(scalar) => Value.of_field(scalar)
     :variable(slot) => frame.variables[slot]
-    :new_record => Value.of_record(frame.change.type_name, frame.change.id, frame.change.after)
-    :old_record => Value.of_record(frame.change.type_name, frame.change.id, frame.change.before)
-    :action => :text(frame.change.action().name)
+    :new_record => Value.of_record(change.type_name, change.id, change.after)
+    :old_record => Value.of_record(change.type_name, change.id, change.before)
+    :action => :text(change.action().name)
     :field(owner, name) => {
       found = evaluate(edit run, frame, owner)
       field_of(run, found, name)
@@ -275,7 +277,10 @@ fn evaluate(edit run: Run, frame: Frame, expression: Expression) -> Value {
 }
 
 fn evaluate_chain(edit run: Run, frame: Frame, first: Expression, links: [Link]) -> Value {
-  claim if succeeds { may_hold(frame.script.value, frame.change.key(), result) }
+  claim if succeeds {
+    may_hold(frame.script.value, frame.proposal.change.key(), result)
+  }
+
   claim if succeeds { nothing_failed() }
   claim if succeeds { run.work_left() <= (old run).work_left() }
   claim run.is_within_grants(old run, frame.script.value)

@@ -8,6 +8,7 @@ import ./budget { Budget }
 import ./draft { Commit, Draft, are_scripts_for }
 import ./history { History, Round, are_complete, write_is_accounted_for }
 import ./interpreter
+import ./proposal { Proposal }
 import ./trace { Entry, Event }
 import ./write { Write }
 
@@ -18,9 +19,8 @@ pub data Run {
   budget: Budget,
   trace: List<Entry> = [],
   waiting: Deque<Change> = Deque(),  // Writes whose after scripts haven't run yet, oldest first.
-  place: Place? = none,  // The statement that's running. A failure leaves it as it was.
-  position: Int? = none,  // Which of a batch's writes is under way, counted from 1.
-  emptied: Map<Text, Place> = Map(),  // Where each field of the latest write last lost a value.
+  place: Place? = none,              // The statement that's running. A failure leaves it as it was.
+  position: Int? = none,             // Which of a batch's writes is under way, counted from 1.
   history: ProofOnly<History> = proof_only(History {}),
 }
 
@@ -168,7 +168,7 @@ fn Run.run_scripts(edit self, change: Change, phase: Phase) -> ProofOnly<Round> 
   for done, script in scripts {
     invariant @follows(old self) and identical(round, Round { change, scripts: scripts[..done] })
 
-    _ = interpreter.run_script(edit self, script, change, edit round)
+    _ = interpreter.run_script(edit self, script, Proposal.new(change), edit round)
   }
 
   round
@@ -202,25 +202,26 @@ pub fn Run.perform(edit self, write: Write) -> Change {
   decreases (@work_left(), 1)
 
   record_type = @draft.record_type(write.type_name)
-  var change = @propose(record_type.value, write)
-  given = change.after
-  @emptied = Map()
-  var round: ProofOnly<Round> = proof_only(Round { change })
-  scripts = @draft.scripts_for(change, :before)
-  spec proposed = change
+  var proposal = Proposal.new(@propose(record_type.value, write))
+  var round: ProofOnly<Round> = proof_only(Round { change: proposal.change })
+  scripts = @draft.scripts_for(proposal.change, :before)
+  spec proposed = proposal.change
   for done, script in scripts {
-    invariant @follows(old self) and identical(round, Round { change, scripts: scripts[..done] })
-    invariant change.is_like(proposed) and (done > 0 or identical(change, proposed))
-    invariant change.type_name == write.type_name
+    invariant @follows(old self)
+      and identical(round, Round { change: proposal.change, scripts: scripts[..done] })
+    invariant proposal.change.is_like(proposed)
+      and (done > 0 or identical(proposal.change, proposed))
+    invariant proposal.change.type_name == write.type_name
     invariant every key: RecordKey { identical(@draft.row(key), (old @draft).row(key)) }
 
-    change = interpreter.run_script(edit self, script, change, edit round)
+    proposal = interpreter.run_script(edit self, script, proposal, edit round)
   }
 
+  change = proposal.change
   @budget.spend(
     budget.steps_per_write + budget.row_cost(change.before) + budget.row_cost(change.after)
   )
-  if change.after is some(row) { @check_adjusted(record_type.value, given, row) }
+  @check_adjusted(record_type.value, proposal)
   @note(:write(change))
   spec earlier = self
   @history = proof_only(@history.with_write(round))
@@ -244,14 +245,14 @@ pub fn Run.perform(edit self, write: Write) -> Change {
   change
 }
 
-// `given` is the record as it was when its before scripts began. If that had the field that's now
-// missing, the failure is laid at the line that emptied it, and not at whoever asked for the write.
-fn Run.check_adjusted(edit self, record_type: RecordType, given: Row?, adjusted: Row) {
-  record_type.check_record(adjusted.value) catch Problem(found) {
-    if record_type.first_missing(adjusted.value) is some(name)
-        and given is some(row)
-        and row.value.has(name) {
-      @place = @emptied.get(name) else panic("only an adjustment takes a value out")
+// Fails unless the record fits its type. If a before script emptied the field that's missing, the
+// failure is laid at its line, and not at whoever asked for the write.
+fn Run.check_adjusted(edit self, record_type: RecordType, proposal: Proposal) {
+  row = proposal.change.after else return
+  record_type.check_record(row.value) catch Problem(found) {
+    if record_type.first_missing(row.value) is some(name)
+        and proposal.emptier_of(name) is some(place) {
+      @place = place
     }
 
     fail found
