@@ -2,12 +2,12 @@
 // costs more steps, so the budget limits those too.
 import /src/language/value { Value }
 import /src/problem { Problem }
-import /src/record { Row }
+import /src/record { Change, Row }
 
 pub const steps_per_save = 100_000
 
 pub const steps_per_read = 5
-pub const steps_per_write = 10
+const steps_per_write = 10
 
 // Each is an entry in the index, which is most of the time that a write takes.
 const steps_per_field = 4
@@ -45,4 +45,8 @@ pub fn row_cost(row: Row?) -> Size {
   }
 
   steps
+}
+
+pub fn write_cost(change: Change) -> Size {
+  steps_per_write + row_cost(change.before) + row_cost(change.after)
 }

@@ -84,7 +84,7 @@ pub fn write(edit run: Run, script: Script, wanted: Write) -> Value {
   claim if succeeds { run.work_left() <= (old run).work_left() }
   claim run.is_within_grants(old run, script)
   claim if succeeds { run.follows(old run) }
-  decreases (run.work_left(), 2)
+  decreases (run.work_left(), 3)
 
   check_grant(script, :write, wanted.type_name)
   change = run.perform(wanted)
