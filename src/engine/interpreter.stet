@@ -205,6 +205,8 @@ fn note_variable(edit run: Run, variable: Str, new_value: Value) {
   run.note(:set(Assignment { variable, value: new_value.as_words() }))
 }
 
+// This fails on a delete, which has no record to adjust. Attaching now refuses such a script, so
+// only one that an earlier release stored gets that far.
 fn adjust(edit run: Run, edit proposal: Proposal, field: Str, new_value: Value) {
   run.budget.spend(budget.row_cost(proposal.row()))
   scalar = new_value.as_field()

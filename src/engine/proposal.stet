@@ -11,8 +11,6 @@ pub type Proposal {
 
 pub fn Proposal.new(change: Change) -> Proposal { Proposal { change, given: change.after } }
 
-// Attaching refuses a script that adjusts on deletes, so only one that an earlier release stored
-// can make this fail.
 pub fn Proposal.row(self) -> Row {
   @change.after else fail problem.script_failed("a record that's being deleted can't be adjusted")
 }

@@ -72,7 +72,7 @@ pub fn Run.perform(edit self, write: Write) -> Change {
   proposed = @propose(record_type.value, write)
   (adjusted, round) = @run_before_scripts(proposed)
   @budget.spend(budget.write_cost(adjusted.change))
-  @check_adjusted(record_type.value, adjusted)
+  @validate(record_type.value, adjusted)
   @make(adjusted.change, round)
   adjusted.change
 }
@@ -131,7 +131,7 @@ fn Run.run_before_scripts(edit self, change: Change) -> (Proposal, ProofOnly<Rou
 
 // Fails unless the record fits its type. If a before script emptied the field that's missing, the
 // failure is laid at its line, and not at whoever asked for the write.
-fn Run.check_adjusted(edit self, record_type: RecordType, proposal: Proposal) {
+fn Run.validate(edit self, record_type: RecordType, proposal: Proposal) {
   row = proposal.change.after else return
   record_type.check_record(row.value) catch Problem(found) {
     if record_type.first_missing(row.value) is some(name)
@@ -200,7 +200,7 @@ pub fn Run.perform_all(edit self, write: Write) -> Int {
 }
 
 // Runs the checks of each record that the save would change.
-pub fn Run.check_all(edit self, commit: Commit) {
+pub fn Run.run_check_scripts(edit self, commit: Commit) {
   // They read the records just as the commit will leave them.
   proved require @is_settled() and @history.adds_up_to(commit, @draft.saved)
   claim @draft.has_rows_of(old @draft)

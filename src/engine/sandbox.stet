@@ -72,7 +72,7 @@ fn pay_for_list(edit run: Run, type_name: Str, take records: List<Record>) -> Va
 // Returns the record as it was written, which is null after a delete.
 pub fn write(edit run: Run, script: Script, wanted: Write) -> Value {
   // Without a grant, no step is spent and no script is started on the way to failing.
-  claim if script.when is :before or script.grants.get(wanted.type_name) is not some(:write) {
+  claim if script.when is not :after or script.grants.get(wanted.type_name) is not some(:write) {
     fails and identical(run, old run)
   }
 

@@ -87,7 +87,7 @@ fn finish(edit run: Run, writes: Writes) -> Outcome {
   }
 
   commit = run.draft.commit()
-  run.check_all(commit)
+  run.run_check_scripts(commit)
   :saved(Saved { own, commit })
 }
 
