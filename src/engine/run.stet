@@ -149,6 +149,8 @@ fn Run.make(edit self, change: Change, round: ProofOnly<Round>) {
   proved require are_scripts_for(round.scripts, @draft.saved, change, :before)
   proved require if change.after is some(row) { @draft.saved.can_hold(change.type_name, row) }
 
+  claim @draft.differs_only_in(old @draft, change.type_name)
+
   // Without the lemma, this proof takes a long search.
   claim if (old self).is_accounted_for() { @is_accounted_for() } by {
     write_is_accounted_for(old @history, round, (old @draft, old @waiting), (@draft, @waiting))
