@@ -68,8 +68,9 @@ test "a script may still leave early, ahead of a write in an outer block" {
 test "a stored script with a statement after a return or a break still loads, and skips it" {
   source = `while true { break refuse 1 } record.note = "ran" return refuse 2`
   var state = shop()
+  fixtures.store(edit state, "s", "before create order", source)
   loaded = json.decode<Script>(fixtures.script_json("before create order", source))
-  state.scripts.put("s", Frozen.of(loaded))
+  expect state.scripts.get("s")?.value == loaded
   expect send(edit state, create("order")) == "saved"
   expect fixtures.stored(state, "order") == `1 {"note":"ran"}`
 }

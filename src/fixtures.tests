@@ -11,14 +11,28 @@ import ./engine/write { Write }
 // Each of the fields is a member, such as `"note":{"kind":"text"}`.
 pub fn type_json(fields: [Str]) -> Text { "\{\"fields\":\{{fields.join(",")}}}" }
 
+// Stores a type without judging the change.
+pub fn store_type(edit state: State, name: Str, fields: [Str]) {
+  state.types.put(name, Frozen.of(json.decode<RecordType>(type_json(fields))))
+}
+
 pub fn shop() -> State {
   var state = State {}
   for (name, fields) in [
-    ("product", `{"name":{"kind":"text","required":true},"stock":{"kind":"number"}}`),
-    ("order", `{"product":{"kind":"number"},"quantity":{"kind":"number"},"note":{"kind":"text"}}`),
-    ("audit", `{"note":{"kind":"text"}}`),
+    ("product", `"name":{"kind":"text","required":true},"stock":{"kind":"number"}`),
+    ("order", `"product":{"kind":"number"},"quantity":{"kind":"number"},"note":{"kind":"text"}`),
+    ("audit", `"note":{"kind":"text"}`),
   ] {
-    state.types.put(name, Frozen.of(json.decode<RecordType>("\{\"fields\":{fields}}")))
+    store_type(edit state, name, [fields])
+  }
+
+  state
+}
+
+pub fn stocked_shop() -> State {
+  var state = shop()
+  for fields in [`{"name":"tea","stock":3}`, `{"name":"jam"}`, `{"name":"oil","stock":3}`] {
+    expect send(edit state, create("product", fields)) == "saved"
   }
 
   state
@@ -43,7 +57,7 @@ pub fn script_json(how: Str, source: Str, order: Int = 0) -> Text {
     .finish()
 }
 
-pub fn compile(how: Str, source: Str, order: Int = 0) -> Script {
+fn compile(how: Str, source: Str, order: Int = 0) -> Script {
   json.decode<NewScript>(script_json(how, source, order)).compile()
 }
 

@@ -1,13 +1,13 @@
 // These tests break each rule in `State.rules` on purpose. The routes never do, so nothing else
 // would notice if a rule were weakened or removed.
 import json
-import ./language/parser
+import ./fixtures { store_type }
 
 // Returns whether the rules let someone make this edit, starting from a State with one type, whose
 // only record has been deleted.
 fn is_allowed(role: Role, make_edit: fn(edit State)) -> Bool {
   var before = State {}
-  add_type(edit before, "note")
+  store_type(edit before, "note", [])
   before.last_ids.put("note", 1)
   is_allowed_from(before, role, make_edit)
 }
@@ -19,47 +19,35 @@ fn is_allowed_from(before: State, role: Role, make_edit: fn(edit State)) -> Bool
   tx.broken_rule is none
 }
 
-fn add_type(edit state: State, name: Str) {
-  state.types.put(name, Frozen.of(RecordType { fields: Map() }))
-}
-
 fn add_script(edit state: State, name: Str, source: Str = "") {
-  script = Script {
-    type_name: "note",
-    when: :after,
-    on: [],
-    order: 0,
-    grants: Map(),
-    program: parser.parse(source),
-  }
-
-  state.scripts.put(name, Frozen.of(script))
+  fixtures.store(edit state, name, "after create note", source)
 }
 
 test "only an administrator changes a type or a script" {
   role = each(Role.all)
   expect is_allowed(role, state => add_script(edit state, "a")) == (role is not :editor)
-  expect is_allowed(role, state => add_type(edit state, "order")) == (role is not :editor)
+  expect is_allowed(role, state => store_type(edit state, "order", [])) == (role is not :editor)
   expect is_allowed(role, state => state.types.remove("note")) == (role is not :editor)
 }
 
 test "an editor can't replace or remove a script, or change a type's fields" {
   var before = State {}
-  add_type(edit before, "note")
+  store_type(edit before, "note", [])
   add_script(edit before, "a")
   role = each(Role.all)
   expect is_allowed_from(before, role, state => state.scripts.remove("a")) == (role is not :editor)
   expect is_allowed_from(before, role, state => add_script(edit state, "a", "log 1"))
     == (role is not :editor)
-  expect is_allowed_from(before, role, state => define(edit state, "note", `"a":{"kind":"text"}`))
-    == (role is not :editor)
+  expect is_allowed_from(before, role, state => store_type(edit state, "note", [
+    `"a":{"kind":"text"}`,
+  ])) == (role is not :editor)
 }
 
 test "there are at most 200 types and 500 scripts" {
   expect is_allowed(:admin, state => for i in 0..500 { add_script(edit state, "s{i}") })
   expect not is_allowed(:admin, state => for i in 0..501 { add_script(edit state, "s{i}") })
-  expect is_allowed(:admin, state => for i in 1..200 { add_type(edit state, "t{i}") })
-  expect not is_allowed(:admin, state => for i in 1..201 { add_type(edit state, "t{i}") })
+  expect is_allowed(:admin, state => for i in 1..200 { store_type(edit state, "t{i}", []) })
+  expect not is_allowed(:admin, state => for i in 1..201 { store_type(edit state, "t{i}", []) })
 }
 
 fn add_record(edit state: State, key: RecordKey, take fields: record.Fields = Map()) {
@@ -75,14 +63,10 @@ test "a record fits its type" {
   })
 }
 
-fn define(edit state: State, name: Str, fields: Str) {
-  state.types.put(name, Frozen.of(json.decode<RecordType>("\{\"fields\":\{{fields}}}")))
-}
-
 test "a type can't change or be removed so that a record wouldn't fit" {
   var before = State {}
   (a, b, c) = (`"a":{"kind":"number"}`, `"b":{"kind":"text"}`, `"c":{"kind":"bool"}`)
-  for name in ["not", "note"] { define(edit before, name, "{a},{b},{c}") }
+  for name in ["not", "note"] { store_type(edit before, name, ["{a},{b},{c}"]) }
   add_record(edit before, ("note", 1), json.decode<record.Fields>(`{"a":1,"b":""}`))
   add_record(edit before, ("note", 2), json.decode<record.Fields>(`{"a":1}`))
 
@@ -96,8 +80,9 @@ test "a type can't change or be removed so that a record wouldn't fit" {
     ("{a},{b}," + `"d":{"kind":"text","required":true}`, false),
   )
 
-  expect is_allowed_from(before, :admin, state => define(edit state, "note", fields)) == is_fair
-  expect is_allowed_from(before, :admin, state => define(edit state, "not", fields))
+  expect is_allowed_from(before, :admin, state => store_type(edit state, "note", [fields]))
+    == is_fair
+  expect is_allowed_from(before, :admin, state => store_type(edit state, "not", [fields]))
   expect not is_allowed_from(before, :admin, state => state.types.remove("note"))
   expect is_allowed_from(before, :admin, state => state.types.remove("not"))
 }
@@ -110,7 +95,7 @@ test "an id is never given twice" {
   // A type's first id is 1.
   for id in 0..=1 {
     is_kept = is_allowed(:admin, state => {
-      add_type(edit state, "order")
+      store_type(edit state, "order", [])
       add_record(edit state, ("order", id))
     })
 

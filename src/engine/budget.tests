@@ -1,9 +1,7 @@
 // README.md's table of costs, a row at a time. The numbers are written out, so that a change to a
 // constant in budget.stet can't change what's expected too.
-import json
-import /src/schema { RecordType }
 import /src/state { State }
-import ../fixtures { attach, create, delete, send, shop, update }
+import ../fixtures { attach, create, delete, send, shop, stocked_shop, store_type, update }
 import ./save
 import ./write { Write }
 
@@ -13,17 +11,8 @@ fn steps_of(state: State, write: Write) -> Int {
   report.steps
 }
 
-// The products' sizes are 8, 4 and 8.
-fn stocked_shop() -> State {
-  var state = shop()
-  for fields in [`{"name":"tea","stock":3}`, `{"name":"jam"}`, `{"name":"oil","stock":3}`] {
-    expect send(edit state, create("product", fields)) == "saved"
-  }
-
-  state
-}
-
 // Returns what these statements cost, without the 10 for an empty order and the 1 for their script.
+// The products' sizes are 8, 4 and 8.
 fn cost(source: Str) -> Int {
   var state = stocked_shop()
   attach(edit state, "s", "after create order write:product write:audit", source)
@@ -151,8 +140,7 @@ test "an adjustment costs the record's size as it finds it" {
 
 test "a default counts in the record's size, and costs nothing else" {
   var state = shop()
-  memo = "\{\"fields\":\{\"note\":\{\"kind\":\"text\",\"default\":{quoted(128)}}}}"
-  state.types.put("memo", Frozen.of(json.decode<RecordType>(memo)))
+  store_type(edit state, "memo", ["\"note\":\{\"kind\":\"text\",\"default\":{quoted(128)}}"])
   size = 4 + 2
   expect steps_of(state, create("memo")) == 10 + size
   expect steps_of(state, create("memo", `{"note":null}`)) == 10

@@ -5,7 +5,7 @@ import /src/schema { Field, Name }
 import /src/script { Access, Phase }
 import /src/state { State }
 import ./batch { Batch, Items }
-import ../fixtures { attach, compile, create, delete, send, shop, stored, update }
+import ../fixtures { attach, create, delete, send, shop, stored, update }
 import ./save
 
 // A shop whose scripts keep the stock in step with the orders
@@ -439,8 +439,7 @@ test "a missing field is laid at whoever left it out, or else at the line that l
 ) {
   var state = shop()
   field = `{"kind":"number","required":true}`
-  pair = json.decode<RecordType>("\{\"fields\":\{\"left\":{field},\"right\":{field}}}")
-  state.types.put("pair", Frozen.of(pair))
+  fixtures.store_type(edit state, "pair", ["\"left\":{field},\"right\":{field}"])
   expect send(edit state, create("pair", `{"left":0,"right":0}`)) == "saved"
   for n, tweaks in scripts {
     lines = tweaks.map(tweak => "record.{tweak.side.name} = {side_value(tweak.fills)}")

@@ -1,20 +1,8 @@
-import json
-import /src/attaching
 import /src/problem { Problem }
 import /src/schema { RecordType }
-import /src/state { State }
 import /src/type_changes
-import ../fixtures { attach, compile, create, send, shop }
+import ../fixtures { attach, create, send, shop, stocked_shop, store, store_type }
 import ./save
-
-fn stocked_shop() -> State {
-  var state = shop()
-  for fields in [`{"name":"tea","stock":3}`, `{"name":"jam"}`, `{"name":"oil","stock":3}`] {
-    expect send(edit state, create("product", fields)) == "saved"
-  }
-
-  state
-}
 
 // Runs a script that may read products, and reports a result by refusing with it.
 fn outcome(source: Str) -> Text {
@@ -56,11 +44,7 @@ test "find tells long texts apart by their last byte" {
 
 test "a script writes a bool, reads it back and finds records by it" {
   var state = shop()
-  type_changes.define_type(
-    edit state,
-    "task",
-    json.decode<RecordType>(`{"fields":{"done":{"kind":"bool"}}}`),
-  )
+  store_type(edit state, "task", [`"done":{"kind":"bool"}`])
   source = `
     let made = text(create(task, done: true).done) + text(create(task, done: 1 > 2).done)
     create(task)
@@ -109,13 +93,13 @@ test "a read without a grant is refused when it's attached, and again if it runs
     ("order", "log all(order)"),
   )
 
-  script = compile("before create order read:audit", source)
-  expect attaching.attach_script(edit state, "s", script) fails Problem {
+  how = "before create order read:audit"
+  expect attach(edit state, "s", how, source) fails Problem {
     message: "line 1: the script may not read {type_name}",
     ..,
   }
 
-  state.scripts.put("s", Frozen.of(script))
+  store(edit state, "s", how, source)
   expect send(edit state, create("order")) == "script_failed: the script may not read {type_name}"
 }
 
@@ -151,27 +135,21 @@ test "a write without a grant is refused when it's attached, and again if it run
     "update(product, 9)",              // These would show that there's no such record.
     "delete(product, 9)",
   )
-  script = compile(
-    each(
-      "after create order",
-      "after create order read:product write:audit",
-      "before create order write:product",
-      "check create order write:product",
-    ),
-    source,
+  how = each(
+    "after create order",
+    "after create order read:product write:audit",
+    "before create order write:product",
+    "check create order write:product",
   )
 
-  expect attaching.attach_script(edit state, "s", script) fails Problem { reason: :invalid, .. }
-  state.scripts.put("s", Frozen.of(script))
+  expect attach(edit state, "s", how, source) fails Problem { reason: :invalid, .. }
+  store(edit state, "s", how, source)
   expect send(edit state, create("order")) == "script_failed: the script may not write product"
 }
 
 test "a script doesn't inherit the grants of the one that set it off" {
   var state = stocked_shop()
   attach(edit state, "a", "after create order write:audit write:product", "create(audit)")
-  state.scripts.put(
-    "b",
-    Frozen.of(compile(each("before", "after") + " create audit", "log all(product)")),
-  )
+  store(edit state, "b", each("before", "after") + " create audit", "log all(product)")
   expect send(edit state, create("order")) == "script_failed: the script may not read product"
 }

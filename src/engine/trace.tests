@@ -1,14 +1,10 @@
-import ../fixtures { attach, create, send, shop }
+import ../fixtures { attach, create, stocked_shop }
 import ./save
 
-// Returns the trace of a script that may read and write two products, without its start and end.
+// Returns the trace of a script that may read and write three products, without its start and end.
 // Each entry is shown as its line, and then what happened.
 fn trace_of(source: Str) -> List<Text> {
-  var state = shop()
-  for fields in [`{"name":"tea","stock":3}`, `{"name":"jam"}`] {
-    expect send(edit state, create("product", fields)) == "saved"
-  }
-
+  var state = stocked_shop()
   attach(edit state, "s", "after create order write:product", source)
   save.plan(state, :single(create("order"))).trace.filter_map(entry => in_words(entry))
 }
@@ -33,11 +29,13 @@ test "a `for` sets its variable at each turn, on its own line" {
     }
     `
   expect trace_of(source) == [
-    "1: read product [1, 2]",
+    "1: read product [1, 2, 3]",
     "1: p = product 1",
     "2: log tea",
     "1: p = product 2",
     "2: log jam",
+    "1: p = product 3",
+    "2: log oil",
   ]
 }
 
