@@ -4,6 +4,22 @@ import ./problem { Problem }
 import ./record { Action }
 import ./script { Phase }
 
+// Returns why attaching this script to the shop is refused, or none if it's attached.
+fn refusal(how: Str, source: Str) -> Text? {
+  var state = shop()
+  attach(edit state, "s", how, source) catch Problem(found) {
+    expect found.reason is :invalid and not state.scripts.has("s")
+    return found.message
+  }
+
+  expect state.scripts.has("s")
+  none
+}
+
+fn line_in(message: Str) -> Int {
+  message.cut(':').0.trim_prefix("line ").to_int() else panic("no line in: {message}")
+}
+
 // Statements that would never run
 
 // One of each kind of expression. A write is the only one that's also a statement.
@@ -30,17 +46,15 @@ const expressions: List<Text> = [
   "delete (audit, 1)",
 ]
 
-fn is_accepted(body: Str) -> Bool {
-  var state = shop()
-  source = "let x = 1 let created = 0\nwhile true \{ {body}\n}"
-  attach(edit state, "s", "after create,update order write:audit", source) catch _ { return false }
-  true
-}
+const writer = "after create,update order write:audit"
+
+// Puts these statements where they may use two variables, and a `break`.
+fn in_loop(body: Str) -> Text { "let x = 1 let created = 0\nwhile true \{ {body}\n}" }
 
 test "no value can be given to a return or a break, which would drop it" {
   (word, value) = (each("return", "break"), expressions[each(0..expressions.size)])
-  expect is_accepted("log {value}")
-  expect not is_accepted("{word}{each(" ", "\t  ")}{value}")
+  expect refusal(writer, in_loop("log {value}")) is none
+  expect refusal(writer, in_loop("{word}{each(" ", "\t  ")}{value}")) is not none
 }
 
 test "a returned write is refused in every kind of block" {
@@ -51,18 +65,19 @@ test "a returned write is refused in every kind of block" {
     `for each in all(audit) { while true {…} }`,
   )
 
-  expect is_accepted(block.replace("…", "create(audit) return"))
-  expect not is_accepted(block.replace("…", "return create(audit)"))
+  expect refusal(writer, in_loop(block.replace("…", "create(audit) return"))) is none
+  expect refusal(writer, in_loop(block.replace("…", "return create(audit)"))) is not none
 }
 
 test "a script may still leave early, ahead of a write in an outer block" {
   word = each("return", "break")
   for rest in ["\ncreate(audit)", " # create(audit)\r\ncreate(audit)", " created = 1"] {
-    expect not is_accepted(word + rest)
+    expect refusal(writer, in_loop(word + rest)) is not none
   }
 
-  expect is_accepted(word) and is_accepted("{word} # create(audit)")
-  expect is_accepted("if false \{ {word} } create(audit)")
+  expect refusal(writer, in_loop(word)) is none
+  expect refusal(writer, in_loop("{word} # create(audit)")) is none
+  expect refusal(writer, in_loop("if false \{ {word} } create(audit)")) is none
 }
 
 test "a stored script with a statement after a return or a break still loads, and skips it" {
@@ -139,33 +154,11 @@ test "a script is refused just if a statement follows a return or a break in its
   }
 
   for block in reverse blocks { source.add(block.closing) }
-  var state = shop()
-  if dead_line is some(line) {
-    expect attach(edit state, "s", how, source) fails Problem {
-      reason: :invalid,
-      message: "line {line}: this would never run, since a return or a break ends its block",
-      ..,
-    }
-  } else {
-    attach(edit state, "s", how, source)
-  }
-
-  expect state.scripts.has("s") == (dead_line is none)
+  why = "this would never run, since a return or a break ends its block"
+  expect refusal(how, source) == dead_line.map(line => "line {line}: {why}")
 }
 
 // Comments
-
-// Returns the line that attaching this script is refused for, or none if it's attached.
-fn refused_line(how: Str, source: Str) -> Int? {
-  var state = shop()
-  attach(edit state, "s", how, source) catch Problem(found) {
-    expect found.reason is :invalid and not state.scripts.has("s")
-    line = found.message.cut(':').0.trim_prefix("line ").to_int()
-    return line else panic("no line in: {found.message}")
-  }
-
-  none
-}
 
 // What a comment or a quoted text may hold. A text spells some of them with a backslash.
 table Mark            | in_comment: Str | in_text: Str | seems_to_end_line: Bool {
@@ -211,13 +204,13 @@ test "a script is refused just if a comment seems to end before it does" (
     source.add(ending)
   }
 
-  expect refused_line("before create order", source) == expected
+  expect refusal("before create order", source).map(line_in) == expected
 }
 
 test "of all the characters up to U+20FF, a comment can't hold just six" {
   refused = List.filled_by(0x2100, code => code).filter(code => {
     character = Char.of(u32(code)) else panic("none of these is a surrogate")
-    refused_line("before create order", "# {character} log 1") is not none
+    refusal("before create order", "# {character} log 1").map(line_in) is not none
   })
 
   expect refused == [0xb, 0xc, 0xd, 0x85, 0x2028, 0x2029]
@@ -258,9 +251,9 @@ fn actions_in(bits: Int) -> List<Action> {
 
 // Expects a line to be refused or not, whether or not it would ever run.
 fn expect_judged(when: Phase, on: [Action], line: Str, is_refused: Bool) {
-  how = "{when.name} {on.map(action => action.name).join(",")} order read:order"
+  how = fixtures.how_of(when, on, "order", [(:read, "order")])
   for source in ["\n{line}", "if false \{\n{line}\n}"] {
-    expect refused_line(how, source) == if is_refused { some(2) } else { none }
+    expect refusal(how, source).map(line_in) == if is_refused { some(2) } else { none }
   }
 }
 

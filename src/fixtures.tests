@@ -1,9 +1,9 @@
 // A small shop, and short ways to spell a type, a script or a write. Any test may use these.
 import json
 import ./attaching { NewScript }
-import ./record { Edits }
+import ./record { Action, Edits }
 import ./schema { RecordType }
-import ./script { Script }
+import ./script { Access, Phase, Script }
 import ./state { State }
 import ./engine/save
 import ./engine/write { Write }
@@ -38,7 +38,14 @@ pub fn stocked_shop() -> State {
   state
 }
 
-// `how` is a trigger and then any grants, as in "before create,update order read:product".
+// A script's `how` is a trigger and then any grants, as in "before create,update order
+// read:product". This spells one from drawn values.
+pub fn how_of(when: Phase, on: [Action], type_name: Str, grants: [(Access, Text)]) -> Text {
+  actions = on.map(action => action.name).join(",")
+  "{when.name} {actions} {type_name}"
+    + grants.map(((access, name)) => " {access.name}:{name}").join("")
+}
+
 pub fn script_json(how: Str, source: Str, order: Int = 0) -> Text {
   words = how.words().list()
   var grants = Map<Text, Text>()

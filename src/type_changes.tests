@@ -5,7 +5,7 @@ import ./fixtures { attach, create, delete, send, shop }
 import ./problem { Problem }
 import ./record { Action, Fields, Scalar }
 import ./schema { Field, Kind }
-import ./script { Phase }
+import ./script { Access, Phase }
 
 // Changes to the type `prod`, under records
 
@@ -113,7 +113,8 @@ test "no change to a type that's allowed stops these scripts' orders" {
   }
 }
 
-type Shelf = crate | crates
+// One name begins with the other, so a script on the wrong type would show.
+type Target = crate | crates
 
 // One line of a script.
 type Mention =
@@ -121,10 +122,10 @@ type Mention =
   | read_record(Label)
   | read_old(Label)
   | read_variable(Label)
-  | read_call(Shelf, Label)
-  | find(Shelf, Label)
-  | update(Shelf, Label)
-  | create(Shelf, Label?)
+  | read_call(Target, Label)
+  | find(Target, Label)
+  | update(Target, Label)
+  | create(Target, Label?)
 
 fn Mention.source(self) -> Text {
   match self {
@@ -132,45 +133,50 @@ fn Mention.source(self) -> Text {
     :read_record(label) => "log record.{label.name}"
     :read_old(label) => "log old.{label.name}"
     :read_variable(label) => "if true \{ let item = null log item.{label.name} + item.id }"
-    :read_call(shelf, label) => "log get({shelf.name}, 1).{label.name}"
-    :find(shelf, label) => "log find({shelf.name}, {label.name}: 1)"
-    :update(shelf, label) => "update({shelf.name}, 1, {label.name}: 1)"
-    :create(shelf, some(label)) => "create({shelf.name}, {label.name}: 1)"
-    :create(shelf, none) => "log text(create({shelf.name}))"
+    :read_call(target, label) => "log get({target.name}, 1).{label.name}"
+    :find(target, label) => "log find({target.name}, {label.name}: 1)"
+    :update(target, label) => "update({target.name}, 1, {label.name}: 1)"
+    :create(target, some(label)) => "create({target.name}, {label.name}: 1)"
+    :create(target, none) => "log text(create({target.name}))"
   }
 }
 
-data Sketch { shelf: Shelf, when: Phase, on: Action, grants: [Bool; 2], lines: [Mention?; 3] }
+// Unlike the engine's Sketch, it's attached and never run, so it only has grants that it may have.
+data DrawnScript {
+  target: Target,
+  when: Phase,
+  on: Action,
+  grants: [Bool; 2],
+  lines: [Mention?; 3],
+}
 
-fn Sketch.attach_to(self, edit state: State, name: Str) {
-  var how = "{@when.name} {@on.name} {@shelf.name}"
-  access = if @when is :after { "write" } else { "read" }
-  for shelf in Shelf.all {
-    if @grants[Int(shelf)] { how.add(" {access}:{shelf.name}") }
-  }
-
+fn DrawnScript.attach_to(self, edit state: State, name: Str) {
+  access: Access = if @when is :after { :write } else { :read }
+  grants =
+    Target.all.filter(target => @grants[Int(target)]).map(target => (access, Text(target.name)))
+  how = fixtures.how_of(@when, [@on], @target.name, grants)
   attach(edit state, name, how, @lines.map(line => line?.source() else "").join("\n"))
 }
 
-fn Sketch.uses_crate_field(self, mention: Mention, field: Label) -> Bool {
+fn DrawnScript.uses_crate_field(self, mention: Mention, field: Label) -> Bool {
   match mention {
-    :adjust(label) | :read_record(label) | :read_old(label) => label == field and @shelf is :crate
+    :adjust(label) | :read_record(label) | :read_old(label) => label == field and @target is :crate
     :read_variable(label) | :read_call(_, label) =>
-      label == field and (@shelf is :crate or @grants[0])
-    :find(shelf, label) | :update(shelf, label) => label == field and shelf is :crate
-    :create(shelf, label) => label == field and shelf is :crate
+      label == field and (@target is :crate or @grants[0])
+    :find(target, label) | :update(target, label) => label == field and target is :crate
+    :create(target, label) => label == field and target is :crate
   }
 }
 
 // Each reason that README.md gives for refusing the change.
-fn objections(sketches: [Sketch], was: RecordType, now: RecordType) -> List<Text> {
+fn objections(scripts: [DrawnScript], was: RecordType, now: RecordType) -> List<Text> {
   var found = List<Text>()
   for label in Label.all {
     (before, after) = (was.fields.get(label.name), now.fields.get(label.name))
     is_lost = before is not none and before?.kind != after?.kind
-    is_filled = sketches.any(sketch => {
-      (sketch.when, sketch.on, sketch.shelf) is (:before, :create, :crate)
-        and sketch.lines.has(some(:adjust(label)))
+    is_filled = scripts.any(script => {
+      (script.when, script.on, script.target) is (:before, :create, :crate)
+        and script.lines.has(some(:adjust(label)))
     })
 
     is_made_required = after?.required == true and before?.required != true
@@ -179,10 +185,10 @@ fn objections(sketches: [Sketch], was: RecordType, now: RecordType) -> List<Text
     stays_required = after?.required == true and before?.required == true
     is_demanded =
       (is_made_required or (stays_required and had_default)) and not has_default and not is_filled
-    for n, sketch in sketches {
-      for i, line in sketch.lines {
+    for n, script in scripts {
+      for i, line in script.lines {
         mention = line else continue
-        if is_lost and sketch.uses_crate_field(mention, label) {
+        if is_lost and script.uses_crate_field(mention, label) {
           found.push("the script s{n} uses {label.name}, on line {i + 1}")
         }
 
@@ -200,24 +206,24 @@ fn objections(sketches: [Sketch], was: RecordType, now: RecordType) -> List<Text
 
 test "a change to a type is refused just if a script stands in its way" (
   fields: [Field?; 2],
-  drawn: [Sketch; 4],
+  drawn: [DrawnScript; 4],
 ) {
-  var first = State {}, sketches = drawn
+  var first = State {}, scripts = drawn
   was = small_type(fields)
-  for shelf in Shelf.all { define_type(edit first, shelf.name, was) }
+  for target in Target.all { define_type(edit first, target.name, was) }
 
   // Each script gains a line at a time, and keeps those that it may have.
-  for n, edit sketch in sketches {
-    sketch.lines = [none; 3]
+  for n, edit script in scripts {
+    script.lines = [none; 3]
     for i, line in drawn[n].lines {
-      sketch.lines[i] = line
-      sketch.attach_to(edit first, "s{n}") catch _ { sketch.lines[i] = none }
+      script.lines[i] = line
+      script.attach_to(edit first, "s{n}") catch _ { script.lines[i] = none }
     }
   }
 
   for now in small_types() {
     var state = copy first
-    reasons = objections(sketches, was, now)
+    reasons = objections(scripts, was, now)
     define_type(edit state, "crate", now) catch Problem(found) {
       expect found.reason is :conflict and reasons.has(found.message)
     }

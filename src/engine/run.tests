@@ -144,11 +144,10 @@ fn shop_with(sketches: [Sketch], is_reversed: Bool = false) -> State {
   for n in 0..sketches.size {
     i = if is_reversed { sketches.size - 1 - n } else { n }
     sketch = sketches[i]
-    var how = "{sketch.when.name} {sketch.on.name} {sketch.shelf.name}"
-    for shelf in Shelf.all {
-      if sketch.grants[Int(shelf)] is some(access) { how.add(" {access.name}:{shelf.name}") }
-    }
-
+    grants = Shelf.all.filter_map(
+      shelf => sketch.grants[Int(shelf)].map(access => (access, Text(shelf.name)))
+    )
+    how = fixtures.how_of(sketch.when, [sketch.on], sketch.shelf.name, grants)
     source = sketch.deeds.filter_map(deed => deed?.source()).join("\n")
     fixtures.store(edit state, "{i}", how, source, Int(sketch.order))
   }
