@@ -1,159 +1,14 @@
-// Whole saves, against a plain model and with generated scripts.
+// Whole saves, with generated scripts.
 import json
 import /src/record { Action, Edits, Scalar }
 import /src/schema { Field, Name }
 import /src/script { Access, Phase }
 import /src/state { State }
-import ./batch { Batch, Items }
 import ../fixtures { attach, create, delete, send, shop, stored, update }
+import ./drawn { Sent, Shelf, Sketch, Small, Wishes, contents, shop_with, small_budget }
 import ./save
 
-// A shop whose scripts keep the stock in step with the orders
-
-type Small = Int where 1 <= it <= 4
-type ShopStep = place(Small, Small) | change(Small, Small) | cancel(Small) | restock(Small, Small)
-
-// What the operations team asked for, written without scripts.
-data Model { stock: List<Int> = [5, 0, 2], orders: List<(Int, Int)?> = [], alerts: Int = 0 }
-
-fn Model.set_stock(edit self, product: Int, stock: Int) -> Bool {
-  if stock < 0 { return false }
-  if stock == 0 and @stock[product - 1] != 0 { @alerts += 1 }
-  @stock[product - 1] = stock
-  true
-}
-
-fn Model.set_quantity(edit self, order: Int, quantity: Int?) -> Bool {
-  some(some((product, had))) = @orders.get(order - 1) else return false
-  if not @set_stock(product, @stock[product - 1] + had - (quantity else 0)) { return false }
-  @orders[order - 1] = quantity.map(n => (product, n))
-  true
-}
-
-fn Model.apply(edit self, step: ShopStep) -> Bool {
-  match step {
-    :place(product, quantity) => {
-      if product > 3 or not @set_stock(product, @stock[product - 1] - quantity) { return false }
-      @orders.push((product, quantity))
-      true
-    }
-    :change(order, quantity) => @set_quantity(order, quantity)
-    :cancel(order) => @set_quantity(order, none)
-    :restock(product, stock) => product <= 3 and @set_stock(product, stock - 2)
-  }
-}
-
-fn scripted_shop() -> State {
-  var state = shop()
-  for stock in [5, 0, 2] {
-    _ = send(edit state, create("product", "\{\"name\":\"a\",\"stock\":{stock}}"))
-  }
-
-  attach(
-    edit state,
-    "stock",
-    "after create,update,delete order write:product",
-    `
-      let order = old
-      let taken = 0
-      if old != null { taken = -old.quantity }
-      if record != null { order = record  taken = taken + record.quantity }
-      update(product, order.product, stock: get(product, order.product).stock - taken)
-      `,
-  )
-  attach(
-    edit state,
-    "alert",
-    "after update product write:audit",
-    `if record.stock == 0 { create(audit) }`,
-  )
-  attach(edit state, "floor", "after update product", `if record.stock < 0 { refuse "sold out" }`)
-  state
-}
-
-test "a scripted shop agrees with a plain model" (steps: List<ShopStep>) {
-  var state = scripted_shop(), model = Model {}
-  for step in steps {
-    write = match step {
-      :place(product, n) => create("order", "\{\"product\":{product},\"quantity\":{n}}")
-      :change(order, n) => update("order", order, "\{\"quantity\":{n}}")
-      :cancel(order) => delete("order", order)
-      :restock(product, n) => update("product", product, "\{\"stock\":{n - 2}}")
-    }
-
-    expect (send(edit state, write) == "saved") == model.apply(step)
-
-    var products = List<Text>(), orders = List<Text>()
-    for i, stock in model.stock { products.push("{i + 1} \{\"name\":\"a\",\"stock\":{stock}}") }
-    for i, order in model.orders {
-      if order is some((product, n)) {
-        orders.push("{i + 1} \{\"product\":{product},\"quantity\":{n}}")
-      }
-    }
-
-    expect stored(state, "product") == products.join("; ")
-    expect stored(state, "order") == orders.join("; ")
-    expect state.records.count_under("audit") == model.alerts
-  }
-}
-
 // Any scripts at all
-
-type Shelf = order | audit
-
-type Deed =
-  | add(Shelf)
-  | rename(Shelf, Small)
-  | rename_all(Shelf)
-  | remove_found(Shelf)
-  | adjust
-  | refuse_at(Small)
-  | spin_at(Small)
-
-fn Deed.source(self) -> Text {
-  match self {
-    :add(shelf) => "if len(all({shelf.name})) < 6 \{ create({shelf.name}, note: action) }"
-    :rename(shelf, id) => "update({shelf.name}, {id}, note: \"{id}\")"
-    :rename_all(shelf) => "for r in all({shelf.name}) \{ update({shelf.name}, r.id, note: null) }"
-    :remove_found(shelf) =>
-      "for r in find({shelf.name}, note: \"create\") \{ delete({shelf.name}, r.id) }"
-    :adjust => `if record != null { record.note = text(old) }`
-    :refuse_at(id) => "if record != null and record.id == {id} \{ refuse 1 }"
-    :spin_at(id) => "while old != null and old.id == {id} \{}"
-  }
-}
-
-data Sketch {
-  shelf: Shelf,
-  when: Phase,
-  on: Action,
-  order: Bool,
-  grants: [Access?; 2],
-  deeds: [Deed?; 2],
-}
-
-// The scripts are stored unchecked, so that it's the run that has to refuse them.
-fn shop_with(sketches: [Sketch], is_reversed: Bool = false) -> State {
-  var state = shop()
-  for shelf in Shelf.all {
-    for _ in 0..3 {
-      _ = send(edit state, create(shelf.name, `{"note":"create"}`))
-    }
-  }
-
-  for n in 0..sketches.size {
-    i = if is_reversed { sketches.size - 1 - n } else { n }
-    sketch = sketches[i]
-    grants = Shelf.all.filter_map(
-      shelf => sketch.grants[Int(shelf)].map(access => (access, Text(shelf.name)))
-    )
-    how = fixtures.how_of(sketch.when, [sketch.on], sketch.shelf.name, grants)
-    source = sketch.deeds.filter_map(deed => deed?.source()).join("\n")
-    fixtures.store(edit state, "{i}", how, source, Int(sketch.order))
-  }
-
-  state
-}
 
 fn request(action: Action, shelf: Shelf, id: Small) -> Write {
   match action {
@@ -162,12 +17,6 @@ fn request(action: Action, shelf: Shelf, id: Small) -> Write {
     :delete => delete(shelf.name, id)
   }
 }
-
-fn contents(state: State) -> Text {
-  "{stored(state, "order")} | {stored(state, "audit")} | {state.last_ids.all().to_list()}"
-}
-
-const small_budget = 1_000
 
 test "whatever the scripts do, a save keeps the rules" (sketches: [Sketch; 5], id: Small) {
   (first, reversed) = (shop_with(sketches), shop_with(sketches, is_reversed: true))
@@ -222,46 +71,6 @@ fn grant(sketch: Sketch?, type_name: Str) -> Access? {
 }
 
 // Batches, against their writes saved one at a time
-
-// With `by_name`, it refers to one of the earlier creates on its shelf, if there are any.
-data Wish { action: Action, shelf: Shelf, id: Small, by_name: Bool, note: Action? }
-
-// A batch's writes as JSON, and the id that each had when it was saved alone.
-data Sent { writes: List<Text> = [], ids: List<Int> = [], creates: List<(Shelf, Size)> = [] }
-
-fn Sent.batch(self) -> save.Writes {
-  :batch(Batch.new(json.decode<Items>("[{@writes.join(",")}]")))
-}
-
-// Adds a write to the batch, and returns the same write with its ids spelled out.
-fn Sent.add(edit self, wish: Wish) -> Write {
-  var id: Int = wish.id, given_id = "{wish.id}"
-  earlier = @creates.filter(((shelf, _)) => shelf == wish.shelf)
-  if wish.by_name and not earlier.is_empty() {
-    index = earlier[wish.id % earlier.size].1
-    id = @ids[index]
-    given_id = "\{\"ref\":\"w{index}\"}"
-  }
-
-  (fields, given_fields) = (wish.fields("{id}"), wish.fields(given_id))
-  (write, rest) = match wish.action {
-    :create =>
-      (create(wish.shelf.name, fields), "\"as\":\"w{@writes.size}\",\"fields\":{given_fields}")
-    :update => (update(wish.shelf.name, id, fields), "\"id\":{given_id},\"fields\":{given_fields}")
-    :delete => (delete(wish.shelf.name, id), "\"id\":{given_id}")
-  }
-
-  if wish.action is :create { @creates.push((wish.shelf, @writes.size)) }
-  @writes.push("\{\"action\":\"{wish.action.name}\",\"type\":\"{wish.shelf.name}\",{rest}}")
-  write
-}
-
-fn Wish.fields(self, id: Str) -> Text {
-  note = "\"note\":{@note.map(word => json.quote(word.name)) else "null"}"
-  if @shelf is :order { "\{{note},\"product\":{id}}" } else { "\{{note}}" }
-}
-
-type Wishes = List<Wish> where it.size <= 12
 
 test "with no checks, a batch does what its writes do one at a time" (
   sketches: [Sketch; 6],
