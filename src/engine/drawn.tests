@@ -83,14 +83,18 @@ fn Wish.fields(self, id: Str) -> Text {
 }
 
 // A batch's writes as JSON, and the id that each had when it was saved alone.
-pub data Sent { writes: List<Text> = [], ids: List<Int> = [], creates: List<(Shelf, Size)> = [] }
+pub data DrawnBatch {
+  writes: List<Text> = [],
+  ids: List<Int> = [],
+  creates: List<(Shelf, Size)> = [],
+}
 
-pub fn Sent.batch(self) -> save.Writes {
+pub fn DrawnBatch.batch(self) -> save.Writes {
   :batch(Batch.new(json.decode<Items>("[{@writes.join(",")}]")))
 }
 
 // Adds a write to the batch, and returns the same write with its ids spelled out.
-pub fn Sent.add(edit self, wish: Wish) -> Write {
+pub fn DrawnBatch.add(edit self, wish: Wish) -> Write {
   var id: Int = wish.id, given_id = "{wish.id}"
   earlier = @creates.filter(((shelf, _)) => shelf == wish.shelf)
   if wish.by_name and not earlier.is_empty() {

@@ -1,6 +1,5 @@
 // A shop whose scripts keep the stock in step with the orders, against a plain model.
 import /src/fixtures { attach, create, delete, send, shop, stored, update }
-import /src/record
 import /src/state { State }
 import ./drawn { Small }
 
