@@ -119,7 +119,6 @@ fn Run.run_before_scripts(edit self, change: Change) -> (Proposal, ProofOnly<Rou
   var round: ProofOnly<Round> = proof_only(Round { change })
   scripts = @draft.scripts_for(change, :before)
   for done, script in scripts {
-    invariant @follows(old self) and @draft.has_rows_of(old @draft)
     invariant identical(round, Round { change: proposal.change, scripts: scripts[..done] })
     invariant proposal.change.is_like(change) and (done > 0 or identical(proposal.change, change))
 
