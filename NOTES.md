@@ -56,7 +56,9 @@ These are the rules that neither SPEC.md nor README.md gives.
 - Attaching a script to a type doesn't grant it that type, or run it on the records that are already there.
 - A script is refused when it's attached if it names a type that it isn't granted, or a field that
   doesn't exist. A field that it reads through a variable or a call is only checked when it runs.
-- Of a script's several faults, its 400 names one. A bad comment comes first, even if the rest doesn't parse.
+- Of a script's several faults, its 400 names one. A bad comment comes first, even if the rest doesn't
+  parse. Then come a syntax error, a type that doesn't exist, a `write` grant that it can't have, a line
+  that doesn't suit its actions, grants or types, and last a statement that would never run.
 - The 400 for a read from `record` or `old` gives the line of the field's name. `(old).total` counts too.
 - A `warning` is only for reading, so a `PUT` that sends it back gets 400.
 - Anything can be compared with null by `==` and `!=`. `find` can't look for null.
@@ -69,7 +71,6 @@ These are the rules that neither SPEC.md nor README.md gives.
 - A type, a field or a record that doesn't exist is only found when its write's turn comes, so a
   batch's trial answers 200 with that problem.
 - A `ref` still stands for its id after the record is deleted. As a field's value, it may be of any type.
-- A trial's trace shows an editor the values that scripts work with, so keep secrets out of scripts.
 - A trial's ids aren't reserved, so another save may take them first.
 - An `Idempotency-Key` only stops a repeat by the same person. If the first reply was too large to keep,
   a retry gets 409 `already_done`.
