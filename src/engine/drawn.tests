@@ -11,6 +11,8 @@ import ./write { Write }
 pub type Small = Int where 1 <= it <= 4
 pub type Shelf = order | audit
 
+// Scripts
+
 pub type Deed =
   | add(Shelf)
   | rename(Shelf, Small)

@@ -40,12 +40,7 @@ fn set_up_people(name: Str) -> Customer {
 
   _ = put_type(admin, "task", [`"done":{"kind":"bool","required":false}`, text_note])
   _ = put_type(admin, "order", [product_and_quantity])
-  _ = put_script(
-    admin,
-    "{name}",
-    "before create,update product",
-    `if record.stock == 0 { refuse 1 }`,
-  )
+  _ = put_script(admin, name, "before create,update product", `if record.stock == 0 { refuse 1 }`)
   how = "after update,delete,create order write:product read:order"
   source = `if old == null { update(product, record.product, stock: len(all(order))) }`
   _ = put_script(admin, "{name}_count", how, source)
